@@ -1,0 +1,27 @@
+// The tables, and the rules that the database keeps whichever route writes to it.
+import server/db
+import server/idempotency_sql
+
+pub type Migrations {}
+
+// At startup the server runs any of these that it hasn't run before. To change a table, add a step
+// at the end, and never edit one that has run.
+pub Migrations is db.Schema {
+  steps = [
+    db.app_id("16d91b177da450ee"),
+    idempotency_sql.create_table,
+    db.step(
+      "create_season",
+      """
+        create table season (
+          id bigserial primary key,
+          name text not null,
+          name_key text not null unique,
+          percent_to_stand integer not null check (percent_to_stand between 0 and 100),
+          win_points integer not null,
+          draw_points integer not null,
+          check (0 <= draw_points and draw_points <= win_points and win_points <= 100))
+        """,
+    ),
+  ]
+}
