@@ -18,16 +18,43 @@ pub Role is Row
 
 pub type Secretary = Staff<Text>
 
+// A migration adds this account.
 const first_secretary_id: Str = "1"
 
-// The first secretary's token is a setting.
+data TokenOwner is Row { id: Int, role: Role }
+
+// The first secretary's token is a setting. Every other is stored, as its hash.
 pub fn sign_in(request: http.SignInRequest, secretary_token: keys.Key) -> auth.SignIn<Text> {
   proof = auth.verify_key("SECRETARY_TOKEN", request.bearer(), secretary_token) catch e {
     return auth.key_unavailable(e)
   }
 
-  auth.by_proof_lookup(proof, _ => :found(copy first_secretary_id, Int(Role.secretary)))
+  if proof is not none {
+    return auth.by_proof_lookup(proof, _ => :found(copy first_secretary_id, Int(Role.secretary)))
+  }
+
+  auth.by_hash(request.bearer(), hash => {
+    owner = Accounts.whole().find_by_token<TokenOwner>("token_hash", hash) else return :unknown
+    :found("{owner.id}", Int(owner.role))
+  })
 }
+
+// ## Accounts
+
+pub type Accounts {}
+pub type AccountId = Id<Accounts>
+
+Accounts is tables.Shared {
+  name = "account"
+  fixed = ["role"]
+}
+
+pub Accounts is row_ids.Table {
+  Key = Int
+  fn column() -> row_ids.Column { Accounts.whole().ids_in("id") }
+}
+
+pub fn accounts(_: Secretary) -> sql.Writable<Accounts, sql.Everyone> { Accounts.rows() }
 
 // ## Seasons
 
@@ -40,4 +67,5 @@ pub Seasons is row_ids.Table {
   fn column() -> row_ids.Column { Seasons.whole().ids_in("id") }
 }
 
+pub fn seasons() -> sql.Rows<Seasons> { Seasons.rows().read_only() }
 pub fn writable_seasons(_: Secretary) -> sql.Writable<Seasons, sql.Everyone> { Seasons.rows() }

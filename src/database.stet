@@ -23,5 +23,16 @@ pub Migrations is db.Schema {
           check (0 <= draw_points and draw_points <= win_points and win_points <= 100))
         """,
     ),
+    db.step(
+      "create_account",
+      """
+        create table account (
+          id bigserial primary key,
+          name text not null,
+          role text not null check (role in ('captain', 'referee', 'secretary')),
+          token_hash bytea unique);
+        insert into account (name, role) values ('League secretary', 'secretary')
+        """,
+    ),
   ]
 }

@@ -2,13 +2,17 @@
 import error
 import json { Json }
 import sql { Row }
-import server/db { Tx }
-import server/http { Created }
+import server/db { Page, Tx }
+import server/http { Created, SignedIn }
+import server/owned
 import server/verbs { Verbs }
 import ./access { SeasonId, Secretary }
 import ./names { Name }
 
-pub fn add_routes(edit router: http.Router<Text>) { router.change("POST /seasons", add_season) }
+pub fn add_routes(edit router: http.Router<Text>) {
+  router.change("POST /seasons", add_season)
+  router.read("GET /seasons", list_seasons)
+}
 
 pub type Percent = Int where 0 <= it <= 100
 pub type Points = Int where 0 <= it <= 100
@@ -40,4 +44,8 @@ fn add_season(secretary: Secretary, edit tx: Tx, new: NewSeason) -> Created<Seas
     """)
 
   Created(season else fail error.conflict("A season has that name.", code: "name_taken"))
+}
+
+fn list_seasons(_: SignedIn<Text>, paging: owned.Wanted<100>) -> Page<Season> {
+  db.page<Season>(access.seasons(), "id", paging.page())
 }

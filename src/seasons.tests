@@ -1,26 +1,9 @@
-// These tests run the real server beside an empty database, on a simulated network and clock.
-import keys { FakeKeys }
-import server/db { Schema }
-import server/scenarios { TestClient, anonymous, as_user }
-import server/test_db
+import keys
+import server/scenarios { anonymous }
+import ./scenes { add_person, secretary, with_server }
 
 with scenarios
-
-const secretary_token: Str = "the secretary's token for tests"
-
-// The test database accepts any client, so its password is empty.
-with Keys, KeyChecks =
-  FakeKeys.with_keys([("DATABASE_URL", "".bytes), ("SECRETARY_TOKEN", secretary_token.bytes)])
-
-fn with_server(scene: fn()) { test_db.run(main, database.Migrations.steps, scene) }
-
-fn with_token(name: Str, token: Str) -> TestClient {
-  as_user(name).with_header("authorization", "Bearer {token}")
-}
-
-fn secretary() -> TestClient { with_token("secretary", secretary_token) }
-
-// ## Seasons
+with Keys, keys.KeyChecks = scenes.fake_keys()
 
 test "the secretary opens a season, with the usual rules unless it has its own" {
   with_server(() => {
@@ -39,5 +22,14 @@ test "the secretary opens a season, with the usual rules unless it has its own" 
     ] {
       expect secretary().post("/seasons", body).status() == 400
     }
+  })
+}
+
+test "a captain reads the seasons, but can't open one" {
+  with_server(() => {
+    ann = add_person("Ann", "captain").client
+    expect ann.post("/seasons", `{"name":"Mine"}`).status() == 403
+    _ = secretary().post("/seasons", `{"name":"Spring"}`)
+    expect ann.get("/seasons").text_at("items.0.name") == "Spring"
   })
 }
