@@ -69,3 +69,21 @@ pub Seasons is row_ids.Table {
 
 pub fn seasons() -> sql.Rows<Seasons> { Seasons.rows().read_only() }
 pub fn writable_seasons(_: Secretary) -> sql.Writable<Seasons, sql.Everyone> { Seasons.rows() }
+
+// ## Teams
+
+pub type Teams {}
+pub type TeamId = Id<Teams>
+
+Teams is tables.Shared {
+  name = "team"
+  fixed = ["season_id"]
+}
+
+pub Teams is row_ids.Table {
+  Key = Int
+  fn column() -> row_ids.Column { Teams.whole().ids_in("id") }
+}
+
+pub fn teams() -> sql.Rows<Teams> { Teams.rows().read_only() }
+pub fn writable_teams(_: Secretary) -> sql.Writable<Teams, sql.Everyone> { Teams.rows() }

@@ -40,3 +40,7 @@ fn replace_token(secretary: Secretary, edit tx: Tx, id: AccountId) -> http.Respo
   )
   http.json_with_token(201, "token", token)
 }
+
+pub fn has_role(secretary: Secretary, edit tx: Tx, id: AccountId, role: Role) -> Bool {
+  tx.find<Account>(access.accounts(secretary), id) is some(account) and account.role == role
+}

@@ -34,5 +34,18 @@ pub Migrations is db.Schema {
         insert into account (name, role) values ('League secretary', 'secretary')
         """,
     ),
+    db.step(
+      "create_team",
+      """
+        create table team (
+          id bigserial primary key,
+          season_id bigint not null references season,
+          name text not null,
+          name_key text not null,
+          captain_id bigint not null references account,
+          unique (season_id, name_key),
+          unique (season_id, id))
+        """,
+    ),
   ]
 }

@@ -3,7 +3,7 @@
 import json
 import keys { FakeKeys }
 import server/db { Schema }
-import server/scenarios { TestClient, as_user }
+import server/scenarios { Reply, TestClient, as_user }
 import server/test_db
 import ./database
 import ./main
@@ -30,4 +30,13 @@ pub fn add_person(name: Str, role: Str) -> Person {
   id = secretary().post("/accounts", body).int_at("id")
   token = secretary().post("/accounts/{id}/token", "").text_at("token")
   Person { id, client: with_token(name, token) }
+}
+
+pub fn add_season(name: Str) -> Int {
+  secretary().post("/seasons", json.object().put("name", name).finish()).int_at("id")
+}
+
+pub fn enter_team(season: Int, name: Str, captain: Person) -> Reply {
+  body = json.object().put("name", name).put("captain_id", captain.id).finish()
+  secretary().post("/seasons/{season}/teams", body)
 }

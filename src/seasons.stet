@@ -49,3 +49,7 @@ fn add_season(secretary: Secretary, edit tx: Tx, new: NewSeason) -> Created<Seas
 fn list_seasons(_: SignedIn<Text>, paging: owned.Wanted<100>) -> Page<Season> {
   db.page<Season>(access.seasons(), "id", paging.page())
 }
+
+pub fn find(edit tx: Tx, id: SeasonId) -> Season {
+  error.found(tx.find<Season>(access.seasons(), id))
+}

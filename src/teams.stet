@@ -1,0 +1,72 @@
+// The secretary enters teams in a season, and says who captains each.
+import error
+import json { Json }
+import sql { Row }
+import server/db { Tx }
+import server/http { Created, SignedIn }
+import server/row
+import server/verbs { Verbs }
+import ./access { AccountId, SeasonId, Secretary, TeamId }
+import ./accounts
+import ./names { Name }
+import ./seasons
+
+pub fn add_routes(edit router: http.Router<Text>) {
+  router.change("POST /seasons/:id/teams", add_team)
+  router.query("GET /seasons/:id/teams", list_teams)
+  router.change("PUT /teams/:id/captain", replace_captain)
+}
+
+// A departure works on a whole season at once, so a season's size needs a limit.
+pub const max_teams = 64
+
+pub data Team is Json, Row { id: TeamId, season_id: SeasonId, name: Text, captain_id: AccountId }
+
+pub fn find(edit tx: Tx, id: TeamId) -> Team { error.found(tx.find<Team>(access.teams(), id)) }
+
+// Returns them in the order in which they were entered.
+pub fn in_season(edit tx: Tx, id: SeasonId) -> List<Team> {
+  tx.all<Team>("select * from {access.teams()} where season_id = {id} order by id")
+}
+
+data NewTeam is Json { name: Name, captain_id: AccountId }
+
+fn add_team(secretary: Secretary, edit tx: Tx, id: SeasonId, new: NewTeam) -> Created<Team> {
+  entered = in_season(edit tx, seasons.find(edit tx, id).id)
+  if entered.size >= max_teams {
+    fail error.conflict("The season is full.", code: "season_full")
+  }
+
+  check_name_is_free(entered, new.name)
+  check_is_captain(secretary, edit tx, new.captain_id)
+
+  Created(row.required(tx.execute_one<Team>("""
+    insert into {access.writable_teams(secretary)} (season_id, name, name_key, captain_id)
+    values ({id}, {new.name}, {names.key(new.name)}, {new.captain_id}) returning *
+    """)))
+}
+
+pub fn check_name_is_free(others: [Team], name: Name) {
+  if others.any(team => names.key(team.name) == names.key(name)) {
+    fail error.conflict("A team in this season has that name.", code: "name_taken")
+  }
+}
+
+fn check_is_captain(secretary: Secretary, edit tx: Tx, id: AccountId) {
+  is_captain = accounts.has_role(secretary, edit tx, id, :captain)
+  error.check(is_captain, "That isn't a captain's account.", code: "not_a_captain")
+}
+
+fn list_teams(_: SignedIn<Text>, edit tx: Tx, id: SeasonId) -> List<Team> {
+  in_season(edit tx, seasons.find(edit tx, id).id)
+}
+
+data NewCaptain is Json { captain_id: AccountId }
+
+fn replace_captain(secretary: Secretary, edit tx: Tx, id: TeamId, new: NewCaptain) -> Team {
+  team = find(edit tx, id)
+  check_is_captain(secretary, edit tx, new.captain_id)
+  changed = Team { ..copy team, captain_id: new.captain_id }
+  tx.save(access.writable_teams(secretary), team, changed)
+  changed
+}
