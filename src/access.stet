@@ -1,11 +1,12 @@
 // Who is calling, and which rows they may reach. A statement takes each table from one of these
 // functions. Anyone who is signed in may read about the league, so the rules are about who writes.
 
+import error
 import json { Json }
 import keys
 import sql { Row }
 import server/auth
-import server/http { Staff }
+import server/http { MaybeStaff, Staff }
 import server/row_ids { Id }
 import server/tables
 
@@ -17,6 +18,11 @@ pub Role is Json
 pub Role is Row
 
 pub type Secretary = Staff<Text>
+pub type Caller = MaybeStaff<Text>  // Anyone who is signed in, and who may be a secretary.
+
+fn is_or_stands_in_for(caller: Caller, account: AccountId) -> Bool {
+  caller.staff is not none or caller.caller.id == "{account.value}"
+}
 
 // A migration adds this account.
 const first_secretary_id: Str = "1"
@@ -87,3 +93,35 @@ pub Teams is row_ids.Table {
 
 pub fn teams() -> sql.Rows<Teams> { Teams.rows().read_only() }
 pub fn writable_teams(_: Secretary) -> sql.Writable<Teams, sql.Everyone> { Teams.rows() }
+
+// ## Players
+
+pub type Players {}
+pub type PlayerId = Id<Players>
+Players is tables.Shared { name = "player" }
+
+pub Players is row_ids.Table {
+  Key = Int
+  fn column() -> row_ids.Column { Players.whole().ids_in("id") }
+}
+
+pub fn players() -> sql.Rows<Players> { Players.rows().read_only() }
+
+pub fn writable_roster(
+  caller: Caller,
+  team: TeamId,
+  captain: AccountId,
+) -> sql.Writable<Players, sql.Everyone> {
+  if not is_or_stands_in_for(caller, captain) {
+    fail error.forbidden("Only the team's captain may change its roster.")
+  }
+
+  Players.rows().restrict_to("team_id = {team}")
+}
+
+// A captain who could backdate a registration could win any contested shirt.
+pub fn check_may_backdate(caller: Caller) {
+  if caller.staff is none {
+    fail error.forbidden("Only the secretary may date a registration.")
+  }
+}

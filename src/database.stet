@@ -47,5 +47,17 @@ pub Migrations is db.Schema {
           unique (season_id, id))
         """,
     ),
+    db.step(
+      "create_player",
+      """
+        create table player (
+          id bigserial primary key,
+          team_id bigint not null references team,
+          name text not null,
+          shirt integer not null check (shirt between 1 and 99),
+          registered_at timestamptz not null,
+          constraint shirt_is_unique unique (team_id, shirt))
+        """,
+    ),
   ]
 }

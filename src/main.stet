@@ -11,6 +11,7 @@ import server/http
 import ./access { Role }
 import ./accounts
 import ./database
+import ./rosters
 import ./teams
 import ./seasons
 
@@ -18,6 +19,7 @@ fn add_routes(edit router: http.Router<Text>) {
   accounts.add_routes(edit router)
   seasons.add_routes(edit router)
   teams.add_routes(edit router)
+  rosters.add_routes(edit router)
   router.health("/healthz", () => true)
 }
 

@@ -40,3 +40,7 @@ pub fn enter_team(season: Int, name: Str, captain: Person) -> Reply {
   body = json.object().put("name", name).put("captain_id", captain.id).finish()
   secretary().post("/seasons/{season}/teams", body)
 }
+
+pub fn register(by: TestClient, team: Int, name: Str, shirt: Int) -> Reply {
+  by.post("/teams/{team}/players", json.object().put("name", name).put("shirt", shirt).finish())
+}

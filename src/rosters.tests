@@ -1,0 +1,68 @@
+import keys
+import tasks
+import server/scenarios
+import ./scenes { Person, add_person, add_season, enter_team, register, secretary, with_server }
+
+with scenarios
+with Keys, keys.KeyChecks = scenes.fake_keys()
+
+fn add_lions() -> (Int, Person) {
+  ann = add_person("Ann", "captain")
+  (enter_team(add_season("Spring"), "Lions", ann).int_at("id"), ann)
+}
+
+test "a captain keeps a roster in which no number is worn twice" {
+  with_server(() => {
+    (lions, ann) = add_lions()
+    kim = register(ann.client, lions, "Kim", 9).int_at("id")
+    lee = register(ann.client, lions, "Lee", 4).int_at("id")
+    expect register(ann.client, lions, "Max", 9).text_at("code") == "shirt_taken"
+    expect [0, 100].all(shirt => register(ann.client, lions, "Max", shirt).status() == 400)
+    expect ann.client.patch("/players/{lee}", `{"shirt":9}`).text_at("code") == "shirt_taken"
+    expect ann.client.patch("/players/{lee}", `{"name":"Leigh","shirt":4}`).status() == 200
+
+    expect ann.client.delete("/players/{kim}").status() == 204
+    expect ann.client.patch("/players/{lee}", `{"shirt":9}`).status() == 200
+    roster = ann.client.get("/teams/{lions}/players")
+    expect roster.int_at("size") == 1
+    expect roster.text_at("0.name") == "Leigh" and roster.int_at("0.shirt") == 9
+  })
+}
+
+test "another captain can read a roster, but not change it" {
+  with_server(() => {
+    (lions, ann) = add_lions()
+    bo = add_person("Bo", "captain").client
+    kim = register(ann.client, lions, "Kim", 9).int_at("id")
+    expect bo.get("/teams/{lions}/players").int_at("size") == 1
+    expect register(bo, lions, "Max", 1).status() == 403
+    expect bo.patch("/players/{kim}", `{"shirt":1}`).status() == 403
+    expect bo.delete("/players/{kim}").status() == 403
+  })
+}
+
+test "only the secretary dates a registration, and not in the future" {
+  with_server(() => {
+    (lions, ann) = add_lions()
+    body = `{"name":"Kim","shirt":9,"registered_at":"2019-08-01T00:00:00Z"}`
+    expect ann.client.post("/teams/{lions}/players", body).status() == 403
+    kim = secretary().post("/teams/{lions}/players", body)
+    expect kim.text_at("registered_at") == "2019-08-01T00:00:00.000Z"
+
+    path = "/players/{kim.int_at("id")}"
+    expect ann.client.patch(path, `{"registered_at":"2001-01-01T00:00:00Z"}`).status() == 403
+    expect secretary().patch(path, `{"registered_at":"2031-01-01T00:00:00Z"}`).status() == 400
+    expect secretary().patch(path, `{"registered_at":"2001-01-01T00:00:00Z"}`).status() == 200
+    expect ann.client.patch(path, `{"shirt":1}`).text_at("registered_at")
+      == "2001-01-01T00:00:00.000Z"
+  })
+}
+
+test "when two players are given one number at once, only one gets it" {
+  with_server(() => {
+    (lions, ann) = add_lions()
+    clients = [ann.client, secretary()]
+    statuses = tasks.map_index(2, i => register(clients[i], lions, "Player {i}", 7).status())
+    expect statuses.sorted() == [201, 409]
+  })
+}
