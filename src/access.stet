@@ -125,3 +125,21 @@ pub fn check_may_backdate(caller: Caller) {
     fail error.forbidden("Only the secretary may date a registration.")
   }
 }
+
+// ## Fixtures
+
+pub type Fixtures {}
+pub type FixtureId = Id<Fixtures>
+
+Fixtures is tables.Shared {
+  name = "fixture"
+  fixed = ["season_id", "round"]
+}
+
+pub Fixtures is row_ids.Table {
+  Key = Int
+  fn column() -> row_ids.Column { Fixtures.whole().ids_in("id") }
+}
+
+pub fn fixtures() -> sql.Rows<Fixtures> { Fixtures.rows().read_only() }
+pub fn writable_fixtures(_: Secretary) -> sql.Writable<Fixtures, sql.Everyone> { Fixtures.rows() }

@@ -59,5 +59,22 @@ pub Migrations is db.Schema {
           constraint shirt_is_unique unique (team_id, shirt))
         """,
     ),
+    db.step(
+      "create_fixture",
+      """
+        create table fixture (
+          id bigserial primary key,
+          season_id bigint not null references season,
+          round integer not null check (round >= 1),
+          home_id bigint not null,
+          away_id bigint not null,
+          foreign key (season_id, home_id) references team (season_id, id),
+          foreign key (season_id, away_id) references team (season_id, id),
+          constraint not_against_itself check (home_id <> away_id));
+        create index fixture_by_round on fixture (season_id, round);
+        create index fixture_by_home on fixture (home_id);
+        create index fixture_by_away on fixture (away_id)
+        """,
+    ),
   ]
 }

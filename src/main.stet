@@ -11,6 +11,7 @@ import server/http
 import ./access { Role }
 import ./accounts
 import ./database
+import ./fixtures
 import ./rosters
 import ./teams
 import ./seasons
@@ -20,6 +21,7 @@ fn add_routes(edit router: http.Router<Text>) {
   seasons.add_routes(edit router)
   teams.add_routes(edit router)
   rosters.add_routes(edit router)
+  fixtures.add_routes(edit router)
   router.health("/healthz", () => true)
 }
 

@@ -44,3 +44,34 @@ pub fn enter_team(season: Int, name: Str, captain: Person) -> Reply {
 pub fn register(by: TestClient, team: Int, name: Str, shirt: Int) -> Reply {
   by.post("/teams/{team}/players", json.object().put("name", name).put("shirt", shirt).finish())
 }
+
+// A new server's first season, drawn for one leg. Its id is 1, its teams' ids count from 1, and so
+// do its fixtures'. Returns each team's captain.
+pub fn draw_season(team_names: [Str]) -> List<Person> {
+  season = add_season("Spring")
+  var captains = List<Person>()
+  for name in team_names {
+    captain = add_person("Captain of {name}", "captain")
+    expect enter_team(season, name, captain).status() == 201
+    captains.push(captain)
+  }
+
+  expect secretary().post("/seasons/{season}/rounds", `{"legs":1}`).status() == 201
+  captains
+}
+
+// Describes each round of the first season, as in "1v4 3v2 bye:5".
+pub fn rounds() -> List<Text> {
+  var lines = List<Text>()
+  for round in json.parse(secretary().get("/seasons/1/rounds").body).root().items() {
+    var words = List<Text>()
+    for fixture in round.at("fixtures").items() {
+      words.push("{fixture.at("home_id").int()}v{fixture.at("away_id").int()}")
+    }
+
+    for team in round.at("byes").items() { words.push("bye:{team.int()}") }
+    lines.push(words.join(" "))
+  }
+
+  lines
+}

@@ -53,3 +53,9 @@ fn list_seasons(_: SignedIn<Text>, paging: owned.Wanted<100>) -> Page<Season> {
 pub fn find(edit tx: Tx, id: SeasonId) -> Season {
   error.found(tx.find<Season>(access.seasons(), id))
 }
+
+pub fn check_is_not_drawn(edit tx: Tx, id: SeasonId) {
+  if tx.one<Int>("select id from {access.fixtures()} where season_id = {id} limit 1") is not none {
+    fail error.conflict("The season's fixtures have been drawn.", code: "already_drawn")
+  }
+}

@@ -33,6 +33,7 @@ data NewTeam is Json { name: Name, captain_id: AccountId }
 
 fn add_team(secretary: Secretary, edit tx: Tx, id: SeasonId, new: NewTeam) -> Created<Team> {
   entered = in_season(edit tx, seasons.find(edit tx, id).id)
+  seasons.check_is_not_drawn(edit tx, id)
   if entered.size >= max_teams {
     fail error.conflict("The season is full.", code: "season_full")
   }
