@@ -143,3 +143,17 @@ pub Fixtures is row_ids.Table {
 
 pub fn fixtures() -> sql.Rows<Fixtures> { Fixtures.rows().read_only() }
 pub fn writable_fixtures(_: Secretary) -> sql.Writable<Fixtures, sql.Everyone> { Fixtures.rows() }
+
+// ## Fields
+
+pub type Fields {}
+pub type FieldId = Id<Fields>
+Fields is tables.Shared { name = "field" }
+
+pub Fields is row_ids.Table {
+  Key = Int
+  fn column() -> row_ids.Column { Fields.whole().ids_in("id") }
+}
+
+pub fn fields() -> sql.Rows<Fields> { Fields.rows().read_only() }
+pub fn writable_fields(_: Secretary) -> sql.Writable<Fields, sql.Everyone> { Fields.rows() }

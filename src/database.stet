@@ -76,5 +76,29 @@ pub Migrations is db.Schema {
         create index fixture_by_away on fixture (away_id)
         """,
     ),
+    db.step(
+      "add_bookings",
+      """
+        create table field (
+          id bigserial primary key,
+          name text not null,
+          name_key text not null unique);
+        alter table fixture
+          add field_id bigint references field,
+          add referee_id bigint references account,
+          add starts_at timestamptz,
+          add ends_at timestamptz,
+          add constraint booking_is_whole
+            check (num_nulls(field_id, referee_id, starts_at, ends_at) in (0, 4) and starts_at < ends_at),
+          add constraint field_is_booked_once exclude using gist
+            (int8range(field_id, field_id, '[]') with &&, tstzrange(starts_at, ends_at) with &&)
+            where (field_id is not null),
+          add constraint referee_is_booked_once exclude using gist
+            (int8range(referee_id, referee_id, '[]') with &&, tstzrange(starts_at, ends_at) with &&)
+            where (referee_id is not null);
+        create index fixture_by_field on fixture (field_id, ends_at);
+        create index fixture_by_referee on fixture (referee_id, ends_at)
+        """,
+    ),
   ]
 }

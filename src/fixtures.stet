@@ -7,6 +7,7 @@ import server/http { Created, SignedIn }
 import server/verbs { Verbs }
 import ./access { SeasonId, Secretary, TeamId }
 import ./draw { Legs }
+import ./fixture_rows
 import ./schedule { Fixture }
 import ./seasons
 import ./teams { Team }
@@ -14,10 +15,6 @@ import ./teams { Team }
 pub fn add_routes(edit router: http.Router<Text>) {
   router.change("POST /seasons/:id/rounds", draw_rounds)
   router.query("GET /seasons/:id/rounds", list_rounds)
-}
-
-pub fn in_season(edit tx: Tx, id: SeasonId) -> List<Fixture> {
-  tx.all<Fixture>("select * from {access.fixtures()} where season_id = {id} order by round, id")
 }
 
 // Byes aren't stored. A team has one whenever it has no match, so it can never have both.
@@ -32,7 +29,7 @@ fn by_round(entered: [Team], fixtures: [Fixture]) -> List<Round> {
 
 fn list_rounds(_: SignedIn<Text>, edit tx: Tx, id: SeasonId) -> List<Round> {
   entered = teams.in_season(edit tx, seasons.find(edit tx, id).id)
-  by_round(entered, in_season(edit tx, id))
+  by_round(entered, fixture_rows.in_season(edit tx, id))
 }
 
 data NewDraw is Json { legs: Legs }
@@ -58,5 +55,5 @@ fn draw_rounds(
   })
 
   _ = tx.insert_all(access.writable_fixtures(secretary), drawn)
-  Created(by_round(entered, in_season(edit tx, id)))
+  Created(by_round(entered, fixture_rows.in_season(edit tx, id)))
 }

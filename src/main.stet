@@ -11,6 +11,7 @@ import server/http
 import ./access { Role }
 import ./accounts
 import ./database
+import ./bookings
 import ./fixtures
 import ./rosters
 import ./teams
@@ -22,6 +23,7 @@ fn add_routes(edit router: http.Router<Text>) {
   teams.add_routes(edit router)
   rosters.add_routes(edit router)
   fixtures.add_routes(edit router)
+  bookings.add_routes(edit router)
   router.health("/healthz", () => true)
 }
 

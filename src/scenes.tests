@@ -75,3 +75,18 @@ pub fn rounds() -> List<Text> {
 
   lines
 }
+
+pub fn add_field(name: Str) -> Int {
+  secretary().post("/fields", json.object().put("name", name).finish()).int_at("id")
+}
+
+// Books two hours on the first Saturday after the test's clock starts.
+pub fn book(fixture: Int, field: Int, referee: Person, hour: Int = 10) -> Reply {
+  body = json.object()
+    .put("field_id", field)
+    .put("referee_id", referee.id)
+    .put("starts_at", "2027-03-06T{hour.zero_pad(2)}:00:00Z")
+    .put("ends_at", "2027-03-06T{(hour + 2).zero_pad(2)}:00:00Z")
+
+  secretary().put("/fixtures/{fixture}/booking", body.finish())
+}

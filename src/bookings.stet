@@ -1,0 +1,85 @@
+// The secretary books a field and a referee for each match. All seasons share them.
+import error
+import json { Json }
+import sql { Row }
+import server/db { Page, Tx }
+import server/http { Created, SignedIn }
+import server/owned
+import server/verbs { Verbs }
+import ./access { AccountId, FieldId, FixtureId, Secretary }
+import ./accounts
+import ./fixture_rows
+import ./names { Name }
+import ./schedule { Booking, Fixture }
+
+pub fn add_routes(edit router: http.Router<Text>) {
+  router.change("POST /fields", add_field)
+  router.read("GET /fields", list_fields)
+  router.change("PUT /fixtures/:id/booking", set_booking)
+  router.change("DELETE /fixtures/:id/booking", release_booking)
+  router.read("GET /bookings", list_bookings)
+}
+
+data Field is Json, Row { id: FieldId, name: Text }
+data NewField is Json { name: Name }
+
+fn add_field(secretary: Secretary, edit tx: Tx, new: NewField) -> Created<Field> {
+  field = tx.execute_one<Field>("""
+    insert into {access.writable_fields(secretary)} (name, name_key)
+    values ({new.name}, {names.key(new.name)}) on conflict (name_key) do nothing returning *
+    """)
+
+  Created(field else fail error.conflict("A field has that name.", code: "name_taken"))
+}
+
+fn list_fields(_: SignedIn<Text>, paging: owned.Wanted<100>) -> Page<Field> {
+  db.page<Field>(access.fields(), "id", paging.page())
+}
+
+fn set_booking(secretary: Secretary, edit tx: Tx, id: FixtureId, booking: Booking) -> Fixture {
+  fixture = fixture_rows.find(edit tx, id)
+  error.check(booking.starts_at < booking.ends_at, "A booking has to end after it starts.")
+  is_field = tx.find<Field>(access.fields(), booking.field_id) is not none
+  error.check(is_field, "There's no such field.", code: "not_a_field")
+  is_referee = accounts.has_role(secretary, edit tx, booking.referee_id, :referee)
+  error.check(is_referee, "That isn't a referee's account.", code: "not_a_referee")
+  check_is_free(edit tx, id, booking)
+
+  booked = Fixture { ..fixture, booking }
+  fixture_rows.save(edit tx, access.writable_fixtures(secretary), fixture, booked)
+  booked
+}
+
+// The database would refuse a clash too, but wouldn't tell the secretary what had clashed.
+fn check_is_free(edit tx: Tx, fixture: FixtureId, wanted: Booking) {
+  is_field_taken = tx.one<Bool>("""
+    select field_id = {wanted.field_id} from {access.fixtures()}
+    where (field_id = {wanted.field_id} or referee_id = {wanted.referee_id})
+      and starts_at < {wanted.ends_at} and {wanted.starts_at} < ends_at and id <> {fixture}
+    order by id limit 1
+    """)
+    else return
+
+  if is_field_taken {
+    fail error.conflict("The field is booked then.", code: "field_taken")
+  }
+
+  fail error.conflict("The referee is booked then.", code: "referee_taken")
+}
+
+fn release_booking(secretary: Secretary, edit tx: Tx, id: FixtureId) {
+  fixture = fixture_rows.find(edit tx, id)
+  fixture_rows.save(edit tx, access.writable_fixtures(secretary), fixture, Fixture {
+    ..fixture,
+    booking: none,
+  })
+}
+
+data Filter is http.Query { field_id: FieldId? = none, referee_id: AccountId? = none }
+
+fn list_bookings(_: SignedIn<Text>, filter: Filter, paging: owned.Wanted<100>) -> Page<Fixture> {
+  var booked = access.fixtures().where("starts_at is not null")
+  if filter.field_id is some(id) { booked = booked.where("field_id = {id}") }
+  if filter.referee_id is some(id) { booked = booked.where("referee_id = {id}") }
+  fixture_rows.page_by_start(booked, paging.page())
+}
