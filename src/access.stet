@@ -20,8 +20,8 @@ pub Role is Row
 pub type Secretary = Staff<Text>
 pub type Caller = MaybeStaff<Text>  // Anyone who is signed in, and who may be a secretary.
 
-fn is_or_stands_in_for(caller: Caller, account: AccountId) -> Bool {
-  caller.staff is not none or caller.caller.id == "{account.value}"
+fn is_or_stands_in_for(caller: Caller, account: AccountId?) -> Bool {
+  caller.staff is not none or (account is some(id) and caller.caller.id == "{id.value}")
 }
 
 // A migration adds this account.
@@ -143,6 +143,18 @@ pub Fixtures is row_ids.Table {
 
 pub fn fixtures() -> sql.Rows<Fixtures> { Fixtures.rows().read_only() }
 pub fn writable_fixtures(_: Secretary) -> sql.Writable<Fixtures, sql.Everyone> { Fixtures.rows() }
+
+pub fn writable_result(
+  caller: Caller,
+  fixture: FixtureId,
+  referee: AccountId?,
+) -> sql.Writable<Fixtures, sql.Everyone> {
+  if not is_or_stands_in_for(caller, referee) {
+    fail error.forbidden("Only the match's referee may enter its result.")
+  }
+
+  Fixtures.rows().where("id = {fixture}")
+}
 
 // ## Fields
 

@@ -100,5 +100,17 @@ pub Migrations is db.Schema {
         create index fixture_by_referee on fixture (referee_id, ends_at)
         """,
     ),
+    db.step(
+      "add_results",
+      """
+        alter table fixture
+          add status text not null default 'scheduled',
+          add home_goals integer check (home_goals between 0 and 999),
+          add away_goals integer check (away_goals between 0 and 999),
+          add constraint score_fits_status check (
+            status = 'scheduled' and num_nulls(home_goals, away_goals) = 2
+            or status = 'played' and num_nulls(home_goals, away_goals) = 0)
+        """,
+    ),
   ]
 }

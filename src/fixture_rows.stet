@@ -3,7 +3,10 @@ import error
 import sql { Row }
 import server/db { Page, Tx }
 import ./access { AccountId, FieldId, FixtureId, Fixtures, SeasonId, TeamId }
-import ./schedule { Booking, Fixture }
+import ./schedule { Booking, Fixture, Goals, Score, State }
+
+type Status = scheduled | played
+Status is Row
 
 data FixtureRow is Row {
   id: FixtureId,
@@ -11,6 +14,9 @@ data FixtureRow is Row {
   round: Int,
   home_id: TeamId,
   away_id: TeamId,
+  status: Status,
+  home_goals: Goals?,
+  away_goals: Goals?,
   field_id: FieldId?,
   referee_id: AccountId?,
   starts_at: Moment?,
@@ -18,12 +24,20 @@ data FixtureRow is Row {
 }
 
 fn FixtureRow.of(fixture: Fixture) -> FixtureRow {
+  (status, score): (Status, Score?) = match fixture.state {
+    :scheduled => (:scheduled, none)
+    :played(entered) => (:played, entered)
+  }
+
   FixtureRow {
     id: fixture.id,
     season_id: fixture.season_id,
     round: fixture.round,
     home_id: fixture.home_id,
     away_id: fixture.away_id,
+    status,
+    home_goals: score?.home_goals,
+    away_goals: score?.away_goals,
     field_id: fixture.booking?.field_id,
     referee_id: fixture.booking?.referee_id,
     starts_at: fixture.booking?.starts_at,
@@ -38,8 +52,22 @@ fn FixtureRow.fixture(self) -> Fixture {
     round: @round,
     home_id: @home_id,
     away_id: @away_id,
+    state: @state(),
     booking: @booking(),
   }
+}
+
+fn FixtureRow.state(self) -> State {
+  match @status {
+    :scheduled => :scheduled
+    :played => :played(@score())
+  }
+}
+
+fn FixtureRow.score(self) -> Score {
+  (some(home_goals), some(away_goals)) = (@home_goals, @away_goals)
+    else panic("the constraint score_fits_status gives each result its goals")
+  Score { home_goals, away_goals }
 }
 
 fn FixtureRow.booking(self) -> Booking? {

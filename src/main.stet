@@ -11,6 +11,7 @@ import server/http
 import ./access { Role }
 import ./accounts
 import ./database
+import ./results
 import ./bookings
 import ./fixtures
 import ./rosters
@@ -24,6 +25,7 @@ fn add_routes(edit router: http.Router<Text>) {
   rosters.add_routes(edit router)
   fixtures.add_routes(edit router)
   bookings.add_routes(edit router)
+  results.add_routes(edit router)
   router.health("/healthz", () => true)
 }
 

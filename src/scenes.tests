@@ -90,3 +90,16 @@ pub fn book(fixture: Int, field: Int, referee: Person, hour: Int = 10) -> Reply 
 
   secretary().put("/fixtures/{fixture}/booking", body.finish())
 }
+
+pub fn enter_result(by: TestClient, fixture: Int, home: Int, away: Int) -> Reply {
+  body = json.object().put("home_goals", home).put("away_goals", away).finish()
+  by.put("/fixtures/{fixture}/result", body)
+}
+
+// Describes each line of the first season's table, as in "1 Lions 6", which ends with its points.
+pub fn table_lines() -> List<Text> {
+  lines = json.parse(secretary().get("/seasons/1/table").body)
+  lines.root().items().map(line => {
+    "{line.at("position").int()} {line.at("name").text()} {line.at("points").int()}"
+  })
+}

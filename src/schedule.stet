@@ -9,12 +9,19 @@ pub data Booking is Json {
   ends_at: Moment,
 }
 
+pub type Goals = Int where 0 <= it <= 999
+pub data Score is Json { home_goals: Goals, away_goals: Goals }
+
+pub type State = scheduled | played(Score)
+pub State is Json { tag = :member("type") }
+
 pub data Fixture is Json {
   id: FixtureId,
   season_id: SeasonId,
   round: Int,
   home_id: TeamId,
   away_id: TeamId,
+  state: State,
   booking: Booking?,
 }
 

@@ -1,0 +1,29 @@
+// Referees enter results, and everyone reads the table.
+import server/db { Tx }
+import server/http { SignedIn }
+import server/verbs { Verbs }
+import ./access { Caller, FixtureId, SeasonId }
+import ./fixture_rows
+import ./schedule { Fixture, Score }
+import ./seasons
+import ./standings
+import ./teams
+
+pub fn add_routes(edit router: http.Router<Text>) {
+  router.change("PUT /fixtures/:id/result", set_result)
+  router.query("GET /seasons/:id/table", show_table)
+}
+
+// This also corrects a result that has been entered.
+fn set_result(caller: Caller, edit tx: Tx, id: FixtureId, score: Score) -> Fixture {
+  fixture = fixture_rows.find(edit tx, id)
+  rows = access.writable_result(caller, id, fixture.booking?.referee_id)
+  played = Fixture { ..fixture, state: :played(score) }
+  fixture_rows.save(edit tx, rows, fixture, played)
+  played
+}
+
+fn show_table(_: SignedIn<Text>, edit tx: Tx, id: SeasonId) -> List<standings.Line> {
+  season = seasons.find(edit tx, id)
+  standings.of(season, teams.in_season(edit tx, id), fixture_rows.in_season(edit tx, id))
+}

@@ -1,0 +1,45 @@
+import keys
+import server/scenarios
+import ./scenes {
+  add_person, book, draw_season, enter_result, rounds, secretary, table_lines, with_server,
+}
+
+with scenarios
+with Keys, keys.KeyChecks = scenes.fake_keys()
+
+test "only a match's referee or the secretary enters its result" {
+  with_server(() => {
+    captains = draw_season(["Lions", "Owls"])
+    (rex, sue) = (add_person("Rex", "referee"), add_person("Sue", "referee"))
+    expect enter_result(rex.client, 1, 2, 0).status() == 403
+    _ = book(1, scenes.add_field("North"), rex)
+    expect [sue, captains[0]].all(person => enter_result(person.client, 1, 2, 0).status() == 403)
+    expect enter_result(rex.client, 1, -1, 0).status() == 400
+
+    expect enter_result(rex.client, 1, 2, 0).json_at("state")
+      == `{"type":"played","home_goals":2,"away_goals":0}`
+    expect table_lines() == ["1 Lions 3", "2 Owls 0"]
+    expect enter_result(secretary(), 1, 0, 2).status() == 200
+    expect table_lines() == ["1 Owls 3", "2 Lions 0"]
+  })
+}
+
+test "the table goes by points, then goal difference, then goals scored" {
+  with_server(() => {
+    _ = draw_season(["Lions", "Owls", "Pumas", "Rams"])
+    expect rounds()[0] == "1v4 3v2"
+    _ = enter_result(secretary(), 1, 1, 0)
+    _ = enter_result(secretary(), 2, 1, 0)
+    expect table_lines() == ["1 Lions 3", "1 Pumas 3", "3 Owls 0", "3 Rams 0"]
+    _ = enter_result(secretary(), 2, 3, 2)
+    expect table_lines() == ["1 Pumas 3", "2 Lions 3", "3 Owls 0", "4 Rams 0"]
+    _ = enter_result(secretary(), 1, 2, 0)
+    expect table_lines() == ["1 Lions 3", "2 Pumas 3", "3 Owls 0", "4 Rams 0"]
+    _ = enter_result(secretary(), 2, 4, 4)
+    expect table_lines() == ["1 Lions 3", "2 Owls 1", "2 Pumas 1", "4 Rams 0"]
+
+    expect secretary().get("/seasons/1/table").json_at("3")
+      == `{"position":4,"team_id":4,"name":"Rams","played":1,"won":0,"drawn":0,"lost":1,`
+        + `"goals_for":0,"goals_against":2,"points":0}`
+  })
+}
