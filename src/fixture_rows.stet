@@ -5,7 +5,7 @@ import server/db { Page, Tx }
 import ./access { AccountId, FieldId, FixtureId, Fixtures, SeasonId, TeamId }
 import ./schedule { Booking, Fixture, Goals, Score, State }
 
-type Status = scheduled | played
+type Status = scheduled | played | voided | cancelled
 Status is Row
 
 data FixtureRow is Row {
@@ -24,9 +24,11 @@ data FixtureRow is Row {
 }
 
 fn FixtureRow.of(fixture: Fixture) -> FixtureRow {
-  (status, score): (Status, Score?) = match fixture.state {
-    :scheduled => (:scheduled, none)
-    :played(entered) => (:played, entered)
+  status: Status = match fixture.state {
+    :scheduled => :scheduled
+    :played(_) => :played
+    :voided(_) => :voided
+    :cancelled => :cancelled
   }
 
   FixtureRow {
@@ -36,8 +38,8 @@ fn FixtureRow.of(fixture: Fixture) -> FixtureRow {
     home_id: fixture.home_id,
     away_id: fixture.away_id,
     status,
-    home_goals: score?.home_goals,
-    away_goals: score?.away_goals,
+    home_goals: fixture.score()?.home_goals,
+    away_goals: fixture.score()?.away_goals,
     field_id: fixture.booking?.field_id,
     referee_id: fixture.booking?.referee_id,
     starts_at: fixture.booking?.starts_at,
@@ -61,6 +63,8 @@ fn FixtureRow.state(self) -> State {
   match @status {
     :scheduled => :scheduled
     :played => :played(@score())
+    :voided => :voided(@score())
+    :cancelled => :cancelled
   }
 }
 

@@ -12,7 +12,8 @@ pub data Booking is Json {
 pub type Goals = Int where 0 <= it <= 999
 pub data Score is Json { home_goals: Goals, away_goals: Goals }
 
-pub type State = scheduled | played(Score)
+// A voided match keeps its score for the record, but doesn't count in the table.
+pub type State = scheduled | played(Score) | voided(Score) | cancelled
 pub State is Json { tag = :member("type") }
 
 pub data Fixture is Json {
@@ -26,3 +27,33 @@ pub data Fixture is Json {
 }
 
 pub fn Fixture.involves(self, team: TeamId) -> Bool { @home_id == team or @away_id == team }
+
+pub fn Fixture.score(self) -> Score? {
+  match @state {
+    :played(score) | :voided(score) => score
+    :scheduled | :cancelled => none
+  }
+}
+
+// Whether this is the team's match in its round. A cancelled fixture is nobody's.
+pub fn Fixture.occupies(self, team: TeamId) -> Bool { @involves(team) and @state is not :cancelled }
+
+// No team is scheduled against itself, or twice in one round. This calls none of the helpers above,
+// so that a slip in one of them can't hide itself.
+pub spec fn is_sound(fixtures: [Fixture]) -> Bool {
+  every i in 0..fixtures.size {
+    fixtures[i].home_id != fixtures[i].away_id
+      and every j in 0..i { not clash(fixtures[i], fixtures[j]) }
+  }
+}
+
+spec fn clash(a: Fixture, b: Fixture) -> Bool {
+  a.round == b.round
+    and a.state is not :cancelled
+    and b.state is not :cancelled
+    and (is_in(a.home_id, b) or is_in(a.away_id, b))
+}
+
+pub spec fn is_in(team: TeamId, fixture: Fixture) -> Bool {
+  team == fixture.home_id or team == fixture.away_id
+}

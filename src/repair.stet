@@ -1,0 +1,64 @@
+// What a team's departure does to a season's fixtures.
+import json { Json }
+import ./access { TeamId }
+import ./schedule { Fixture, is_in, is_sound }
+import ./seasons { Percent }
+
+pub type Verdict = stand | voided
+pub Verdict is Json
+
+// A team's `matches` are those that it has played or still has to, so its byes aren't among them.
+pub data Ruling is Json { played: Size, matches: Size, results: Verdict }
+
+// A match counts as played even if the other team's departure has since voided it.
+pub fn rule_on(fixtures: [Fixture], team: TeamId, percent_to_stand: Percent) -> Ruling {
+  claim result.played == fixtures.count(f => is_in(team, f) and f.state is :played(_) | :voided(_))
+  claim result.matches == fixtures.count(f => is_in(team, f) and f.state is not :cancelled)
+  claim (result.results is :stand)
+    == (result.played > 0 and 100 * result.played >= percent_to_stand * result.matches)
+
+  // A team that finished its season never has it struck out.
+  claim if result.played == result.matches > 0 { result.results is :stand }
+
+  played = fixtures.count(fixture => fixture.involves(team) and fixture.score() is not none)
+  matches = fixtures.count(fixture => fixture.occupies(team))
+  is_enough = played > 0 and 100 * played >= percent_to_stand * matches
+  Ruling { played, matches, results: if is_enough { :stand } else { :voided } }
+}
+
+// Returns the same fixtures in the same order, as they are once the team has left.
+pub fn withdraw(fixtures: [Fixture], team: TeamId, results: Verdict) -> List<Fixture> {
+  claim result.size == fixtures.size
+  claim if is_sound(fixtures) { is_sound(result) }
+  claim every i in 0..fixtures.size { keeps_the_record(fixtures[i], result[i], team, results) }
+
+  // Nobody is left to turn up against the team.
+  claim every fixture in result {
+    if is_in(team, fixture) { fixture.state is not :scheduled }
+  }
+
+  // Each match that it still had to play is off, and holds no field or referee.
+  claim every i in 0..fixtures.size {
+    if is_in(team, fixtures[i]) and fixtures[i].state is :scheduled {
+      result[i] == Fixture { ..fixtures[i], state: :cancelled, booking: none }
+    }
+  }
+
+  fixtures.map(fixture => match fixture.state {
+    _ if not fixture.involves(team) => fixture
+    :scheduled => Fixture { ..fixture, state: :cancelled, booking: none }
+    :played(score) if results is :voided => Fixture { ..fixture, state: :voided(score) }
+    :played(_) | :voided(_) | :cancelled => fixture
+  })
+}
+
+// Other teams' matches aren't touched. The team's own results all stand, or are all voided with
+// their scores kept. One that's already void stays so.
+spec fn keeps_the_record(before: Fixture, after: Fixture, team: TeamId, results: Verdict) -> Bool {
+  if not is_in(team, before) { return after == before }
+  match before.state {
+    :scheduled => true
+    :played(score) if results is :voided => after == Fixture { ..before, state: :voided(score) }
+    :played(_) | :voided(_) | :cancelled => after == before
+  }
+}

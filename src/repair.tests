@@ -1,0 +1,64 @@
+import ./access { AccountId, FieldId, FixtureId, SeasonId }
+import ./schedule { Booking, Score, State }
+
+const score = Score { home_goals: 2, away_goals: 1 }
+const lions = TeamId(1)
+
+fn booked(round: Int, home: Int, away: Int, state: State) -> Fixture {
+  Fixture {
+    id: FixtureId(100 * round + home),
+    season_id: SeasonId(1),
+    round,
+    home_id: TeamId(home),
+    away_id: TeamId(away),
+    state,
+    booking: Booking {
+      field_id: FieldId(1),
+      referee_id: AccountId(1),
+      starts_at: Moment.epoch(),
+      ends_at: Moment.epoch() + 2h,
+    },
+  }
+}
+
+fn verdict_after(states: [State], percent: Percent) -> Verdict {
+  fixtures = List.filled_by(states.size, i => booked(i + 1, 1, i + 2, states[i]))
+  rule_on(fixtures, lions, percent).results
+}
+
+test "results stand from exactly the season's share" {
+  played = State.played(score)
+  expect verdict_after([played, played, :scheduled, :scheduled], 50) == :stand
+  expect verdict_after([played, played, :scheduled, :scheduled], 51) == :voided
+  expect verdict_after([played, played, :scheduled], 66) == :stand
+  expect verdict_after([played, played, :scheduled], 67) == :voided
+  expect verdict_after([played], 100) == :stand
+}
+
+test "a bye isn't held against a team, and nor is a match that another's departure voided" {
+  expect verdict_after([:played(score), :scheduled, :cancelled], 50) == :stand
+  expect verdict_after([:voided(score), :scheduled], 50) == :stand
+}
+
+test "a team that never played has no results to stand" {
+  expect verdict_after([], 50) == :voided
+  expect verdict_after([:scheduled], 0) == :voided
+}
+
+test "a withdrawal calls off the team's matches, and voids its results if that's the verdict" {
+  before = [
+    booked(1, 2, 1, :played(score)),
+    booked(2, 1, 3, :scheduled),
+    booked(2, 2, 4, :scheduled),
+  ]
+  voided = withdraw(before, lions, :voided)
+  expect voided.map(fixture => fixture.state) == [:voided(score), :cancelled, :scheduled]
+  expect voided.map(fixture => fixture.booking is none) == [false, true, false]
+  expect withdraw(before, lions, :stand)[0] == before[0]
+}
+
+test "a match against a voided team is void, whichever of the two left first" {
+  (before, owls) = ([booked(1, 1, 2, :played(score))], TeamId(2))
+  expect withdraw(withdraw(before, lions, :stand), owls, :voided)[0].state == :voided(score)
+  expect withdraw(withdraw(before, owls, :voided), lions, :stand)[0].state == :voided(score)
+}
