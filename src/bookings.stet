@@ -9,6 +9,7 @@ import server/verbs { Verbs }
 import ./access { AccountId, FieldId, FixtureId, Secretary }
 import ./accounts
 import ./fixture_rows
+import ./fixtures
 import ./names { Name }
 import ./schedule { Booking, Fixture }
 
@@ -38,6 +39,7 @@ fn list_fields(_: SignedIn<Text>, paging: owned.Wanted<100>) -> Page<Field> {
 
 fn set_booking(secretary: Secretary, edit tx: Tx, id: FixtureId, booking: Booking) -> Fixture {
   fixture = fixture_rows.find(edit tx, id)
+  fixtures.check_is_not_off(fixture)
   error.check(booking.starts_at < booking.ends_at, "A booking has to end after it starts.")
   is_field = tx.find<Field>(access.fields(), booking.field_id) is not none
   error.check(is_field, "There's no such field.", code: "not_a_field")

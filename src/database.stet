@@ -1,5 +1,6 @@
 // The tables, and the rules that the database keeps whichever route writes to it.
 import server/db
+import server/db_rules
 import server/idempotency_sql
 
 pub type Migrations {}
@@ -110,6 +111,46 @@ pub Migrations is db.Schema {
           add constraint score_fits_status check (
             status = 'scheduled' and num_nulls(home_goals, away_goals) = 2
             or status = 'played' and num_nulls(home_goals, away_goals) = 0)
+        """,
+    ),
+    db.step(
+      "add_withdrawals",
+      """
+        alter table team
+          add status text not null default 'active',
+          add results text check (results in ('stand', 'voided')),
+          add constraint leaver_has_a_verdict check ((status = 'active') = (results is null));
+        alter table fixture
+          drop constraint score_fits_status,
+          add constraint score_fits_status check (
+            status in ('scheduled', 'cancelled') and num_nulls(home_goals, away_goals) = 2
+            or status in ('played', 'voided') and num_nulls(home_goals, away_goals) = 0),
+          add constraint cancelled_holds_nothing check (status <> 'cancelled' or field_id is null)
+        """,
+    ),
+    db_rules.always(
+      "once_in_a_round",
+      "fixture",
+      """
+        status = 'cancelled' or not exists (
+          select 1 from fixture other
+          where other.season_id = fixture.season_id and other.round = fixture.round
+            and other.id <> fixture.id and other.status <> 'cancelled'
+            and (other.home_id in (fixture.home_id, fixture.away_id)
+              or other.away_id in (fixture.home_id, fixture.away_id)))
+        """,
+    ),
+    db_rules.always(
+      "fixture_follows_departures",
+      "fixture",
+      """
+        exists (
+          select 1 from team home, team away
+          where home.id = fixture.home_id and away.id = fixture.away_id and case fixture.status
+            when 'scheduled' then home.status = 'active' and away.status = 'active'
+            when 'cancelled' then home.status <> 'active' or away.status <> 'active'
+            else (fixture.status = 'voided') = coalesce('voided' in (home.results, away.results), false)
+          end)
         """,
     ),
   ]

@@ -17,12 +17,22 @@ pub fn add_routes(edit router: http.Router<Text>) {
   router.query("GET /seasons/:id/rounds", list_rounds)
 }
 
+pub fn check_is_not_off(fixture: Fixture) {
+  match fixture.state {
+    :scheduled | :played(_) => {}
+    :voided(_) => fail error.conflict("That match's result was voided.", code: "voided")
+    :cancelled => fail error.conflict("That match was called off.", code: "cancelled")
+  }
+}
+
 // Byes aren't stored. A team has one whenever it has no match, so it can never have both.
 data Round is Json { round: Int, fixtures: List<Fixture>, byes: List<TeamId> }
 
 fn by_round(entered: [Team], fixtures: [Fixture]) -> List<Round> {
   fixtures.chunks_by(fixture => fixture.round).map(chunk => {
-    idle = entered.filter(team => not chunk.any(fixture => fixture.involves(team.id)))
+    idle = entered.filter(
+      team => team.is_active() and not chunk.any(fixture => fixture.occupies(team.id))
+    )
     Round { round: chunk[0].round, fixtures: copy chunk, byes: idle.map(team => team.id) }
   })
 }
@@ -42,7 +52,7 @@ fn draw_rounds(
   new: NewDraw,
 ) -> Created<List<Round>> {
   seasons.check_is_not_drawn(edit tx, seasons.find(edit tx, id).id)
-  entered = teams.in_season(edit tx, id)
+  entered = teams.in_season(edit tx, id).filter(team => team.is_active())
   if entered.size < 2 {
     fail error.conflict("A draw needs two teams.", code: "too_few_teams")
   }

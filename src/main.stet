@@ -11,6 +11,7 @@ import server/http
 import ./access { Role }
 import ./accounts
 import ./database
+import ./departures
 import ./results
 import ./bookings
 import ./fixtures
@@ -26,6 +27,7 @@ fn add_routes(edit router: http.Router<Text>) {
   fixtures.add_routes(edit router)
   bookings.add_routes(edit router)
   results.add_routes(edit router)
+  departures.add_routes(edit router)
   router.health("/healthz", () => true)
 }
 

@@ -1,11 +1,13 @@
 // What a team's departure does to a season's fixtures.
 import json { Json }
+import sql { Row }
 import ./access { TeamId }
 import ./schedule { Fixture, is_in, is_sound }
 import ./seasons { Percent }
 
 pub type Verdict = stand | voided
 pub Verdict is Json
+pub Verdict is Row
 
 // A team's `matches` are those that it has played or still has to, so its byes aren't among them.
 pub data Ruling is Json { played: Size, matches: Size, results: Verdict }

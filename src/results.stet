@@ -4,6 +4,7 @@ import server/http { SignedIn }
 import server/verbs { Verbs }
 import ./access { Caller, FixtureId, SeasonId }
 import ./fixture_rows
+import ./fixtures
 import ./schedule { Fixture, Score }
 import ./seasons
 import ./standings
@@ -18,6 +19,7 @@ pub fn add_routes(edit router: http.Router<Text>) {
 fn set_result(caller: Caller, edit tx: Tx, id: FixtureId, score: Score) -> Fixture {
   fixture = fixture_rows.find(edit tx, id)
   rows = access.writable_result(caller, id, fixture.booking?.referee_id)
+  fixtures.check_is_not_off(fixture)
   played = Fixture { ..fixture, state: :played(score) }
   fixture_rows.save(edit tx, rows, fixture, played)
   played

@@ -39,7 +39,7 @@ test "the table goes by points, then goal difference, then goals scored" {
     expect table_lines() == ["1 Lions 3", "2 Owls 1", "2 Pumas 1", "4 Rams 0"]
 
     expect secretary().get("/seasons/1/table").json_at("3")
-      == `{"position":4,"team_id":4,"name":"Rams","played":1,"won":0,"drawn":0,"lost":1,`
-        + `"goals_for":0,"goals_against":2,"points":0}`
+      == `{"position":4,"team_id":4,"name":"Rams","status":"active","played":1,"won":0,`
+        + `"drawn":0,"lost":1,"goals_for":0,"goals_against":2,"points":0}`
   })
 }

@@ -28,7 +28,9 @@ fn list_players(_: SignedIn<Text>, edit tx: Tx, id: TeamId) -> List<Player> {
 
 fn writable_roster(caller: Caller, edit tx: Tx, id: TeamId) -> sql.Writable<Players, sql.Everyone> {
   team = teams.find(edit tx, id)
-  access.writable_roster(caller, team.id, team.captain_id)
+  roster = access.writable_roster(caller, team.id, team.captain_id)
+  team.check_is_active()
+  roster
 }
 
 fn check_shirt_is_free(edit tx: Tx, team: TeamId, shirt: Shirt) {

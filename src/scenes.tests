@@ -60,12 +60,13 @@ pub fn draw_season(team_names: [Str]) -> List<Person> {
   captains
 }
 
-// Describes each round of the first season, as in "1v4 3v2 bye:5".
+// Describes each round of the first season, as in "1v4 3v2 bye:5", without what's cancelled.
 pub fn rounds() -> List<Text> {
   var lines = List<Text>()
   for round in json.parse(secretary().get("/seasons/1/rounds").body).root().items() {
     var words = List<Text>()
     for fixture in round.at("fixtures").items() {
+      if fixture.at("state").at("type").text() == "cancelled" { continue }
       words.push("{fixture.at("home_id").int()}v{fixture.at("away_id").int()}")
     }
 
@@ -100,6 +101,9 @@ pub fn enter_result(by: TestClient, fixture: Int, home: Int, away: Int) -> Reply
 pub fn table_lines() -> List<Text> {
   lines = json.parse(secretary().get("/seasons/1/table").body)
   lines.root().items().map(line => {
-    "{line.at("position").int()} {line.at("name").text()} {line.at("points").int()}"
+    position = line.at("position").opt_int().map(number => "{number}") else "-"
+    "{position} {line.at("name").text()} {line.at("points").int()}"
   })
 }
+
+pub fn withdraw(team: Int) -> Reply { secretary().post("/teams/{team}/withdrawal", "") }

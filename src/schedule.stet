@@ -35,6 +35,10 @@ pub fn Fixture.score(self) -> Score? {
   }
 }
 
+pub fn Fixture.awaits_result(self, now: Moment) -> Bool {
+  @state is :scheduled and @booking is some(booking) and booking.starts_at <= now
+}
+
 // Whether this is the team's match in its round. A cancelled fixture is nobody's.
 pub fn Fixture.occupies(self, team: TeamId) -> Bool { @involves(team) and @state is not :cancelled }
 

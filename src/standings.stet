@@ -6,9 +6,10 @@ import ./seasons { Season }
 import ./teams { Team }
 
 pub data Line is Json {
-  position: Int,
+  position: Int? = none,  // A team that has left has none.
   team_id: TeamId,
   name: Text,
+  status: teams.Status,
   played: Int = 0,
   won: Int = 0,
   drawn: Int = 0,
@@ -18,17 +19,25 @@ pub data Line is Json {
   points: Int = 0,
 }
 
-// Teams that are level on points, goal difference and goals scored share a position.
+// Teams that are level on points, goal difference and goals scored share a position. A team that
+// has left is listed last if its results stand, and otherwise not at all.
 pub fn of(season: Season, entered: [Team], fixtures: [Fixture]) -> List<Line> {
-  lines = entered.map(team => tally(season, team, fixtures)).sorted_by(line => line.rank())
-  lines.map(line => Line { ..line, position: 1 + lines.count(other => other.rank() < line.rank()) })
+  listed = entered.filter(team => team.results is not some(:voided))
+  lines = listed.map(team => tally(season, team, fixtures)).sorted_by(line => line.rank())
+  active = lines.filter(line => line.status is :active)
+  ranked = active.map(line => Line {
+    ..line,
+    position: 1 + active.count(other => other.rank() < line.rank()),
+  })
+
+  ranked + lines.filter(line => line.status is not :active)
 }
 
 // A lower rank is a better one.
 fn Line.rank(self) -> (Int, Int, Int) { (-@points, @goals_against - @goals_for, -@goals_for) }
 
 fn tally(season: Season, team: Team, fixtures: [Fixture]) -> Line {
-  var line = Line { position: 0, team_id: team.id, name: team.name }
+  var line = Line { team_id: team.id, name: team.name, status: team.status }
   for fixture in fixtures {
     :played(score) = fixture.state else continue
     if fixture.home_id == team.id {

@@ -9,6 +9,7 @@ import server/verbs { Verbs }
 import ./access { AccountId, SeasonId, Secretary, TeamId }
 import ./accounts
 import ./names { Name }
+import ./repair { Verdict }
 import ./seasons
 
 pub fn add_routes(edit router: http.Router<Text>) {
@@ -20,7 +21,26 @@ pub fn add_routes(edit router: http.Router<Text>) {
 // A departure works on a whole season at once, so a season's size needs a limit.
 pub const max_teams = 64
 
-pub data Team is Json, Row { id: TeamId, season_id: SeasonId, name: Text, captain_id: AccountId }
+pub type Status = active | withdrawn
+pub Status is Json
+pub Status is Row
+
+pub data Team is Json, Row {
+  id: TeamId,
+  season_id: SeasonId,
+  name: Text,
+  captain_id: AccountId,
+  status: Status = :active,
+  results: Verdict? = none,  // A team has this once it has left.
+}
+
+pub fn Team.is_active(self) -> Bool { @status is :active }
+
+pub fn Team.check_is_active(self) {
+  if not @is_active() {
+    fail error.conflict("That team has left the league.", code: "team_has_left")
+  }
+}
 
 pub fn find(edit tx: Tx, id: TeamId) -> Team { error.found(tx.find<Team>(access.teams(), id)) }
 
