@@ -169,3 +169,11 @@ pub Fields is row_ids.Table {
 
 pub fn fields() -> sql.Rows<Fields> { Fields.rows().read_only() }
 pub fn writable_fields(_: Secretary) -> sql.Writable<Fields, sql.Everyone> { Fields.rows() }
+
+// ## Notices
+
+pub type Notices {}
+Notices is tables.Shared { name = "notice" }
+
+pub fn notices() -> sql.Rows<Notices> { Notices.rows().read_only() }
+pub fn writable_notices(_: Secretary) -> sql.Writable<Notices, sql.Everyone> { Notices.rows() }

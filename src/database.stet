@@ -153,5 +153,17 @@ pub Migrations is db.Schema {
           end)
         """,
     ),
+    db.step(
+      "create_notice",
+      """
+        create table notice (
+          id bigserial primary key,
+          team_id bigint not null references team,
+          departed_team_id bigint not null references team,
+          recorded_at timestamptz not null default now(),
+          changes jsonb not null,
+          unique (team_id, departed_team_id))
+        """,
+    ),
   ]
 }

@@ -6,8 +6,10 @@ import server/db { Tx }
 import server/http
 import server/verbs { Verbs }
 import ./access { FixtureId, Secretary, TeamId }
+import ./changes { TeamChanges }
 import ./fixture_rows
 import ./league { League }
+import ./notices
 import ./repair { Ruling }
 import ./schedule { Booking }
 import ./seasons
@@ -20,14 +22,21 @@ pub fn add_routes(edit router: http.Router<Text>) {
 
 data Release is Json { fixture_id: FixtureId, round: Int, booking: Booking }
 
-data Report is Json { ruling: Ruling, standings: List<standings.Line>, released: List<Release> }
+data Report is Json {
+  ruling: Ruling,
+  standings: List<standings.Line>,
+  teams: List<TeamChanges>,
+  released: List<Release>,
+}
 
 fn record_withdrawal(secretary: Secretary, edit tx: Tx, id: TeamId) -> Report {
   before = load_for_leaving(edit tx, teams.find(edit tx, id))
   var after = copy before
   ruling = after.withdraw(id)
   save(secretary, edit tx, before, after)
-  Report { ruling, standings: after.standings(), released: releases(before, after) }
+  told = changes.between(before, after)
+  notices.send(secretary, edit tx, id, told)
+  Report { ruling, standings: after.standings(), teams: told, released: releases(before, after) }
 }
 
 fn load_for_leaving(edit tx: Tx, team: Team) -> League {

@@ -111,3 +111,40 @@ test "a result that races a withdrawal either counts toward it or is refused" {
     expect table_lines()[0] == if replies[1].status() == 200 { "1 Pumas 6" } else { "1 Pumas 3" }
   })
 }
+
+test "each team is told what a withdrawal changed for it, and can read that again later" {
+  with_server(() => {
+    captains = play_first_round()
+    _ = book(4, add_field("North"), add_person("Rex", "referee"))
+    report = withdraw(rams)
+    expect scenes.change_types(report) == [
+      "Lions: result_voided standing_changed",
+      "Owls: bye",  // They were third before, and still are.
+      "Pumas: bye standing_changed",
+      "Rams: withdrew result_voided fixture_cancelled fixture_cancelled standing_changed",
+    ]
+    expect report.json_at("teams.0.changes")
+      == `[{"type":"result_voided","fixture_id":1,"round":1,"opponent_id":4},`
+        + `{"type":"standing_changed","from":{"position":1,"played":1,"points":3},`
+        + `"to":{"position":2,"played":0,"points":0}}]`
+    expect report.json_at("teams.1.changes.0")
+      == `{"type":"bye","fixture_id":6,"round":3,"opponent_id":4}`
+    expect report.int_at("teams.2.changes.0.released.field_id") == 1
+
+    scenarios.power_loss()
+    start([])
+    kept = captains[2].client.get("/teams/{pumas}/changes")
+    expect kept.int_at("size") == 1 and kept.int_at("0.departed_team_id") == rams
+    expect kept.json_at("0.changes") == report.json_at("teams.2.changes")
+  })
+}
+
+test "a retry gets the first report, even if a reply is lost" {
+  with_server(() => {
+    _ = play_first_round()
+    client = secretary().with_header("idempotency-key", "k")
+    _ = simulate(only: [:lost_reply], () => client.post("/teams/{rams}/withdrawal", ""))
+    expect client.post("/teams/{rams}/withdrawal", "").text_at("ruling.results") == "voided"
+    expect secretary().get("/teams/{lions}/changes").int_at("size") == 1
+  })
+}

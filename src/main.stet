@@ -11,6 +11,7 @@ import server/http
 import ./access { Role }
 import ./accounts
 import ./database
+import ./notices
 import ./departures
 import ./results
 import ./bookings
@@ -28,6 +29,7 @@ fn add_routes(edit router: http.Router<Text>) {
   bookings.add_routes(edit router)
   results.add_routes(edit router)
   departures.add_routes(edit router)
+  notices.add_routes(edit router)
   router.health("/healthz", () => true)
 }
 

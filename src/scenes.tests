@@ -107,3 +107,12 @@ pub fn table_lines() -> List<Text> {
 }
 
 pub fn withdraw(team: Int) -> Reply { secretary().post("/teams/{team}/withdrawal", "") }
+
+// Describes each team's changes in a departure's report, as in "Owls: bye standing_changed".
+pub fn change_types(report: Reply) -> List<Text> {
+  parsed = json.parse(report.body)
+  parsed.at("teams").items().map(team => {
+    types = team.at("changes").items().map(change => " {change.at("type").text()}")
+    "{team.at("name").text()}:{types.join("")}"
+  })
+}

@@ -28,6 +28,12 @@ pub data Fixture is Json {
 
 pub fn Fixture.involves(self, team: TeamId) -> Bool { @home_id == team or @away_id == team }
 
+pub fn Fixture.opponent_of(self, team: TeamId) -> TeamId {
+  require @involves(team)
+
+  if @home_id == team { @away_id } else { @home_id }
+}
+
 pub fn Fixture.score(self) -> Score? {
   match @state {
     :played(score) | :voided(score) => score
