@@ -64,3 +64,39 @@ spec fn keeps_the_record(before: Fixture, after: Fixture, team: TeamId, results:
     :played(_) | :voided(_) | :cancelled => after == before
   }
 }
+
+// Gives the host each of the joiner's remaining matches that it's free to play, along with its
+// field and referee. What the joiner still has after this is surplus.
+pub fn hand_over(fixtures: [Fixture], joiner: TeamId, host: TeamId) -> List<Fixture> {
+  claim result.size == fixtures.size
+  claim if is_sound(fixtures) { is_sound(result) }
+  claim every i in 0..fixtures.size {
+    if can_take_over(fixtures, fixtures[i], joiner, host) {
+      is_taken_over(fixtures[i], result[i], joiner, host)
+    } else {
+      result[i] == fixtures[i]
+    }
+  }
+
+  hosts = fixtures.filter(fixture => fixture.occupies(host))
+  fixtures.map(fixture => {
+    is_open = fixture.state is :scheduled and fixture.involves(joiner)
+    if not is_open or hosts.any(own => own.round == fixture.round) { return fixture }
+    if fixture.home_id == joiner {
+      Fixture { ..fixture, home_id: host }
+    } else {
+      Fixture { ..fixture, away_id: host }
+    }
+  })
+}
+
+spec fn can_take_over(fixtures: [Fixture], fixture: Fixture, joiner: TeamId, host: TeamId) -> Bool {
+  fixture.state is :scheduled and is_in(joiner, fixture) and every other in fixtures {
+    if other.round == fixture.round and is_in(host, other) { other.state is :cancelled }
+  }
+}
+
+spec fn is_taken_over(before: Fixture, after: Fixture, joiner: TeamId, host: TeamId) -> Bool {
+  (before.home_id == joiner and after == Fixture { ..before, home_id: host })
+    or (before.away_id == joiner and after == Fixture { ..before, away_id: host })
+}

@@ -62,3 +62,21 @@ test "a match against a voided team is void, whichever of the two left first" {
   expect withdraw(withdraw(before, lions, :stand), owls, :voided)[0].state == :voided(score)
   expect withdraw(withdraw(before, owls, :voided), lions, :stand)[0].state == :voided(score)
 }
+
+test "a merged side takes over a match only in a round that it has free" {
+  owls = TeamId(2)
+  before = [
+    booked(1, 2, 1, :scheduled),  // It can't play itself.
+    booked(2, 2, 3, :scheduled),  // It has its own match to play,
+    booked(2, 1, 4, :scheduled),
+    booked(3, 2, 4, :scheduled),  // or has played one, though that's void.
+    booked(3, 1, 5, :voided(score)),
+    booked(4, 5, 2, :scheduled),  // Its own match is off.
+    booked(4, 1, 6, :cancelled),
+    booked(5, 2, 6, :played(score)),  // A result isn't handed on.
+  ]
+
+  var expected = copy before
+  expected[5].away_id = lions
+  expect hand_over(before, owls, lions) == expected[..]
+}
