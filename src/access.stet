@@ -107,6 +107,8 @@ pub Players is row_ids.Table {
 
 pub fn players() -> sql.Rows<Players> { Players.rows().read_only() }
 
+pub fn writable_players(_: Secretary) -> sql.Writable<Players, sql.Everyone> { Players.rows() }
+
 pub fn writable_roster(
   caller: Caller,
   team: TeamId,

@@ -165,5 +165,19 @@ pub Migrations is db.Schema {
           unique (team_id, departed_team_id))
         """,
     ),
+    // A merger saves its players one at a time, so their numbers are only unique at the commit.
+    db.step(
+      "add_mergers",
+      """
+        alter table team
+          add merged_into_id bigint,
+          add foreign key (season_id, merged_into_id) references team (season_id, id),
+          add check (status in ('active', 'withdrawn', 'merged')),
+          add check ((status = 'merged') = (merged_into_id is not null) and merged_into_id <> id);
+        alter table player
+          drop constraint shirt_is_unique,
+          add constraint shirt_is_unique unique (team_id, shirt) deferrable initially deferred
+        """,
+    ),
   ]
 }

@@ -9,15 +9,19 @@ import ./access { FixtureId, Secretary, TeamId }
 import ./changes { TeamChanges }
 import ./fixture_rows
 import ./league { League }
+import ./names { Name }
 import ./notices
 import ./repair { Ruling }
+import ./rosters
 import ./schedule { Booking }
 import ./seasons
+import ./shirts
 import ./standings
 import ./teams { Team }
 
 pub fn add_routes(edit router: http.Router<Text>) {
   router.change("POST /teams/:id/withdrawal", record_withdrawal)
+  router.change("POST /teams/:id/merger", record_merger)
 }
 
 data Release is Json { fixture_id: FixtureId, round: Int, booking: Booking }
@@ -33,9 +37,46 @@ fn record_withdrawal(secretary: Secretary, edit tx: Tx, id: TeamId) -> Report {
   before = load_for_leaving(edit tx, teams.find(edit tx, id))
   var after = copy before
   ruling = after.withdraw(id)
+  conclude(secretary, edit tx, id, ruling, before, after)
+}
+
+data Merger is Json { into_team_id: TeamId, name: Name? = none }
+
+fn record_merger(secretary: Secretary, edit tx: Tx, id: TeamId, merger: Merger) -> Report {
+  var before = load_for_leaving(edit tx, teams.find(edit tx, id))
+  host = before.teams.first_where(team => team.id == merger.into_team_id and team.id != id)
+    else fail error.bad_request("A team can only join another in its season.", code: "not_a_host")
+  host.check_is_active()
+
+  before.players = rosters.by_seniority(edit tx, [id, merger.into_team_id])
+  if before.players.size > shirts.highest_shirt {
+    fail error.conflict(
+      "The two teams have more players than there are numbers.",
+      code: "too_many_players",
+    )
+  }
+
+  var after = copy before
+  ruling = after.merge(id, merger.into_team_id)
+  if merger.name is some(name) {
+    teams.check_name_is_free(before.teams.filter(team => team.id != merger.into_team_id), name)
+    after.rename(merger.into_team_id, name)
+  }
+
+  conclude(secretary, edit tx, id, ruling, before, after)
+}
+
+fn conclude(
+  secretary: Secretary,
+  edit tx: Tx,
+  leaver: TeamId,
+  ruling: Ruling,
+  before: League,
+  after: League,
+) -> Report {
   save(secretary, edit tx, before, after)
   told = changes.between(before, after)
-  notices.send(secretary, edit tx, id, told)
+  notices.send(secretary, edit tx, leaver, told)
   Report { ruling, standings: after.standings(), teams: told, released: releases(before, after) }
 }
 
@@ -61,14 +102,15 @@ fn load_for_leaving(edit tx: Tx, team: Team) -> League {
 }
 
 fn save(secretary: Secretary, edit tx: Tx, before: League, after: League) {
-  for i, team in before.teams {
-    tx.save(access.writable_teams(secretary), team, after.teams[i])
-  }
+  for i, team in before.teams { teams.save(secretary, edit tx, team, after.teams[i]) }
 
   fixtures = access.writable_fixtures(secretary)
   for i, fixture in before.fixtures {
     fixture_rows.save(edit tx, fixtures, fixture, after.fixtures[i])
   }
+
+  players = access.writable_players(secretary)
+  for i, player in before.players { tx.save(players, player, after.players[i]) }
 }
 
 fn releases(before: League, after: League) -> List<Release> {

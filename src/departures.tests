@@ -1,9 +1,10 @@
 import keys
 import tasks
 import server/scenarios { day, kill, start, wait }
+import server/test_db
 import ./scenes {
-  Person, add_field, add_person, add_season, book, draw_season, enter_result, enter_team, register,
-  rounds, secretary, table_lines, with_server, withdraw,
+  Person, add_field, add_person, add_season, book, draw_season, enter_result, enter_team, merge,
+  register, roster, rounds, secretary, table_lines, with_server, withdraw,
 }
 
 with scenarios
@@ -146,5 +147,117 @@ test "a retry gets the first report, even if a reply is lost" {
     _ = simulate(only: [:lost_reply], () => client.post("/teams/{rams}/withdrawal", ""))
     expect client.post("/teams/{rams}/withdrawal", "").text_at("ruling.results") == "voided"
     expect secretary().get("/teams/{lions}/changes").int_at("size") == 1
+  })
+}
+
+// ## Mergers
+
+test "the longer-registered player keeps a contested number, whichever team they came from" {
+  with_server(() => {
+    captains = play_first_round()
+    (host, joiner) = (captains[0].client, captains[1].client)
+    _ = register(host, lions, "Kim", 9)
+    _ = register(joiner, owls, "Lee", 9)
+    _ = register(joiner, owls, "Max", 7)
+    ned = register(host, lions, "Ned", 7).int_at("id")
+    _ = register(joiner, owls, "Oz", 1)
+    _ = register(host, lions, "Pat", 5)
+    _ = secretary().post(
+      "/teams/{owls}/players",
+      `{"name":"Quin","shirt":5,"registered_at":"2015-09-01T00:00:00Z"}`,
+    )
+
+    report = merge(owls, lions)
+    expect roster(lions) == ["1 Oz", "2 Lee", "3 Ned", "4 Pat", "5 Quin", "7 Max", "9 Kim"]
+    expect roster(owls) == []
+    expect report.contains("\{\"type\":\"shirt_changed\",\"player_id\":{ned},\"from\":7,\"to\":3\}")
+    expect register(joiner, lions, "Ray", 20).status() == 403
+    expect register(host, lions, "Ray", 20).status() == 201
+  })
+}
+
+test "one team folds, and two others merge" {
+  with_server(() => {
+    captains = draw_season(["Lions", "Owls", "Pumas", "Rams", "Seals", "Toads"])
+    expect rounds() == ["1v6 5v2 4v3", "2v1 3v5 6v4", "1v3 2v6 5v4", "4v1 3v2 6v5", "1v5 2v4 3v6"]
+    for fixture in 1..=6 { _ = enter_result(secretary(), fixture, 1, 0) }
+    _ = register(captains[3].client, rams, "Kim", 9)
+    (north, rex) = (add_field("North"), add_person("Rex", "referee"))
+    _ = book(10, north, rex, hour: 10)
+    _ = book(14, north, rex, hour: 12)
+
+    expect withdraw(6).text_at("ruling.results") == "voided"
+    report = merge(rams, pumas, name: "Pumas & Rams")
+    expect report.json_at("ruling") == `{"played":2,"matches":5,"results":"voided"}`
+
+    // The Pumas had a bye in the last round, so they take over that match and its booking.
+    expect rounds()[2..] == ["1v3 bye:2 bye:5", "3v2 bye:1 bye:5", "1v5 2v3"]
+    expect report.int_at("released.size") == 1 and report.int_at("released.0.fixture_id") == 10
+    expect rex.client.get("/bookings").int_at("items.0.away_id") == pumas
+    expect table_lines() == ["1 Pumas & Rams 3", "2 Owls 3", "2 Seals 3", "4 Lions 0"]
+    expect scenes.change_types(report) == [
+      "Lions: bye standing_changed",
+      "Owls: opponent_changed",
+      "Pumas & Rams: renamed joined_by result_voided fixture_taken_over player_moved standing_changed",
+      "Rams: merged_into result_voided fixture_cancelled fixture_cancelled fixture_handed_over"
+        + " player_moved standing_changed",
+      "Seals: bye",
+      "Toads:",
+    ]
+  })
+}
+
+test "the two teams' own match becomes a bye" {
+  with_server(() => {
+    _ = play_first_round()
+    expect scenes.change_types(merge(owls, lions))[0] == "Lions: joined_by bye"
+    expect rounds()[1..] == ["4v3 bye:1", "1v3 bye:4"]
+  })
+}
+
+test "a merger that's refused changes nothing" {
+  with_server(() => {
+    captains = play_first_round()
+    stranger = enter_team(add_season("Fall"), "Seals", captains[0]).int_at("id")
+    _ = withdraw(rams)
+    for shirt in 1..=50 {
+      for team in [lions, owls] { _ = register(secretary(), team, "Player", shirt) }
+    }
+
+    before = server_rows()
+    expect [lions, stranger, 99].all(host => merge(lions, host).text_at("code") == "not_a_host")
+    expect merge(lions, rams).text_at("code") == "team_has_left"
+    expect merge(rams, lions).text_at("code") == "team_has_left"
+    expect merge(lions, pumas, name: "owls").text_at("code") == "name_taken"
+    expect merge(lions, owls).text_at("code") == "too_many_players"
+    expect captains[0].client.post("/teams/{lions}/merger", `{"into_team_id":3}`).status() == 403
+    expect server_rows() == before
+
+    _ = secretary().delete("/players/1")
+    expect merge(lions, owls).status() == 200 and roster(owls).size == 99
+  })
+}
+
+fn server_rows() -> List<List<Text?>> {
+  test_db.rows("select * from team order by id")
+    + test_db.rows("select * from fixture order by id")
+    + test_db.rows("select * from player order by id")
+    + test_db.rows("select * from notice order by id")
+}
+
+test "when two teams join each other at once, one of them carries on with every player" {
+  with_server(() => {
+    captains = play_first_round()
+    _ = register(captains[0].client, lions, "Kim", 9)
+    statuses = simulate(only: [], () => tasks.map_index(3, i => match i {
+      0 => merge(owls, lions).status()
+      1 => merge(lions, owls).status()
+      else => register(captains[1].client, owls, "Lee", 9).status()
+    }))
+
+    expect statuses[..2].sorted() == [200, 409] and statuses[2] is 201 | 409
+    (host, joiner) = if statuses[0] == 200 { (lions, owls) } else { (owls, lions) }
+    expect roster(joiner) == []
+    expect roster(host).join(", ") == if statuses[2] == 201 { "1 Lee, 9 Kim" } else { "9 Kim" }
   })
 }

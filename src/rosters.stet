@@ -18,7 +18,13 @@ pub fn add_routes(edit router: http.Router<Text>) {
   router.change("DELETE /players/:id", remove_player)
 }
 
-pub fn of_team(edit tx: Tx, id: TeamId) -> List<Player> {
+pub fn by_seniority(edit tx: Tx, team_ids: [TeamId]) -> List<Player> {
+  tx.all<Player>(
+    "select * from {access.players()} where team_id = any({team_ids}) order by registered_at, id"
+  )
+}
+
+fn of_team(edit tx: Tx, id: TeamId) -> List<Player> {
   tx.all<Player>("select * from {access.players()} where team_id = {id} order by shirt")
 }
 

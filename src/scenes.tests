@@ -116,3 +116,15 @@ pub fn change_types(report: Reply) -> List<Text> {
     "{team.at("name").text()}:{types.join("")}"
   })
 }
+
+pub fn merge(joiner: Int, host: Int, name: Str? = none) -> Reply {
+  var body = json.object().put("into_team_id", host)
+  if name is some(text) { body = body.put("name", text) }
+  secretary().post("/teams/{joiner}/merger", body.finish())
+}
+
+// Describes each of a team's players, as in "9 Kim".
+pub fn roster(team: Int) -> List<Text> {
+  players = json.parse(secretary().get("/teams/{team}/players").body)
+  players.root().items().map(player => "{player.at("shirt").int()} {player.at("name").text()}")
+}

@@ -21,7 +21,7 @@ pub fn add_routes(edit router: http.Router<Text>) {
 // A departure works on a whole season at once, so a season's size needs a limit.
 pub const max_teams = 64
 
-pub type Status = active | withdrawn
+pub type Status = active | withdrawn | merged
 pub Status is Json
 pub Status is Row
 
@@ -32,6 +32,7 @@ pub data Team is Json, Row {
   captain_id: AccountId,
   status: Status = :active,
   results: Verdict? = none,  // A team has this once it has left.
+  merged_into_id: TeamId? = none,
 }
 
 pub fn Team.is_active(self) -> Bool { @status is :active }
@@ -47,6 +48,14 @@ pub fn find(edit tx: Tx, id: TeamId) -> Team { error.found(tx.find<Team>(access.
 // Returns them in the order in which they were entered.
 pub fn in_season(edit tx: Tx, id: SeasonId) -> List<Team> {
   tx.all<Team>("select * from {access.teams()} where season_id = {id} order by id")
+}
+
+pub fn save(secretary: Secretary, edit tx: Tx, before: Team, after: Team) {
+  rows = access.writable_teams(secretary)
+  tx.save(rows, before, after)
+  if after.name != before.name {
+    tx.must_change("update {rows} set name_key = {names.key(after.name)} where id = {after.id}")
+  }
 }
 
 data NewTeam is Json { name: Name, captain_id: AccountId }
@@ -88,6 +97,6 @@ fn replace_captain(secretary: Secretary, edit tx: Tx, id: TeamId, new: NewCaptai
   team = find(edit tx, id)
   check_is_captain(secretary, edit tx, new.captain_id)
   changed = Team { ..copy team, captain_id: new.captain_id }
-  tx.save(access.writable_teams(secretary), team, changed)
+  save(secretary, edit tx, team, changed)
   changed
 }
