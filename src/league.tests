@@ -1,0 +1,179 @@
+// Plays generated seasons, and checks the league's rules after each departure. The checks use only
+// the fields of what they're given, and none of the code's helpers.
+import ./access { AccountId, FieldId, FixtureId, SeasonId }
+import ./changes { Change }
+import ./draw
+import ./schedule { Booking, Score }
+import ./seasons { Percent }
+
+type TeamCount = Int where 2 <= it <= 7
+type Small = Int where 0 <= it <= 3
+type Pick = Int where 0 <= it <= 99
+
+type Step = play(Pick, Small, Small) | play_round(Small) | withdraw(Pick) | merge(Pick, Pick)
+
+fn new_league(team_count: TeamCount, legs: draw.Legs, percent_to_stand: Percent) -> League {
+  season_id = SeasonId(1)
+  pairings = draw.round_robin(team_count, legs)
+  booking = Booking {
+    field_id: FieldId(1),
+    referee_id: AccountId(1),
+    starts_at: Moment.epoch(),
+    ends_at: Moment.epoch() + 2h,
+  }
+
+  League {
+    season: Season {
+      id: season_id,
+      name: "Spring",
+      percent_to_stand,
+      win_points: 5,
+      draw_points: 2,
+    },
+    teams: List.filled_by(team_count, i => Team {
+      id: TeamId(i),
+      season_id,
+      name: "Team {i}",
+      captain_id: AccountId(1),
+    }),
+    fixtures: List.filled_by(pairings.size, i => Fixture {
+      id: FixtureId(i),
+      season_id,
+      round: pairings[i].round,
+      home_id: TeamId(pairings[i].home),
+      away_id: TeamId(pairings[i].away),
+      state: :scheduled,
+      booking,
+    }),
+  }
+}
+
+test "the rules hold through any run of results, withdrawals and mergers" (
+  team_count: TeamCount,
+  legs: draw.Legs,
+  percent: Percent,
+  steps: List<Step>,
+) {
+  var league = new_league(team_count, legs, percent)
+  for step in steps {
+    active = league.teams.filter(team => team.status is :active).map(team => team.id)
+    open = league.fixtures.filter(fixture => fixture.state is :scheduled)
+    before = copy league
+    match step {
+      :play(pick, home_goals, away_goals) => if not open.is_empty() {
+        league.fixtures[open[pick % open.size].id.value].state =
+          :played(Score { home_goals, away_goals })
+      }
+      :play_round(home_goals) => for fixture in open.filter(other => other.round == open[0].round) {
+        league.fixtures[fixture.id.value].state = :played(Score { home_goals, away_goals: 1 })
+      }
+      :withdraw(pick) => if not active.is_empty() {
+        leaver = active[pick % active.size]
+        _ = league.withdraw(leaver)
+        expect_fair_departure(before, league, leaver)
+      }
+      :merge(first, second) => if active.size >= 2 {
+        joiner = active[first % active.size]
+        _ = league.merge(joiner, active.filter(id => id != joiner)[second % (active.size - 1)])
+        expect_fair_departure(before, league, joiner)
+      }
+    }
+
+    expect_playable(league)
+    expect_table_adds_up(league)
+  }
+}
+
+fn matches_of(league: League, team: TeamId) -> List<Fixture> {
+  league.fixtures.filter(fixture => {
+    (fixture.home_id == team or fixture.away_id == team) and fixture.state is not :cancelled
+  })
+}
+
+fn expect_playable(league: League) {
+  for fixture in league.fixtures {
+    sides = [league.teams[fixture.home_id.value], league.teams[fixture.away_id.value]]
+    expect fixture.home_id != fixture.away_id
+    match fixture.state {
+      :scheduled => expect sides.all(team => team.status is :active) and fixture.booking is not none
+      :cancelled => expect sides.any(team => team.status is not :active) and fixture.booking is none
+      :played(_) => expect sides.all(team => team.results != some(:voided))
+      :voided(_) => expect sides.any(team => team.results == some(:voided))
+    }
+  }
+
+  for team in league.teams {
+    rounds = matches_of(league, team.id).map(fixture => fixture.round)
+    expect Set.of(rounds).size == rounds.size
+  }
+}
+
+fn expect_table_adds_up(league: League) {
+  lines = league.standings()
+  expect lines.size == league.teams.count(team => team.results != some(:voided))
+  expect lines.sum(line => line.won) == lines.sum(line => line.lost)
+  for line in lines {
+    goals: List<(Int, Int)> = matches_of(league, line.team_id).filter_map(fixture => {
+      :played(score) = fixture.state else return none
+      (home, away) = (Int(score.home_goals), Int(score.away_goals))
+      if fixture.home_id == line.team_id { (home, away) } else { (away, home) }
+    })
+
+    expect line.played == goals.size and line.drawn == goals.count(pair => pair.0 == pair.1)
+    expect line.won == goals.count(pair => pair.0 > pair.1)
+    expect line.points == 5 * line.won + 2 * line.drawn
+    expect (line.goals_for, line.goals_against)
+      == (goals.sum(pair => pair.0), goals.sum(pair => pair.1))
+    expect (line.position is none) == (league.teams[line.team_id.value].status is not :active)
+  }
+
+  for i in 1..lines.size {
+    if lines[i].position is some(position) {
+      expect lines[i - 1].position is some(above) and above <= position
+      expect lines[i - 1].points >= lines[i].points
+    }
+  }
+}
+
+fn expect_fair_departure(before: League, after: League, leaver: TeamId) {
+  own = matches_of(before, leaver)
+  played = own.count(fixture => fixture.state is not :scheduled)
+  stands = played > 0 and played * 100 >= own.size * before.season.percent_to_stand
+  expect after.teams[leaver.value].results == if stands { some(:stand) } else { some(:voided) }
+
+  for told in changes.between(before, after) {
+    expect replayed(opponents(before, told.team_id), told.changes) == opponents(after, told.team_id)
+    for change in told.changes {
+      if change is :bye(lost) {
+        expect matches_of(after, told.team_id).all(fixture => fixture.round != lost.round)
+      }
+    }
+  }
+}
+
+// A captain's diary, which has the opponent in each round whose match counts or is still to come.
+fn opponents(league: League, team: TeamId) -> Map<Int, TeamId> {
+  Map.of(matches_of(league, team).filter(fixture => fixture.state is not :voided(_)), fixture => {
+    (fixture.round, if fixture.home_id == team { fixture.away_id } else { fixture.home_id })
+  })
+}
+
+// The changes alone have to be enough to bring the diary up to date.
+fn replayed(take diary: Map<Int, TeamId>, told: [Change]) -> Map<Int, TeamId> {
+  var updated = diary
+  for change in told {
+    match change {
+      :bye(lost) | :fixture_cancelled(lost) =>
+        expect updated.swap_remove(lost.round) == lost.opponent_id
+      :result_voided(game) | :fixture_handed_over(game) =>
+        expect updated.swap_remove(game.round) == game.opponent_id
+      :fixture_taken_over(game) | :opponent_changed(game) => {
+        expect updated.has(game.round) == (change is :opponent_changed(_))
+        updated[game.round] = game.opponent_id
+      }
+      else => {}
+    }
+  }
+
+  updated
+}
