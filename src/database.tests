@@ -1,0 +1,55 @@
+// No route should be able to break these rules, so the tests send statements of their own.
+import error
+import keys
+import sql
+import server/scenarios
+import server/test_db
+import ./scenes {
+  add_field, add_person, book, draw_season, enter_result, register, secretary, with_server,
+  withdraw,
+}
+
+with scenarios
+with Keys, keys.KeyChecks = scenes.fake_keys()
+
+fn expect_refused_by(rule: Str, statement: sql.Statement) {
+  with db.Pool = db.new_pool(), db.Db = test_db.of_scene() {
+    db.transaction(tx => tx.execute(statement)) catch error.Error(e) {
+      expect e.operator_message().contains(rule)
+      return
+    }
+  }
+
+  panic("the database accepted it")
+}
+
+test "the database refuses a write that would break a rule" {
+  with_server(() => {
+    // The fixtures are 1v4 3v2, 2v1 4v3 and 1v3 2v4.
+    _ = draw_season(["Lions", "Owls", "Pumas", "Rams"])
+    _ = enter_result(secretary(), 1, 2, 0)
+    for shirt in [1, 2] { _ = register(secretary(), 1, "Kim", shirt) }
+    (north, south) = (add_field("North"), add_field("South"))
+    _ = book(3, north, add_person("Rex", "referee"))
+    _ = book(5, south, add_person("Sue", "referee"))
+
+    expect_refused_by("not_against_itself", "update fixture set away_id = home_id where id = 2")
+    expect_refused_by("once_in_a_round", "update fixture set away_id = 1 where id = 2")
+    expect_refused_by("shirt_is_unique", "update player set shirt = 1")
+    expect_refused_by("field_is_booked_once", "update fixture set field_id = 1 where id = 5")
+    expect_refused_by("referee_is_booked_once", "update fixture set referee_id = 6 where id = 5")
+    expect_refused_by(
+      "cancelled_holds_nothing",
+      "update fixture set status = 'cancelled' where id = 3",
+    )
+
+    rule = "fixture_follows_departures"
+    expect_refused_by(rule, "update team set status = 'withdrawn', results = 'stand' where id = 4")
+    expect_refused_by(rule, "update fixture set status = 'voided' where id = 1")
+    expect_refused_by(rule, "update fixture set status = 'cancelled' where id = 2")
+    _ = withdraw(4)
+    expect_refused_by(rule, "update fixture set status = 'played' where id = 1")
+    expect_refused_by(rule, "update fixture set status = 'scheduled' where id = 4")
+    expect_refused_by(rule, "update team set results = 'stand' where id = 4")
+  })
+}

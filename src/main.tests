@@ -1,0 +1,67 @@
+// These tests find each route by themselves, including any that's added later.
+import server/access_test { Customer }
+import server/request_search
+import server/scenarios
+import server/test_db
+import ./scenes {
+  add_field, add_person, add_season, book, enter_result, enter_team, merge, register, secretary,
+  with_server, withdraw,
+}
+
+with scenarios
+with Keys, keys.KeyChecks = scenes.fake_keys()
+
+// A season in which one team has withdrawn, and another has merged.
+fn set_up_season(name: Str) -> Customer {
+  (captain, rival) =
+    (add_person("{name} captain", "captain"), add_person("{name} rival", "captain"))
+  (referee, spare) =
+    (add_person("{name} referee", "referee"), add_person("{name} spare", "referee"))
+  season = add_season(name)
+  own = enter_team(season, "{name} own", captain).int_at("id")
+  others = List.filled_by(4, i => enter_team(season, "{name} {i}", rival).int_at("id"))
+  _ = register(captain.client, own, "{name} kim", 9)
+  for team in others[..2] { _ = register(rival.client, team, "{name} lee", 9) }
+
+  drawn = secretary().post("/seasons/{season}/rounds", `{"legs":1}`)
+  (first, second) = (drawn.int_at("0.fixtures.1.id"), drawn.int_at("1.fixtures.0.id"))
+  field = add_field(name)
+  _ = book(first, field, referee, hour: 10)
+  _ = book(second, field, spare, hour: 12)
+  _ = enter_result(referee.client, first, 1, 0)
+  _ = withdraw(others[3])
+  _ = merge(others[1], others[0])
+
+  both = [captain.client, referee.client]
+  Customer {
+    people: both,
+    staff: [secretary()],
+    staff_only: [
+      "/accounts/*",
+      "POST /seasons/*",
+      "POST /fields",
+      "/fixtures/:id/booking",
+      "/teams/:id/captain",
+      "/teams/:id/withdrawal",
+      "/teams/:id/merger",
+    ],
+    never_changes: [
+      (both, "select * from team"),
+      (both, "select * from notice"),
+      ([captain.client], "select * from fixture"),
+      ([captain.client], "select * from player where team_id <> {own}"),
+      ([referee.client], "select * from player"),
+      ([referee.client], "select * from fixture where id <> {first}"),
+    ],
+  }
+}
+
+test "captains and referees change only what's theirs" {
+  set_time_limit(5m)
+  access_test.run(with_server, set_up_season, [:shared("GET /*")], read_rows: test_db.rows)
+}
+
+test "no run of requests breaks a rule or gets a 500" (seed: request_search.Seed) {
+  set_time_limit(5m)
+  request_search.run(with_server, seed, set_up_season)
+}
