@@ -1,0 +1,117 @@
+#!/usr/bin/env python3
+"""Runs the built server through the largest season that it allows: 64 teams, four legs and a
+merged squad of 99, with eight referees entering results at once."""
+import json
+import os
+import subprocess
+import time
+import urllib.error
+import urllib.request
+from concurrent.futures import ThreadPoolExecutor
+from datetime import datetime, timedelta, timezone
+
+SECRETARY = "a token for this script alone"
+
+
+def call(method, path, body=None, token=SECRETARY):
+    request = urllib.request.Request(
+        os.environ["URL"] + path,
+        method=method,
+        data=None if body is None else json.dumps(body).encode(),
+        headers={"authorization": f"Bearer {token}", "content-type": "application/json"},
+    )
+    try:
+        with urllib.request.urlopen(request, timeout=60) as reply:
+            return json.load(reply)
+    except urllib.error.HTTPError as refusal:
+        return {"refused": refusal.code, **json.load(refusal)}
+
+
+def must(method, path, body=None, token=SECRETARY):
+    reply = call(method, path, body, token)
+    assert "refused" not in reply, (method, path, reply)
+    return reply
+
+
+def timed(method, path, body=None):
+    began = time.monotonic()
+    reply = must(method, path, body)
+    print(f"{method} {path}: {time.monotonic() - began:.2f} s")
+    return reply
+
+
+def wait_for_server():
+    for _ in range(300):
+        try:
+            return must("GET", "/seasons")
+        except OSError:
+            time.sleep(0.1)
+    raise SystemExit("the server didn't start")
+
+
+def long_name(number):
+    return f"{number:03}" + "\N{SOCCER BALL}" * 97
+
+
+def sides(fixture):
+    return {fixture["home_id"], fixture["away_id"]}
+
+
+def referee_matches(number, fixtures):
+    """Books the fixtures for a new referee on a new field, who then enters their results."""
+    field = must("POST", "/fields", {"name": f"Field {number}"})["id"]
+    referee = must("POST", "/accounts", {"name": f"Referee {number}", "role": "referee"})["id"]
+    token = must("POST", f"/accounts/{referee}/token")["token"]
+    for fixture in fixtures:
+        starts = datetime(2020, 1, 1, tzinfo=timezone.utc) + timedelta(weeks=fixture["round"], hours=fixture["id"] % 32)
+        must("PUT", f"/fixtures/{fixture['id']}/booking", {
+            "field_id": field,
+            "referee_id": referee,
+            "starts_at": starts.isoformat(),
+            "ends_at": (starts + timedelta(hours=1)).isoformat(),
+        })
+        must("PUT", f"/fixtures/{fixture['id']}/result", {"home_goals": 999, "away_goals": 0}, token)
+
+
+def play_season():
+    captain = must("POST", "/accounts", {"name": "Ann", "role": "captain"})["id"]
+    season = f"/seasons/{must('POST', '/seasons', {'name': 'Spring'})['id']}"
+    teams = [must("POST", f"{season}/teams", {"name": long_name(n), "captain_id": captain})["id"] for n in range(64)]
+    assert call("POST", f"{season}/teams", {"name": "Late", "captain_id": captain})["code"] == "season_full"
+
+    folded, joiner, host = teams[:3]
+    for n in range(99):
+        must("POST", f"/teams/{[joiner, host][n % 2]}/players", {"name": long_name(n), "shirt": n // 2 + 1})
+
+    rounds = timed("POST", f"{season}/rounds", {"legs": 4})
+    assert len(rounds) == 252 and all(len(each["fixtures"]) == 32 for each in rounds)
+
+    # The team that folds is one match short of half, and the one that merges has played just half.
+    played = [
+        fixture for each in rounds for fixture in each["fixtures"]
+        if folded in sides(fixture) and each["round"] <= 125 or joiner in sides(fixture) and each["round"] <= 126
+    ]
+    with ThreadPoolExecutor(8) as pool:
+        list(pool.map(lambda n: referee_matches(n, played[n::8]), range(8)))
+
+    assert timed("POST", f"/teams/{folded}/withdrawal")["ruling"] == {"played": 125, "matches": 252, "results": "voided"}
+    report = timed("POST", f"/teams/{joiner}/merger", {"into_team_id": host})
+    assert report["ruling"] == {"played": 126, "matches": 250, "results": "stand"}
+    assert len(report["teams"]) == 64 and len(report["standings"]) == 63
+    assert timed("GET", f"{season}/table") == report["standings"]
+    assert [player["shirt"] for player in timed("GET", f"/teams/{host}/players")] == list(range(1, 100))
+    assert len(timed("GET", f"/teams/{host}/changes")) == 2
+
+    for each in timed("GET", f"{season}/rounds")[126:]:
+        on = [fixture for fixture in each["fixtures"] if fixture["state"]["type"] != "cancelled"]
+        assert sorted([team for fixture in on for team in sides(fixture)] + each["byes"]) == teams[2:]
+
+
+with open("server.log", "w") as log:
+    server = subprocess.Popen([os.environ["PROGRAM"]], env={**os.environ, "SECRETARY_TOKEN": SECRETARY}, stderr=log)
+try:
+    wait_for_server()
+    play_season()
+finally:
+    server.terminate()
+    server.wait()
