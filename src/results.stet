@@ -12,6 +12,7 @@ import ./teams
 
 pub fn add_routes(edit router: http.Router<Text>) {
   router.change("PUT /fixtures/:id/result", set_result)
+  router.change("DELETE /fixtures/:id/result", remove_result)
   router.query("GET /seasons/:id/table", show_table)
 }
 
@@ -23,6 +24,14 @@ fn set_result(caller: Caller, edit tx: Tx, id: FixtureId, score: Score) -> Fixtu
   played = Fixture { ..fixture, state: :played(score) }
   fixture_rows.save(edit tx, rows, fixture, played)
   played
+}
+
+// This is for a result that was entered against the wrong match, which is then still to be played.
+fn remove_result(caller: Caller, edit tx: Tx, id: FixtureId) {
+  fixture = fixture_rows.find(edit tx, id)
+  rows = access.writable_result(caller, id, fixture.booking?.referee_id)
+  for team in [fixture.home_id, fixture.away_id] { teams.find(edit tx, team).check_is_active() }
+  fixture_rows.save(edit tx, rows, fixture, Fixture { ..fixture, state: :scheduled })
 }
 
 fn show_table(_: SignedIn<Text>, edit tx: Tx, id: SeasonId) -> List<standings.Line> {

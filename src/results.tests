@@ -43,3 +43,17 @@ test "the table goes by points, then goal difference, then goals scored" {
         + `"drawn":0,"lost":1,"goals_for":0,"goals_against":2,"points":0}`
   })
 }
+
+test "a mistaken result can be taken back, until one of its teams leaves" {
+  with_server(() => {
+    captains = draw_season(["Lions", "Owls"])
+    _ = enter_result(secretary(), 1, 2, 0)
+    expect captains[1].client.delete("/fixtures/1/result").status() == 403
+    expect secretary().delete("/fixtures/1/result").status() == 204
+    expect table_lines() == ["1 Lions 0", "1 Owls 0"]
+
+    _ = enter_result(secretary(), 1, 2, 0)
+    _ = scenes.withdraw(2)
+    expect secretary().delete("/fixtures/1/result").text_at("code") == "team_has_left"
+  })
+}
