@@ -26,9 +26,12 @@ fn set_up_season(name: Str) -> Customer {
   drawn = secretary().post("/seasons/{season}/rounds", `{"legs":1}`)
   (first, second) = (drawn.int_at("0.fixtures.1.id"), drawn.int_at("1.fixtures.0.id"))
   field = add_field(name)
-  _ = book(first, field, referee, hour: 10)
-  _ = book(second, field, spare, hour: 12)
-  _ = enter_result(referee.client, first, 1, 0)
+  _ = book(first, field, spare, hour: 10)
+  _ = book(second, field, referee, hour: 12)
+  _ = enter_result(spare.client, first, 1, 0)
+  _ = enter_result(referee.client, second, 0, 1)
+  _ = referee.client.delete("/fixtures/{second}/result")
+  _ = enter_result(referee.client, second, 1, 0)
   _ = withdraw(others[3])
   _ = merge(others[1], others[0])
 
@@ -51,7 +54,7 @@ fn set_up_season(name: Str) -> Customer {
       ([captain.client], "select * from fixture"),
       ([captain.client], "select * from player where team_id <> {own}"),
       ([referee.client], "select * from player"),
-      ([referee.client], "select * from fixture where id <> {first}"),
+      ([referee.client], "select * from fixture where id <> {second}"),
     ],
   }
 }
@@ -61,7 +64,12 @@ test "captains and referees change only what's theirs" {
   access_test.run(with_server, set_up_season, [:shared("GET /*")], read_rows: test_db.rows)
 }
 
+// The search sends its requests as `people`, and most routes only let the secretary through.
+fn set_up_with_secretary(name: Str) -> Customer {
+  Customer { people: [secretary()] + set_up_season(name).people }
+}
+
 test "no run of requests breaks a rule or gets a 500" (seed: request_search.Seed) {
   set_time_limit(5m)
-  request_search.run(with_server, seed, set_up_season)
+  request_search.run(with_server, seed, set_up_with_secretary)
 }
