@@ -25,3 +25,35 @@
 6. Every team is told of each change to its fixtures, results, shirts and place in the table.
 7. Only a team's captain changes its roster, only a match's referee enters its result, and only the
    secretary records a departure. The secretary may stand in for either of the others.
+
+## Other rules
+**Departures**
+- A departure is final. Afterward the team's roster is frozen, and its name stays taken in that season.
+- A team's matches are those that it has played or still has to. Byes aren't among them, and a match
+  that another team's departure voided still counts as played.
+- A team that has played nothing is treated as voided, even if the season's share is 0%.
+- A team can't leave while one of its booked matches has kicked off and has no result. The secretary
+  first enters the result, or releases the booking if the match wasn't played.
+- A called-off fixture stays in its round as `cancelled`. Any team that's still in the league and has no
+  match in a round has a bye.
+- A result that stands can be corrected after one of its teams has left, but not removed. A voided one
+  can't be changed.
+
+**Mergers**
+- Both teams have to be in the same season, and still in the league.
+- The merged side keeps the continuing team's captain, and a match that it takes over keeps its booking.
+- Players keep their registration times. Of two with the same time, the one entered first is senior.
+- Those who lose a number take the lowest ones that nobody in either team wore, the most senior first.
+- A merger is refused if the two rosters have more than 99 players between them.
+
+**Rosters**
+- A player's registration dates from when they were added, unless the secretary gives an earlier time.
+- Outside a merger, a number that's in use is refused, however senior the player who asks for it.
+
+**Fixtures and the table**
+- A season is drawn once, among the teams that haven't left, and then takes no more teams.
+- A field or a referee has one match at a time, across all seasons. One booking may start as another ends.
+- Kickoff times aren't compared with the order of the rounds, or with the team's other matches.
+- The table goes by points, goal difference and goals scored, and teams level on all three share a position.
+- A team that has left is listed last, with no position, if its results stand. Otherwise it isn't listed.
+- The names of seasons, of fields and of one season's teams have to differ by more than case or spacing.
