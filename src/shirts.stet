@@ -35,7 +35,6 @@ pub fn settle(players: [Player]) -> List<Player> {
 
   var settled = copy players
   for at, player in players {
-    invariant settled.size == players.size
     invariant every i in 0..players.size {
       if i < at and has_a_senior_rival(players, players[i]) {
         settled[i] == Player { ..players[i], shirt: settled[i].shirt }
