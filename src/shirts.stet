@@ -24,6 +24,7 @@ fn Player.is_senior_to(self, other: Player) -> Bool {
 pub fn settle(players: [Player]) -> List<Player> {
   require players.size <= highest_shirt
 
+  claim never panics  // So a free number is always found.
   claim result.size == players.size
   claim every i in 0..players.size { result[i] == Player { ..players[i], shirt: result[i].shirt } }
   claim if players.all_distinct(player => player.id) { result.all_distinct(player => player.shirt) }
@@ -31,6 +32,24 @@ pub fn settle(players: [Player]) -> List<Player> {
   // A number is lost only to someone who had it too, and was registered for longer.
   claim every i in 0..players.size {
     (result[i].shirt != players[i].shirt) == has_a_senior_rival(players, players[i])
+  }
+
+  // Whoever loses a number takes the lowest that nobody wore, and that isn't already given out.
+  claim every i in 0..players.size {
+    if result[i].shirt != players[i].shirt {
+      not is_worn(players, result[i].shirt) and every lower in 1..result[i].shirt {
+        is_worn(players, lower) or any j in 0..i { result[j].shirt == lower }
+      }
+    }
+  }
+
+  // Of two who both lose their numbers, the one who's listed first gets the lower.
+  claim every i in 0..players.size {
+    every j in 0..i {
+      if result[j].shirt != players[j].shirt and result[i].shirt != players[i].shirt {
+        result[j].shirt < result[i].shirt
+      }
+    }
   }
 
   var settled = copy players
@@ -45,7 +64,22 @@ pub fn settle(players: [Player]) -> List<Player> {
       }
     }
 
+    invariant every i in 0..at {
+      if settled[i].shirt != players[i].shirt {
+        not is_worn(players, settled[i].shirt) and every lower in 1..settled[i].shirt {
+          is_worn(players, lower) or any j in 0..i { settled[j].shirt == lower }
+        }
+      }
+    }
+
     if players.any(other => other.shirt == player.shirt and other.is_senior_to(player)) {
+      // Whoever keeps a number is still wearing it, so it's never handed out.
+      prove every other in players { is_worn(settled, other.shirt) } by {
+        someone_keeps(players, other.shirt)
+      }
+
+      proof someone_keeps(players, player.shirt)
+      proof a_number_is_free(settled, at)
       settled[at].shirt = lowest_free(settled)
     }
   }
@@ -61,12 +95,52 @@ spec fn has_a_senior_rival(players: [Player], player: Player) -> Bool {
   }
 }
 
+spec fn is_worn(players: [Player], shirt: Int) -> Bool {
+  any player in players { player.shirt == shirt }
+}
+
 fn lowest_free(players: [Player]) -> Shirt {
-  claim every player in players { player.shirt != result }
+  proved require any shirt in 1..=highest_shirt { not is_worn(players, shirt) }
+
+  claim never panics
+  claim not is_worn(players, result)
+  claim every lower in 1..result { is_worn(players, lower) }
 
   for shirt in 1..=highest_shirt {
+    invariant every lower in 1..shirt { is_worn(players, lower) }
+
     if players.all(player => player.shirt != shirt) { return shirt }
   }
 
   panic("there are no more players than numbers, and two of them share one")
+}
+
+// Of those who wear a number, one is the most senior.
+proof fn someone_keeps(players: [Player], shirt: Int) {
+  claim if is_worn(players, shirt) {
+    any player in players {
+      player.shirt == shirt and not has_a_senior_rival(players, player)
+    }
+  }
+
+  if players.size > 0 { someone_keeps(players[..players.size - 1], shirt) }
+}
+
+// If one player shares a number, then the others wear all that are in use, and they're too few to
+// wear every one.
+proof fn a_number_is_free(players: [Player], at: Int) {
+  require 0 <= at < players.size <= highest_shirt
+  require any i in 0..players.size { i != at and players[i].shirt == players[at].shirt }
+
+  claim any shirt in 1..=highest_shirt { not is_worn(players, shirt) }
+
+  if every shirt in 1..=highest_shirt { is_worn(players, shirt) } {
+    worn = players.without(at).map(player => Int(player.shirt))
+    prove every shirt in 1..=highest_shirt { worn.has(shirt) } by {
+      prove is_worn(players, shirt)
+      prove is_worn(players.without(at), shirt)
+    }
+
+    pigeonhole(range_list(1, highest_shirt + 1), shirt => shirt, worn)
+  }
 }
