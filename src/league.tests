@@ -81,7 +81,19 @@ test "the rules hold through any run of results, withdrawals and mergers" (
 
     expect_playable(league)
     expect_table_adds_up(league)
+    expect_table_in_order(league.standings())
   }
+}
+
+// Generated scores are seldom close enough to need every tie-break, so this tries them all.
+test "the table is in order after any three matches between three teams" {
+  var league = new_league(3, 1, 50)
+  for edit fixture in league.fixtures {
+    fixture.state = :played(Score { home_goals: each(0..=2), away_goals: each(0..=2) })
+  }
+
+  expect_table_adds_up(league)
+  expect_table_in_order(league.standings())
 }
 
 fn matches_of(league: League, team: TeamId) -> List<Fixture> {
@@ -110,7 +122,8 @@ fn expect_playable(league: League) {
 
 fn expect_table_adds_up(league: League) {
   lines = league.standings()
-  expect lines.size == league.teams.count(team => team.results != some(:voided))
+  expect lines.map(line => line.team_id.value).sorted()
+    == league.teams.filter(team => team.results != some(:voided)).map(team => team.id.value)
   expect lines.sum(line => line.won) == lines.sum(line => line.lost)
   for line in lines {
     goals: List<(Int, Int)> = matches_of(league, line.team_id).filter_map(fixture => {
@@ -121,16 +134,26 @@ fn expect_table_adds_up(league: League) {
 
     expect line.played == goals.size and line.drawn == goals.count(pair => pair.0 == pair.1)
     expect line.won == goals.count(pair => pair.0 > pair.1)
+    expect line.lost == goals.count(pair => pair.0 < pair.1)
     expect line.points == 5 * line.won + 2 * line.drawn
     expect (line.goals_for, line.goals_against)
       == (goals.sum(pair => pair.0), goals.sum(pair => pair.1))
     expect (line.position is none) == (league.teams[line.team_id.value].status is not :active)
   }
+}
 
-  for i in 1..lines.size {
-    if lines[i].position is some(position) {
-      expect lines[i - 1].position is some(above) and above <= position
-      expect lines[i - 1].points >= lines[i].points
+// Walks down the table as a reader would. A team keeps the position above it if they're level, and
+// otherwise has the number of its row.
+fn expect_table_in_order(lines: [standings.Line]) {
+  records = lines.map(line => (line.points, line.goals_for - line.goals_against, line.goals_for))
+  for row, line in lines {
+    if line.status is not :active {
+      expect lines[row..].all(below => below.status is not :active)
+    } else if row > 0 and records[row] == records[row - 1] {
+      expect line.position == lines[row - 1].position
+    } else {
+      expect line.position == row + 1
+      expect row == 0 or records[row] < records[row - 1]
     }
   }
 }
