@@ -1,7 +1,7 @@
 // A season as one value, and the departures that change it. Nothing here reads or saves anything.
 import ./access { TeamId }
 import ./repair { Ruling }
-import ./schedule { Fixture, is_sound }
+import ./schedule { Fixture, is_in, is_sound }
 import ./seasons { Season }
 import ./shirts { Player }
 import ./standings
@@ -26,6 +26,16 @@ pub fn League.withdraw(edit self, id: TeamId) -> Ruling {
   claim result == repair.rule_on(old @fixtures, id, @season.percent_to_stand)
   claim @fixtures == repair.withdraw(old @fixtures, id, result.results)
   claim if is_sound(old @fixtures) { is_sound(@fixtures) }
+  claim changes_one_team(old @teams, @teams, id, team => Team {
+    ..team,
+    status: :withdrawn,
+    results: result.results,
+  })
+
+  claim @season == old @season and @players == old @players
+
+  claim spares_the_rest(old @fixtures, @fixtures, id)
+  claim if (old self).is_in_step() and (old self).has_active(id) { @is_in_step() }
 
   ruling = repair.rule_on(@fixtures, id, @season.percent_to_stand)
   @fixtures = repair.withdraw(@fixtures, id, ruling.results)
@@ -46,6 +56,21 @@ pub fn League.merge(edit self, joiner: TeamId, host: TeamId) -> Ruling {
     == repair.withdraw(repair.hand_over(old @fixtures, joiner, host), joiner, result.results)
   claim if is_sound(old @fixtures) { is_sound(@fixtures) }
   claim @players == shirts.settle(old @players).map(player => Player { ..player, team_id: host })
+  claim changes_one_team(old @teams, @teams, joiner, team => Team {
+    ..team,
+    status: :merged,
+    results: result.results,
+    merged_into_id: host,
+  })
+
+  claim @season == old @season
+
+  claim spares_the_rest(old @fixtures, @fixtures, joiner)
+  claim if (old self).is_in_step()
+      and (old self).has_active(joiner)
+      and (old self).has_active(host) {
+    @is_in_step()
+  }
 
   ruling = repair.rule_on(@fixtures, joiner, @season.percent_to_stand)
   @fixtures = repair.withdraw(repair.hand_over(@fixtures, joiner, host), joiner, ruling.results)
@@ -57,4 +82,66 @@ pub fn League.merge(edit self, joiner: TeamId, host: TeamId) -> Ruling {
   ruling
 }
 
-pub fn League.rename(edit self, id: TeamId, name: Str) { @team(id).name = name }
+pub fn League.rename(edit self, id: TeamId, name: Str) {
+  claim changes_one_team(old @teams, @teams, id, team => Team { ..team, name })
+  claim self == League { ..old self, teams: @teams }
+
+  @team(id).name = name
+}
+
+// Ids are the database's keys, so no two teams have the same one.
+spec fn changes_one_team(
+  before: [Team],
+  after: [Team],
+  id: TeamId,
+  change: fn(Team) -> Team,
+) -> Bool {
+  after.size == before.size and every i in 0..before.size {
+    if before[i].id != id {
+      after[i] == before[i]
+    } else {
+      after[i] == change(before[i]) or not before.all_distinct(team => team.id)
+    }
+  }
+}
+
+// A match between two other teams isn't touched, and every result keeps its score and its teams.
+spec fn spares_the_rest(before: [Fixture], after: [Fixture], leaver: TeamId) -> Bool {
+  after.size == before.size and every i in 0..before.size {
+    match before[i].state {
+      _ if not is_in(leaver, before[i]) => after[i] == before[i]
+      :played(score) => after[i] == before[i]
+        or after[i] == Fixture { ..before[i], state: :voided(score) }
+      :voided(_) | :cancelled => after[i] == before[i]
+      :scheduled => after[i].id == before[i].id and after[i].round == before[i].round
+    }
+  }
+}
+
+spec fn League.has_active(self, id: TeamId) -> Bool {
+  any team in @teams {
+    team.id == id and team.status is :active and team.results is none
+  }
+}
+
+// The fixtures agree with what's recorded of the teams. Nobody turns up to play a team that has
+// left or keeps points from a voided one, nothing is struck out without a departure to account for
+// it, and a match that's called off holds no field or referee.
+spec fn League.is_in_step(self) -> Bool {
+  is_sound(@fixtures) and @teams.all_distinct(team => team.id) and every fixture in @fixtures {
+    match fixture.state {
+      :scheduled => not has_a_leaver(fixture, @teams)
+      :cancelled => has_a_leaver(fixture, @teams) and fixture.booking is none
+      :played(_) => not has_a_voided_team(fixture, @teams)
+      :voided(_) => has_a_voided_team(fixture, @teams)
+    }
+  }
+}
+
+spec fn has_a_leaver(fixture: Fixture, entered: [Team]) -> Bool {
+  any team in entered { is_in(team.id, fixture) and team.status is not :active }
+}
+
+spec fn has_a_voided_team(fixture: Fixture, entered: [Team]) -> Bool {
+  any team in entered { is_in(team.id, fixture) and team.results is some(:voided) }
+}
