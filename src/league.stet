@@ -49,6 +49,7 @@ pub fn League.withdraw(edit self, id: TeamId) -> Ruling {
 // has taken its players and the matches that it can.
 pub fn League.merge(edit self, joiner: TeamId, host: TeamId) -> Ruling {
   require joiner != host, @players.size <= shirts.highest_shirt
+  proved require shirts.is_by_seniority(@players)
 
   // Handing matches over mustn't make the joiner's share of played ones look larger.
   claim result == repair.rule_on(old @fixtures, joiner, @season.percent_to_stand)
@@ -56,6 +57,18 @@ pub fn League.merge(edit self, joiner: TeamId, host: TeamId) -> Ruling {
     == repair.withdraw(repair.hand_over(old @fixtures, joiner, host), joiner, result.results)
   claim if is_sound(old @fixtures) { is_sound(@fixtures) }
   claim @players == shirts.settle(old @players).map(player => Player { ..player, team_id: host })
+
+  // Of two players who both lose their numbers, the senior gets the lower one.
+  claim every i, a in old @players {
+    every j, b in old @players {
+      if shirts.registered_first(a, b)
+          and @players[i].shirt != a.shirt
+          and @players[j].shirt != b.shirt {
+        @players[i].shirt < @players[j].shirt
+      }
+    }
+  }
+
   claim changes_one_team(old @teams, @teams, joiner, team => Team {
     ..team,
     status: :merged,

@@ -19,8 +19,10 @@ pub fn add_routes(edit router: http.Router<Text>) {
 }
 
 pub fn by_seniority(edit tx: Tx, team_ids: [TeamId]) -> List<Player> {
-  tx.all<Player>(
-    "select * from {access.players()} where team_id = any({team_ids}) order by registered_at, id"
+  claim if succeeds { shirts.is_by_seniority(result) }
+
+  shirts.by_seniority(
+    tx.all<Player>("select * from {access.players()} where team_id = any({team_ids})")
   )
 }
 

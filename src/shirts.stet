@@ -14,9 +14,21 @@ pub data Player is Json, Row {
   registered_at: Moment,
 }
 
-// Of two who registered at the same moment, the one who was entered first is senior.
-fn Player.is_senior_to(self, other: Player) -> Bool {
-  (@registered_at, @id.value) < (other.registered_at, other.id.value)
+// Lower is more senior. Of two who registered at the same moment, that's the one entered first.
+fn Player.seniority(self) -> (Moment, Int) { (@registered_at, @id.value) }
+
+fn Player.is_senior_to(self, other: Player) -> Bool { @seniority() < other.seniority() }
+
+pub fn by_seniority(players: [Player]) -> List<Player> {
+  claim is_permutation(result, players) and is_by_seniority(result)
+
+  players.sorted_by(player => player.seniority())
+}
+
+pub spec fn is_by_seniority(players: [Player]) -> Bool {
+  every i in 0..players.size {
+    every j in 0..i { not registered_first(players[i], players[j]) }
+  }
 }
 
 // Returns the same players in the same order, with numbers that they can wear in one team. Those
@@ -89,10 +101,13 @@ pub fn settle(players: [Player]) -> List<Player> {
 
 spec fn has_a_senior_rival(players: [Player], player: Player) -> Bool {
   any other in players {
-    other.shirt == player.shirt
-      and (other.registered_at < player.registered_at
-        or (other.registered_at == player.registered_at and other.id.value < player.id.value))
+    other.shirt == player.shirt and registered_first(other, player)
   }
+}
+
+pub spec fn registered_first(a: Player, b: Player) -> Bool {
+  a.registered_at < b.registered_at
+    or (a.registered_at == b.registered_at and a.id.value < b.id.value)
 }
 
 spec fn is_worn(players: [Player], shirt: Int) -> Bool {
