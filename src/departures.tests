@@ -202,6 +202,34 @@ test "those who lose a number choose by seniority, and not by team, number or or
   })
 }
 
+// Describes each new number in a team's list of changes, as in "player 2: 9 to 1".
+fn renumberings(changes_json: Str) -> List<Text> {
+  parsed = json.parse(changes_json)
+  parsed.root().items().filter_map(change => {
+    if change.at("type").text() != "shirt_changed" { return none }
+    "player {change.at("player_id").int()}: {change.at("from").int()} to {change.at("to").int()}"
+  })
+}
+
+test "a new number is told to the merged side and to the player's old team, and to no other" {
+  with_server(() => {
+    captains = play_first_round()
+    for (team, shirt) in [(lions, 9), (owls, 9), (owls, 7), (lions, 7), (pumas, 9), (rams, 7)] {
+      expect register(secretary(), team, "Player", shirt).status() == 201
+    }
+
+    report = merge(owls, lions)
+    expect List.filled_by(4, i => renumberings(report.json_at("teams.{i}.changes")))
+      == [["player 2: 9 to 1", "player 4: 7 to 2"], ["player 2: 9 to 1"], [], []]
+    for i, captain in captains {
+      kept = captain.client.get("/teams/{i + 1}/changes")
+      expect kept.json_at("0.changes") == report.json_at("teams.{i}.changes")
+    }
+
+    expect roster(pumas) == ["9 Player"] and roster(rams) == ["7 Player"]
+  })
+}
+
 test "one team folds, and two others merge" {
   with_server(() => {
     captains = draw_season(["Lions", "Owls", "Pumas", "Rams", "Seals", "Toads"])

@@ -1,16 +1,22 @@
 // Plays generated seasons, and checks the league's rules after each departure. The checks use only
 // the fields of what they're given, and none of the code's helpers.
-import ./access { AccountId, FieldId, FixtureId, SeasonId }
-import ./changes { Change }
+import ./access { AccountId, FieldId, FixtureId, PlayerId, SeasonId }
+import ./changes { Change, Move, OtherTeam, Renumbering, Standing, TeamChanges, Transfer }
 import ./draw
 import ./schedule { Booking, Score }
 import ./seasons { Percent }
+import ./standings { Line }
 
 type TeamCount = Int where 2 <= it <= 7
 type Small = Int where 0 <= it <= 3
 type Pick = Int where 0 <= it <= 99
 
-type Step = play(Pick, Small, Small) | play_round(Small) | withdraw(Pick) | merge(Pick, Pick)
+type Step =
+  | play(Pick, Small, Small)
+  | play_round(Small)
+  | sign(Small, Pick)
+  | withdraw(Pick)
+  | merge(Pick, Pick)
 
 fn new_league(team_count: TeamCount, legs: draw.Legs, percent_to_stand: Percent) -> League {
   season_id = SeasonId(1)
@@ -48,17 +54,30 @@ fn new_league(team_count: TeamCount, legs: draw.Legs, percent_to_stand: Percent)
   }
 }
 
+// With so few numbers and days, most mergers have contests, and many of those are ties.
+fn sign(edit players: List<Player>, team_id: TeamId, shirt: shirts.Shirt, day: Int) {
+  if players.any(player => player.team_id == team_id and player.shirt == shirt) { return }
+  id = PlayerId(players.size)
+  players.push(Player {
+    id,
+    team_id,
+    name: "Kim",
+    shirt,
+    registered_at: Moment.epoch() + 24h * day,
+  })
+}
+
 test "the rules hold through any run of results, withdrawals and mergers" (
   team_count: TeamCount,
   legs: draw.Legs,
   percent: Percent,
   steps: List<Step>,
 ) {
-  var league = new_league(team_count, legs, percent)
+  var league = new_league(team_count, legs, percent), players = List<Player>()
   for step in steps {
     active = league.teams.filter(team => team.status is :active).map(team => team.id)
     open = league.fixtures.filter(fixture => fixture.state is :scheduled)
-    before = copy league
+    var before = copy league
     match step {
       :play(pick, home_goals, away_goals) => if not open.is_empty() {
         league.fixtures[open[pick % open.size].id.value].state =
@@ -67,6 +86,9 @@ test "the rules hold through any run of results, withdrawals and mergers" (
       :play_round(home_goals) => for fixture in open.filter(other => other.round == open[0].round) {
         league.fixtures[fixture.id.value].state = :played(Score { home_goals, away_goals: 1 })
       }
+      :sign(shirt, pick) => for team in active {
+        sign(edit players, team, shirt + 1, day: pick / (team.value + 1) % 3)
+      }
       :withdraw(pick) => if not active.is_empty() {
         leaver = active[pick % active.size]
         _ = league.withdraw(leaver)
@@ -74,8 +96,14 @@ test "the rules hold through any run of results, withdrawals and mergers" (
       }
       :merge(first, second) => if active.size >= 2 {
         joiner = active[first % active.size]
-        _ = league.merge(joiner, active.filter(id => id != joiner)[second % (active.size - 1)])
-        expect_fair_departure(before, league, joiner)
+        host = active.filter(id => id != joiner)[second % (active.size - 1)]
+        before.players =
+          shirts.by_seniority(players.filter(player => [joiner, host].has(player.team_id)))
+        league = copy before
+        _ = league.merge(joiner, host)
+        expect_fair_departure(before, league, joiner, host)
+        expect_fair_numbers(before.players, league.players, host)
+        for player in replace(edit league.players, []) { players[player.id.value] = player }
       }
     }
 
@@ -144,7 +172,7 @@ fn expect_table_adds_up(league: League) {
 
 // Walks down the table as a reader would. A team keeps the position above it if they're level, and
 // otherwise has the number of its row.
-fn expect_table_in_order(lines: [standings.Line]) {
+fn expect_table_in_order(lines: [Line]) {
   records = lines.map(line => (line.points, line.goals_for - line.goals_against, line.goals_for))
   for row, line in lines {
     if line.status is not :active {
@@ -158,13 +186,18 @@ fn expect_table_in_order(lines: [standings.Line]) {
   }
 }
 
-fn expect_fair_departure(before: League, after: League, leaver: TeamId) {
+fn expect_fair_departure(before: League, after: League, leaver: TeamId, host: TeamId? = none) {
   own = matches_of(before, leaver)
   played = own.count(fixture => fixture.state is not :scheduled)
   stands = played > 0 and played * 100 >= own.size * before.season.percent_to_stand
   expect after.teams[leaver.value].results == if stands { some(:stand) } else { some(:voided) }
 
-  for told in changes.between(before, after) {
+  everyone = changes.between(before, after)
+  expect everyone.map(told => told.team_id) == after.teams.map(team => team.id)
+  for told in everyone {
+    expect_told_of_teams(told, leaver, host)
+    expect_told_of_players(told, before.players, after.players)
+    expect_told_of_standing(told, before.standings(), after.standings())
     expect replayed(opponents(before, told.team_id), told.changes) == opponents(after, told.team_id)
     for change in told.changes {
       if change is :bye(lost) {
@@ -172,6 +205,67 @@ fn expect_fair_departure(before: League, after: League, leaver: TeamId) {
       }
     }
   }
+}
+
+// The two squads line up by seniority. Each player takes their own number if it's still there, and
+// otherwise the lowest of those that nobody brought.
+fn expect_fair_numbers(before: [Player], after: [Player], host: TeamId) {
+  var spare = List.filled_by(shirts.highest_shirt, i => Int(i + 1)), taken = Set<Int>()
+  spare.retain(number => before.all(player => player.shirt != number))
+  expect after.size == before.size
+  for player in before.sorted_by(other => (other.registered_at, other.id.value)) {
+    shirt = if taken.has(player.shirt) { spare.remove(0) } else { player.shirt }
+    taken.add(shirt)
+    expect after.has(Player { ..player, team_id: host, shirt })
+  }
+}
+
+fn expect_told_of_teams(told: TeamChanges, leaver: TeamId, host: TeamId?) {
+  heard =
+    told.changes.filter(change => change is :withdrew | :merged_into(_) | :joined_by(_) | :renamed)
+  match host {
+    none if told.team_id == leaver => expect heard == [:withdrew]
+    some(team_id) if told.team_id == leaver => expect heard == [:merged_into(OtherTeam { team_id })]
+    some(team_id) if told.team_id == team_id =>
+      expect heard == [:joined_by(OtherTeam { team_id: leaver })]
+    else => expect heard.is_empty()
+  }
+}
+
+// A team hears of its own players and of those it gains, and of nobody else's.
+fn expect_told_of_players(told: TeamChanges, before: [Player], after: [Player]) {
+  var due = List<Change>()
+  for i, was in before {
+    (now, player_id) = (after[i], was.id)
+    if not [was.team_id, now.team_id].has(told.team_id) { continue }
+    if now.team_id != was.team_id {
+      due.push(:player_moved(Transfer { player_id, to_team_id: now.team_id }))
+    }
+
+    if now.shirt != was.shirt {
+      due.push(:shirt_changed(Renumbering { player_id, from: was.shirt, to: now.shirt }))
+    }
+  }
+
+  expect told.changes.filter(change => change is :player_moved(_) | :shirt_changed(_)) == due
+}
+
+// A team hears once if anything at all in its line of the table changed, and otherwise doesn't.
+fn expect_told_of_standing(told: TeamChanges, before: [Line], after: [Line]) {
+  (was, now) = (line_of(before, told.team_id), line_of(after, told.team_id))
+  heard = told.changes.filter(change => change is :standing_changed(_))
+  if was == now {
+    expect heard.is_empty()
+  } else {
+    expect heard == [:standing_changed(Move { from: summary(was), to: summary(now) })]
+  }
+}
+
+fn line_of(lines: [Line], team: TeamId) -> Line? { lines.first_where(line => line.team_id == team) }
+
+fn summary(line: Line?) -> Standing? {
+  found = try line
+  Standing { position: found.position, played: found.played, points: found.points }
 }
 
 // A captain's diary, which has the opponent in each round whose match counts or is still to come.
