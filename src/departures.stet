@@ -114,12 +114,30 @@ fn save(secretary: Secretary, edit tx: Tx, before: League, after: League) {
 }
 
 fn releases(before: League, after: League) -> List<Release> {
+  // It lists each booking that a fixture had and has lost, once, and nothing else.
+  claim every release: Release {
+    result.count_of(release)
+      == range_list(0, before.fixtures.size).count(i => gives_up(before, after, i, release))
+  }
+
   var released = List<Release>()
   for i, fixture in before.fixtures {
+    invariant every release: Release {
+      released.count_of(release) == range_list(0, i).count(j => gives_up(before, after, j, release))
+    }
+
     if fixture.booking is some(booking) and after.fixtures[i].booking is none {
       released.push(Release { fixture_id: fixture.id, round: fixture.round, booking })
     }
   }
 
   released
+}
+
+spec fn gives_up(before: League, after: League, at: Int, release: Release) -> Bool {
+  (some(was), some(now)) = (before.fixtures.get(at), after.fixtures.get(at)) else return false
+  was.id == release.fixture_id
+    and was.round == release.round
+    and was.booking == release.booking
+    and now.booking is none
 }

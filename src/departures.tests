@@ -64,6 +64,44 @@ test "a called-off match's field and referee can be booked again" {
   })
 }
 
+// Describes each booking in a list of fixtures or releases, as in "4 field 1 at 12".
+fn bookings_in(list_json: Str, id_field: Str) -> List<Text> {
+  parsed = json.parse(list_json)
+  parsed.root().items().map(item => {
+    booking = item.at("booking")
+    hour = booking.at("starts_at").text()[11..13]
+    "{item.at(id_field).int()} field {booking.at("field_id").int()} at {hour}"
+  })
+}
+
+test "a departure releases the bookings of all that it calls off, and keeps every other" {
+  with_server(() => {
+    _ = draw_season(["Lions", "Owls", "Pumas", "Rams", "Seals"])
+    expect rounds()
+      == ["5v2 4v3 bye:1", "2v1 3v5 bye:4", "1v3 5v4 bye:2", "4v1 3v2 bye:5", "1v5 2v4 bye:3"]
+    fields = [add_field("North"), add_field("South")]
+    referees = [add_person("Rex", "referee"), add_person("Sue", "referee")]
+    for i in 0..9 {  // The last fixture has no booking.
+      expect book(i + 1, fields[i % 2], referees[i % 2], hour: 10 + i / 2 * 2).status() == 200
+    }
+
+    _ = enter_result(secretary(), 2, 1, 0)
+
+    // The Rams' first match is voided, but it was played, so it keeps its booking.
+    expect bookings_in(withdraw(rams).json_at("released"), "fixture_id")
+      == ["6 field 2 at 14", "7 field 1 at 16"]
+
+    // The Lions take over the Owls' matches in the first and fourth rounds, which they have free.
+    report = merge(owls, lions)
+    expect bookings_in(report.json_at("released"), "fixture_id") == ["3 field 1 at 12"]
+    expect report.int_at("released.0.round") == 2
+    expect bookings_in(secretary().get("/bookings").json_at("items"), "id") == [
+      "1 field 1 at 10", "2 field 2 at 10", "4 field 2 at 12", "5 field 1 at 14", "8 field 2 at 16",
+      "9 field 1 at 18",
+    ]
+  })
+}
+
 test "nothing brings a withdrawn team back" {
   with_server(() => {
     captain = play_first_round()[3].client

@@ -118,7 +118,8 @@ spec fn changes_one_team(
   }
 }
 
-// A match between two other teams isn't touched, and every result keeps its score and its teams.
+// A match between two other teams isn't touched, every result keeps its score and its teams, and
+// only a match that's called off loses its booking.
 spec fn spares_the_rest(before: [Fixture], after: [Fixture], leaver: TeamId) -> Bool {
   after.size == before.size and every i in 0..before.size {
     match before[i].state {
@@ -126,7 +127,13 @@ spec fn spares_the_rest(before: [Fixture], after: [Fixture], leaver: TeamId) -> 
       :played(score) => after[i] == before[i]
         or after[i] == Fixture { ..before[i], state: :voided(score) }
       :voided(_) | :cancelled => after[i] == before[i]
-      :scheduled => after[i].id == before[i].id and after[i].round == before[i].round
+      :scheduled => after[i].id == before[i].id
+        and after[i].round == before[i].round
+        and if after[i].state is :cancelled {
+          after[i].booking is none
+        } else {
+          after[i].state is :scheduled and after[i].booking == before[i].booking
+        }
     }
   }
 }
