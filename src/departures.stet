@@ -13,11 +13,11 @@ import ./names { Name }
 import ./notices
 import ./repair { Ruling }
 import ./rosters
-import ./schedule { Booking }
+import ./schedule { Booking, Fixture, is_in }
 import ./seasons
 import ./shirts
 import ./standings
-import ./teams { Team }
+import ./teams
 
 pub fn add_routes(edit router: http.Router<Text>) {
   router.change("POST /teams/:id/withdrawal", record_withdrawal)
@@ -34,7 +34,7 @@ data Report is Json {
 }
 
 fn record_withdrawal(secretary: Secretary, edit tx: Tx, id: TeamId) -> Report {
-  before = load_for_leaving(edit tx, teams.find(edit tx, id))
+  before = load_for_leaving(edit tx, id)
   var after = copy before
   ruling = after.withdraw(id)
   conclude(secretary, edit tx, id, ruling, before, after)
@@ -43,7 +43,7 @@ fn record_withdrawal(secretary: Secretary, edit tx: Tx, id: TeamId) -> Report {
 data Merger is Json { into_team_id: TeamId, name: Name? = none }
 
 fn record_merger(secretary: Secretary, edit tx: Tx, id: TeamId, merger: Merger) -> Report {
-  var before = load_for_leaving(edit tx, teams.find(edit tx, id))
+  var before = load_for_leaving(edit tx, id)
   host = before.teams.first_where(team => team.id == merger.into_team_id and team.id != id)
     else fail error.bad_request("A team can only join another in its season.", code: "not_a_host")
   host.check_is_active()
@@ -80,24 +80,33 @@ fn conclude(
   Report { ruling, standings: after.standings(), teams: told, released: releases(before, after) }
 }
 
-fn load_for_leaving(edit tx: Tx, team: Team) -> League {
+fn load_for_leaving(edit tx: Tx, id: TeamId) -> League {
+  team = teams.find(edit tx, id)
   team.check_is_active()
   fixtures = fixture_rows.in_season(edit tx, team.season_id)
-
-  // A departure is final. If a referee is merely late, it would call off a match that was played,
-  // and could void the team's season for want of that one result.
-  now = Clock.now()
-  if fixtures.any(fixture => fixture.involves(team.id) and fixture.awaits_result(now)) {
-    fail error.conflict(
-      "One of the team's matches has kicked off. Enter its result, or release its booking.",
-      code: "result_outstanding",
-    )
-  }
-
+  check_results_are_in(fixtures, id, Clock.now())
   League {
     season: seasons.find(edit tx, team.season_id),
     teams: teams.in_season(edit tx, team.season_id),
     fixtures,
+  }
+}
+
+// A departure is final. If a referee is merely late, it would call off a match that was played, and
+// could void the team's season for want of that one result.
+pub fn check_results_are_in(fixtures: [Fixture], team: TeamId, now: Moment) {
+  claim fails == any fixture in fixtures {
+    is_in(team, fixture)
+      and fixture.state is :scheduled
+      and fixture.booking is some(booking)
+      and booking.starts_at <= now
+  }
+
+  if fixtures.any(fixture => fixture.involves(team) and fixture.awaits_result(now)) {
+    fail error.conflict(
+      "One of the team's matches has kicked off. Enter its result, or release its booking.",
+      code: "result_outstanding",
+    )
   }
 }
 

@@ -129,6 +129,51 @@ test "a withdrawal waits for the result of a match that has kicked off" {
   })
 }
 
+// The Rams are at home to the Pumas in the second round, and the match has kicked off.
+fn leave_a_result_outstanding() -> Person {
+  _ = play_first_round()
+  rex = add_person("Rex", "referee")
+  expect book(4, add_field("North"), rex).status() == 200
+  kill()
+  wait(day * 6)
+  start([])
+  rex
+}
+
+test "a merger waits for the joining team's result, and the refusal changes nothing" {
+  with_server(() => {
+    rex = leave_a_result_outstanding()
+    before = server_rows()
+    for refusal in [merge(rams, lions), merge(pumas, lions), merge(rams, pumas), withdraw(pumas)] {
+      expect refusal.status() == 409 and refusal.text_at("code") == "result_outstanding"
+    }
+
+    expect server_rows() == before
+    _ = enter_result(rex.client, 4, 0, 0)
+    expect merge(rams, lions).json_at("ruling") == `{"played":2,"matches":3,"results":"stand"}`
+  })
+}
+
+test "another team's outstanding result holds up no departure, even if it's the host's" {
+  with_server(() => {
+    rex = leave_a_result_outstanding()
+    expect withdraw(lions).status() == 200
+    expect merge(owls, rams).status() == 200
+    expect enter_result(rex.client, 4, 1, 0).status() == 200
+  })
+}
+
+test "a team can leave once the booking of a match that wasn't played is released" {
+  with_server(() => {
+    _ = leave_a_result_outstanding()
+    expect secretary().delete("/fixtures/4/booking").status() == 204
+    report = if each(false, true) { merge(rams, lions) } else { withdraw(rams) }
+    expect report.json_at("ruling") == `{"played":1,"matches":3,"results":"voided"}`
+    expect report.json_at("released") == "[]"
+    expect rounds()[1] == "2v1 bye:3"
+  })
+}
+
 test "a team that withdraws before the draw is left out of it" {
   with_server(() => {
     (season, ann) = (add_season("Spring"), add_person("Ann", "captain"))

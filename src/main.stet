@@ -11,6 +11,7 @@ import server/http
 import ./access { Role }
 import ./accounts
 import ./database
+import ./league { League }
 import ./notices
 import ./departures
 import ./results
@@ -19,6 +20,16 @@ import ./fixtures
 import ./rosters
 import ./teams
 import ./seasons
+
+// No route takes a team out of the league without first looking for a result that it's waiting on,
+// among the same fixtures and in the same transaction.
+claim before League.withdraw(loaded, leaver) inside db.change {
+  departures.check_results_are_in(loaded.fixtures, leaver, _) returned _
+}
+
+claim before League.merge(loaded, joiner, _) inside db.change {
+  departures.check_results_are_in(loaded.fixtures, joiner, _) returned _
+}
 
 fn add_routes(edit router: http.Router<Text>) {
   accounts.add_routes(edit router)
