@@ -179,5 +179,26 @@ pub Migrations is db.Schema {
           add constraint shirt_is_unique unique (team_id, shirt) deferrable initially deferred
         """,
     ),
+    db_rules.on_update(
+      "leaving_is_final",
+      "team",
+      """
+        old.status = 'active' or (new.status, new.results, new.merged_into_id)
+          is not distinct from (old.status, old.results, old.merged_into_id)
+        """,
+    ),
+    db_rules.on_update(
+      "voided_keeps_its_score",
+      "fixture",
+      """
+        new.status <> 'voided'
+          or (new.home_goals, new.away_goals) is not distinct from (old.home_goals, old.away_goals)
+        """,
+    ),
+    db_rules.always(
+      "merger_leaves_no_player",
+      "team",
+      "status <> 'merged' or not exists (select 1 from player where player.team_id = team.id)",
+    ),
   ]
 }

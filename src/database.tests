@@ -53,3 +53,31 @@ test "the database refuses a write that would break a rule" {
     expect_refused_by(rule, "update team set results = 'stand' where id = 4")
   })
 }
+
+test "the database refuses to rewrite a departure, or to let one lose a score or a player" {
+  with_server(() => {
+    (season, ann) = (scenes.add_season("Spring"), add_person("Ann", "captain"))
+    for name in ["Lions", "Owls", "Pumas", "Rams"] { _ = scenes.enter_team(season, name, ann) }
+    _ = register(ann.client, 2, "Kim", 9)
+
+    // Nothing has been drawn, so no rule about fixtures stands in the way of these.
+    expect_refused_by(
+      "merger_leaves_no_player",
+      "update team set status = 'merged', results = 'voided', merged_into_id = 1 where id = 2",
+    )
+    expect scenes.merge(2, 1).status() == 200
+    expect_refused_by("merger_leaves_no_player", "update player set team_id = 2")
+    expect_refused_by("leaving_is_final", "update team set results = 'stand' where id = 2")
+    expect_refused_by("leaving_is_final", "update team set merged_into_id = 3 where id = 2")
+    expect_refused_by(
+      "leaving_is_final",
+      "update team set status = 'active', results = null, merged_into_id = null where id = 2",
+    )
+
+    _ = secretary().post("/seasons/{season}/rounds", `{"legs":2}`)
+    expect scenes.rounds()[0] == "4v3 bye:1"
+    _ = enter_result(secretary(), 1, 2, 0)
+    expect withdraw(4).text_at("ruling.results") == "voided"
+    expect_refused_by("voided_keeps_its_score", "update fixture set home_goals = 0 where id = 1")
+  })
+}
