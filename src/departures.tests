@@ -115,6 +115,25 @@ test "nothing brings a withdrawn team back" {
   })
 }
 
+test "a withdrawn team's roster is frozen, and a merged player answers to their new captain" {
+  with_server(() => {
+    captains = play_first_round().map(person => person.client)
+    (kim, lee) = (register(secretary(), rams, "Kim", 9), register(secretary(), owls, "Lee", 9))
+    (frozen, moved) = ("/players/{kim.int_at("id")}", "/players/{lee.int_at("id")}")
+    expect withdraw(rams).status() == 200 and merge(owls, lions).status() == 200
+
+    for client in [captains[3], secretary()] {
+      expect client.patch(frozen, `{"shirt":1}`).text_at("code") == "team_has_left"
+      expect client.delete(frozen).text_at("code") == "team_has_left"
+    }
+
+    expect roster(rams) == ["9 Kim"]
+    expect register(captains[1], owls, "Max", 1).text_at("code") == "team_has_left"
+    expect captains[1].patch(moved, `{"shirt":1}`).status() == 403
+    expect captains[0].patch(moved, `{"shirt":1}`).status() == 200
+  })
+}
+
 test "a withdrawal waits for the result of a match that has kicked off" {
   with_server(() => {
     _ = play_first_round()

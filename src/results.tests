@@ -24,6 +24,23 @@ test "only a match's referee or the secretary enters its result" {
   })
 }
 
+test "a match's result follows its booking, which no referee can make" {
+  with_server(() => {
+    _ = draw_season(["Lions", "Owls"])
+    (rex, sue) = (add_person("Rex", "referee"), add_person("Sue", "referee"))
+    north = scenes.add_field("North")
+    booking = book(1, north, rex).json_at("booking")
+    expect book(1, north, sue).status() == 200
+    expect rex.client.put("/fixtures/1/booking", booking).status() == 403
+    expect enter_result(rex.client, 1, 2, 0).status() == 403
+    expect enter_result(sue.client, 1, 2, 0).status() == 200
+    expect rex.client.delete("/fixtures/1/result").status() == 403
+
+    expect secretary().delete("/fixtures/1/booking").status() == 204
+    expect enter_result(sue.client, 1, 0, 2).status() == 403
+  })
+}
+
 test "the table goes by points, then goal difference, then goals scored" {
   with_server(() => {
     _ = draw_season(["Lions", "Owls", "Pumas", "Rams"])

@@ -29,3 +29,14 @@ test "only the secretary replaces a captain" {
     expect secretary().put("/teams/{team}/captain", body).int_at("captain_id") == bo.id
   })
 }
+
+test "a captain who is replaced loses the roster to the new one" {
+  with_server(() => {
+    (ann, bo) = (add_person("Ann", "captain"), add_person("Bo", "captain"))
+    team = enter_team(add_season("Spring"), "Lions", ann).int_at("id")
+    kim = scenes.register(ann.client, team, "Kim", 9).int_at("id")
+    expect secretary().put("/teams/{team}/captain", "\{\"captain_id\":{bo.id}\}").status() == 200
+    expect ann.client.delete("/players/{kim}").status() == 403
+    expect bo.client.delete("/players/{kim}").status() == 204
+  })
+}
