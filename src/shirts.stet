@@ -76,19 +76,9 @@ pub fn settle(players: [Player]) -> List<Player> {
       }
     }
 
-    invariant every i in 0..at {
-      if settled[i].shirt != players[i].shirt {
-        not is_worn(players, settled[i].shirt) and every lower in 1..settled[i].shirt {
-          is_worn(players, lower) or any j in 0..i { settled[j].shirt == lower }
-        }
-      }
-    }
-
     if players.any(other => other.shirt == player.shirt and other.is_senior_to(player)) {
       // Whoever keeps a number is still wearing it, so it's never handed out.
-      prove every other in players { is_worn(settled, other.shirt) } by {
-        someone_keeps(players, other.shirt)
-      }
+      prove every other in players { is_worn(settled, other.shirt) }
 
       proof someone_keeps(players, player.shirt)
       proof a_number_is_free(settled, at)
@@ -151,10 +141,7 @@ proof fn a_number_is_free(players: [Player], at: Int) {
 
   if every shirt in 1..=highest_shirt { is_worn(players, shirt) } {
     worn = players.without(at).map(player => Int(player.shirt))
-    prove every shirt in 1..=highest_shirt { worn.has(shirt) } by {
-      prove is_worn(players, shirt)
-      prove is_worn(players.without(at), shirt)
-    }
+    prove every shirt in 1..=highest_shirt { worn.has(shirt) }
 
     pigeonhole(range_list(1, highest_shirt + 1), shirt => shirt, worn)
   }

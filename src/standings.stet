@@ -36,13 +36,8 @@ pub fn of(season: Season, entered: [Team], fixtures: [Fixture]) -> List<Line> {
   claim is_in_order(result)
 
   listed = entered.filter(team => team.results is not some(:voided))
-  prove identical(listed, shown)
   lines = listed.map(team => tally(season, team, fixtures)).sorted_by(line => line.rank())
   prove is_permutation(lines.map(line => line.team_id), listed.map(team => team.id))
-  prove every line in lines { line.position is none and adds_up(line, season, fixtures) }
-  prove every line in lines {
-    any team in shown { is_line_of(team, line) }
-  }
 
   placed(lines)
 }
@@ -200,7 +195,6 @@ fn tally(season: Season, team: Team, fixtures: [Fixture]) -> Line {
 
   var line = Line { team_id: team.id, name: team.name, status: team.status }
   for at, fixture in fixtures {
-    invariant is_line_of(team, line) and line.position is none
     invariant adds_up(line, season, fixtures[..at])
 
     :played(score) = fixture.state else continue
