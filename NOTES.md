@@ -38,6 +38,8 @@
   match in a round has a bye.
 - A result that stands can be corrected after one of its teams has left, but not removed. A voided one
   can't be changed.
+- A voided match was played, so it keeps its booking, even if its result was entered before kickoff.
+  The secretary can release it.
 
 **Mergers**
 - Both teams have to be in the same season, and still in the league.

@@ -71,20 +71,55 @@ A withdrawal or a merger replies with:
   `opponent_changed`, `player_moved`, `shirt_changed` or `standing_changed`.
 
 ## What's proved, and what isn't
-**Proved,** of the code that repairs a season once it's loaded (src/league.stet, repair.stet and shirts.stet):
+**Proved,** of the code that works on a season once it's loaded. The proofs take it that no two teams
+or players have the same id, and say nothing of a call that panics, which saves nothing.
+
+Departures (src/league.stet and repair.stet):
 - If no team was scheduled against itself or twice in a round, none is after a withdrawal or a merger.
 - A leaving team's results stand exactly when it has played at least one match, and the season's share
   of them. They then all stay as they were, and otherwise they're all voided, with their scores kept.
 - Each match that it still had to play is taken over by the merged side, if that has the round free,
-  or else is cancelled and loses its field and referee. No match between two other teams changes.
+  or else is cancelled and loses its field and referee. No other match loses its booking, and no match
+  between two other teams changes.
+- The team is marked as withdrawn, or as merged into its host, with the verdict that was ruled. No
+  other team changes, and giving the merged side a name changes only that name.
+- If nobody was due to play a team that has left, and nobody had a result standing against a voided
+  one, that's still so afterward. This takes it that the leaver and its host were still in the league.
+  Refusing those that weren't is only tested.
+- Every route that records a departure first checks the team's fixtures for an outstanding result. That
+  check refuses exactly when one of its own matches has no result and a booking that has started. That
+  it's given the right time is only tested.
+
+Shirts (src/shirts.stet):
 - A merger keeps every player, and leaves no number worn twice. A player's number changes exactly when
-  someone senior to them had it too. That a free number is always found for 99 players is only tested.
+  someone senior to them had it too.
+- A free number is always found for up to 99 players. Those who lose a number take the lowest ones that
+  nobody wore, the most senior first.
+
+The table (src/standings.stet):
+- It has one line for each team whose results weren't voided, and no other.
+- A line's matches, goals and points come from the results that stand. A match that's voided, cancelled
+  or still to be played adds nothing.
+- It goes by points, goal difference and goals scored. A team's position is one more than the number
+  ahead of it that are still in the league, so two share one exactly when they're level on all three.
+  Teams that have left come last, with no position.
+
+The report (src/changes.stet and departures.stet):
+- A team's list has each change to its own fixtures and results, to the players that it had or gains,
+  and to its position, points or matches played, with the right details. It has no other change of
+  those kinds. That none is listed twice is only tested, as are `withdrew`, `merged_into`, `joined_by`
+  and `renamed`.
+- `released` has each booking that was given up, once, and nothing else.
 
 **Checked by the database at each commit,** whichever route wrote: no team plays itself or twice in a
 round, no number is worn twice, no field or referee is booked twice at once, no cancelled match holds
 a booking, no match is scheduled for a team that has left, and a result is void exactly when one of its
-teams' results are.
+teams' results are. A departure and its verdict can't be undone or changed, a voided match keeps its
+score, and no player is left in a team that has merged.
 
-**Only tested:** loading and saving a season, the draw (at every size), the table, the lists of
-changes, who may do what, retries, and requests that race each other. test/largest-season.py runs the
-largest season through the built server, where a departure takes about a tenth of a second.
+**Only tested:** loading and saving a season, putting the report in the reply and keeping it for
+captains, the other refusals, the draw (at every size), each round's byes, who may do what, retries,
+and requests that race each other. src/league.tests checks the rules on generated seasons, and
+src/saving.tests checks that the server agrees with the proved code through generated departures.
+test/largest-season.py runs the largest season through the built server, where a departure takes about
+a tenth of a second.
