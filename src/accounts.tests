@@ -1,5 +1,6 @@
 import keys
-import server/scenarios { anonymous }
+import tasks
+import server/scenarios { anonymous, wait }
 import ./scenes { add_person, secretary, with_server }
 
 with scenarios
@@ -15,6 +16,23 @@ test "only the secretary hands out tokens, and a new token ends the last one" {
     expect secretary().post("/accounts/99/token", "").status() == 404
     expect secretary().post("/accounts/{rex.id}/token", "").status() == 201
     expect rex.client.get("/seasons").status() == 401
+  })
+}
+
+test "a secretary who is locked out can't get back in by a request that was already on its way" {
+  with_server(() => {
+    sam = add_person("Sam", "secretary")
+    path = "/accounts/{sam.id}/token"
+    (own, _) = tasks.all(
+      () => sam.client.with_slow_body(2s).post(path, `{}`),
+      () => {
+        wait(500ms)
+        expect secretary().post(path, "").status() == 201
+        expect sam.client.get("/seasons").status() == 401
+      },
+    )
+
+    expect own.status() == 401
   })
 }
 
