@@ -25,6 +25,7 @@
 6. Every team is told of each change to its fixtures, results, shirts and place in the table.
 7. Only a team's captain changes its roster, only a match's referee enters its result, and only the
    secretary records a departure. The secretary may stand in for either of the others.
+8. A token that has been replaced changes nothing, even by a request that was already on its way.
 
 ## Other rules
 **Departures**

@@ -118,8 +118,8 @@ teams' results are. A departure and its verdict can't be undone or changed, a vo
 score, and no player is left in a team that has merged.
 
 **Only tested:** loading and saving a season, putting the report in the reply and keeping it for
-captains, the other refusals, the draw (at every size), each round's byes, who may do what, retries,
-and requests that race each other. src/league.tests checks the rules on generated seasons, and
+captains, the other refusals, the draw (at every size), each round's byes, who may do what, that a
+replaced token can't write, retries, and requests that race each other. src/league.tests checks the rules on generated seasons, and
 src/saving.tests checks that the server agrees with the proved code through generated departures.
 test/largest-season.py runs the largest season through the built server, where a departure takes about
 a tenth of a second.

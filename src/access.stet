@@ -6,9 +6,11 @@ import json { Json }
 import keys
 import sql { Row }
 import server/auth
-import server/http { MaybeStaff, Staff }
+import server/db { Tx }
+import server/http { MaybeStaff, SignedIn, Staff }
 import server/row_ids { Id }
 import server/tables
+import server/verbs
 
 // ## Callers
 
@@ -17,32 +19,73 @@ pub type Role = captain | referee | secretary
 pub Role is Json
 pub Role is Row
 
-pub type Secretary = Staff<Text>
-pub type Caller = MaybeStaff<Text>  // Anyone who is signed in, and who may be a secretary.
+// The first secretary has no `token_hash`, since their token is a setting.
+pub type Bearer { account: AccountId, token_hash: [u8; 32]? }
+
+fn Bearer.account_id(self) -> Text { "{@account.value}" }
+
+// A caller is signed in when their headers arrive, and their token may be replaced before the rest
+// does. So a route that writes takes a Secretary or a Caller, which look again in its transaction.
+fn Bearer.check_is_current(self, edit tx: Tx) {
+  hash = @token_hash else return
+  if tx.one<Int>("select id from {Accounts.rows()} where token_hash = {hash}") is none {
+    fail error.new(401, "That token has been replaced.", code: "token_replaced")
+  }
+}
+
+pub type Reader = SignedIn<Bearer>
+
+pub check Secretary {}
+
+pub Secretary is verbs.Caller<Bearer> {
+  checks = ["current_token"]
+  fn admit(take by: Staff<Bearer>, _: (), edit tx: Tx) -> Secretary {
+    by.id.check_is_current(edit tx)
+    Secretary {}
+  }
+}
+
+// Anyone who is signed in, and who may be a secretary.
+pub check Caller { account: AccountId, is_secretary: Bool }
+
+pub Caller is verbs.Caller<Bearer> {
+  checks = ["current_token"]
+  fn admit(take by: MaybeStaff<Bearer>, _: (), edit tx: Tx) -> Caller {
+    by.caller.id.check_is_current(edit tx)
+    Caller { account: by.caller.id.account, is_secretary: by.staff is not none }
+  }
+}
 
 fn is_or_stands_in_for(caller: Caller, account: AccountId?) -> Bool {
-  caller.staff is not none or (account is some(id) and caller.caller.id == "{id.value}")
+  caller.is_secretary or account == caller.account
 }
 
 // A migration adds this account.
-const first_secretary_id: Str = "1"
+const first_secretary = AccountId(1)
 
-data TokenOwner is Row { id: Int, role: Role }
+data TokenOwner is Row { id: AccountId, role: Role }
 
 // The first secretary's token is a setting. Every other is stored, as its hash.
-pub fn sign_in(request: http.SignInRequest, secretary_token: keys.Key) -> auth.SignIn<Text> {
+pub fn sign_in(request: http.SignInRequest, secretary_token: keys.Key) -> auth.SignIn<Bearer> {
   proof = auth.verify_key("SECRETARY_TOKEN", request.bearer(), secretary_token) catch e {
     return auth.key_unavailable(e)
   }
 
   if proof is not none {
-    return auth.by_proof_lookup(proof, _ => :found(copy first_secretary_id, Int(Role.secretary)))
+    first = Bearer { account: first_secretary, token_hash: none }
+    return auth.by_proof_lookup_with_id(
+      proof,
+      _ => :found(first, Int(Role.secretary)),
+      Bearer.account_id,
+    )
   }
 
-  auth.by_hash(request.bearer(), hash => {
-    owner = Accounts.whole().find_by_token<TokenOwner>("token_hash", hash) else return :unknown
-    :found("{owner.id}", Int(owner.role))
-  })
+  auth.by_hash_with_id(request.bearer(), find_bearer, Bearer.account_id)
+}
+
+fn find_bearer(take hash: [u8; 32]) -> auth.LookupResult<Bearer> {
+  owner = Accounts.whole().find_by_token<TokenOwner>("token_hash", hash) else return :unknown
+  :found(Bearer { account: owner.id, token_hash: hash }, Int(owner.role))
 }
 
 // ## Accounts
@@ -123,7 +166,7 @@ pub fn writable_roster(
 
 // A captain who could backdate a registration could win any contested shirt.
 pub fn check_may_backdate(caller: Caller) {
-  if caller.staff is none {
+  if not caller.is_secretary {
     fail error.forbidden("Only the secretary may date a registration.")
   }
 }

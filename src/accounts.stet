@@ -10,9 +10,9 @@ import server/verbs { Verbs }
 import ./access { AccountId, Role, Secretary }
 import ./names { Name }
 
-pub fn add_routes(edit router: http.Router<Text>) {
+pub fn add_routes(edit router: http.Router<access.Bearer>) {
   router.change("POST /accounts", add_account)
-  router.read("GET /accounts", list_accounts)
+  router.query("GET /accounts", list_accounts)
 
   // A token is never stored, so a retry can't be sent the same one. It gets a new one.
   router.change("POST /accounts/:id/token", replace_token, key: :ignored)
@@ -28,8 +28,8 @@ fn add_account(secretary: Secretary, edit tx: Tx, new: NewAccount) -> Created<Ac
     """)))
 }
 
-fn list_accounts(secretary: Secretary, paging: owned.Wanted<100>) -> Page<Account> {
-  db.page<Account>(access.accounts(secretary), "id", paging.page())
+fn list_accounts(secretary: Secretary, edit tx: Tx, paging: owned.Wanted<100>) -> Page<Account> {
+  tx.page<Account>(access.accounts(secretary), "id", paging.page())
 }
 
 // The token that was last handed out for the account stops working.

@@ -3,17 +3,17 @@ import error
 import json { Json }
 import sql { Row }
 import server/db { Page, Tx }
-import server/http { Created, SignedIn }
+import server/http { Created }
 import server/owned
 import server/verbs { Verbs }
-import ./access { AccountId, FieldId, FixtureId, Secretary }
+import ./access { AccountId, FieldId, FixtureId, Reader, Secretary }
 import ./accounts
 import ./fixture_rows
 import ./fixtures
 import ./names { Name }
 import ./schedule { Booking, Fixture }
 
-pub fn add_routes(edit router: http.Router<Text>) {
+pub fn add_routes(edit router: http.Router<access.Bearer>) {
   router.change("POST /fields", add_field)
   router.read("GET /fields", list_fields)
   router.change("PUT /fixtures/:id/booking", set_booking)
@@ -33,7 +33,7 @@ fn add_field(secretary: Secretary, edit tx: Tx, new: NewField) -> Created<Field>
   Created(field else fail error.conflict("A field has that name.", code: "name_taken"))
 }
 
-fn list_fields(_: SignedIn<Text>, paging: owned.Wanted<100>) -> Page<Field> {
+fn list_fields(_: Reader, paging: owned.Wanted<100>) -> Page<Field> {
   db.page<Field>(access.fields(), "id", paging.page())
 }
 
@@ -79,7 +79,7 @@ fn release_booking(secretary: Secretary, edit tx: Tx, id: FixtureId) {
 
 data Filter is http.Query { field_id: FieldId? = none, referee_id: AccountId? = none }
 
-fn list_bookings(_: SignedIn<Text>, filter: Filter, paging: owned.Wanted<100>) -> Page<Fixture> {
+fn list_bookings(_: Reader, filter: Filter, paging: owned.Wanted<100>) -> Page<Fixture> {
   var booked = access.fixtures().where("starts_at is not null")
   if filter.field_id is some(id) { booked = booked.where("field_id = {id}") }
   if filter.referee_id is some(id) { booked = booked.where("referee_id = {id}") }

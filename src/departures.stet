@@ -19,7 +19,7 @@ import ./shirts
 import ./standings
 import ./teams
 
-pub fn add_routes(edit router: http.Router<Text>) {
+pub fn add_routes(edit router: http.Router<access.Bearer>) {
   router.change("POST /teams/:id/withdrawal", record_withdrawal)
   router.change("POST /teams/:id/merger", record_merger)
 }

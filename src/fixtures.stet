@@ -3,16 +3,16 @@ import error
 import json { Json }
 import sql { Row }
 import server/db { Tx }
-import server/http { Created, SignedIn }
+import server/http { Created }
 import server/verbs { Verbs }
-import ./access { SeasonId, Secretary, TeamId }
+import ./access { Reader, SeasonId, Secretary, TeamId }
 import ./draw { Legs }
 import ./fixture_rows
 import ./schedule { Fixture }
 import ./seasons
 import ./teams { Team }
 
-pub fn add_routes(edit router: http.Router<Text>) {
+pub fn add_routes(edit router: http.Router<access.Bearer>) {
   router.change("POST /seasons/:id/rounds", draw_rounds)
   router.query("GET /seasons/:id/rounds", list_rounds)
 }
@@ -37,7 +37,7 @@ fn by_round(entered: [Team], fixtures: [Fixture]) -> List<Round> {
   })
 }
 
-fn list_rounds(_: SignedIn<Text>, edit tx: Tx, id: SeasonId) -> List<Round> {
+fn list_rounds(_: Reader, edit tx: Tx, id: SeasonId) -> List<Round> {
   entered = teams.in_season(edit tx, seasons.find(edit tx, id).id)
   by_round(entered, fixture_rows.in_season(edit tx, id))
 }

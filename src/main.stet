@@ -31,7 +31,7 @@ claim before League.merge(loaded, joiner, _) inside db.change {
   departures.check_results_are_in(loaded.fixtures, joiner, _) returned _
 }
 
-fn add_routes(edit router: http.Router<Text>) {
+fn add_routes(edit router: http.Router<access.Bearer>) {
   accounts.add_routes(edit router)
   seasons.add_routes(edit router)
   teams.add_routes(edit router)

@@ -2,13 +2,13 @@
 import json { Json }
 import sql { Row }
 import server/db { Tx }
-import server/http { SignedIn }
+import server/http
 import server/verbs { Verbs }
-import ./access { Secretary, TeamId }
+import ./access { Reader, Secretary, TeamId }
 import ./changes { Change, TeamChanges }
 import ./teams
 
-pub fn add_routes(edit router: http.Router<Text>) {
+pub fn add_routes(edit router: http.Router<access.Bearer>) {
   router.query("GET /teams/:id/changes", list_notices)
 }
 
@@ -34,7 +34,7 @@ data Notice is Json, Row {
 }
 
 // A team has at most one for each of its season's teams, so this needs no pages.
-fn list_notices(_: SignedIn<Text>, edit tx: Tx, id: TeamId) -> List<Notice> {
+fn list_notices(_: Reader, edit tx: Tx, id: TeamId) -> List<Notice> {
   team = teams.find(edit tx, id)
   tx.all<Notice>("select * from {access.notices()} where team_id = {team.id} order by id")
 }

@@ -1,8 +1,8 @@
 // Referees enter results, and everyone reads the table.
 import server/db { Tx }
-import server/http { SignedIn }
+import server/http
 import server/verbs { Verbs }
-import ./access { Caller, FixtureId, SeasonId }
+import ./access { Caller, FixtureId, Reader, SeasonId }
 import ./fixture_rows
 import ./fixtures
 import ./schedule { Fixture, Score }
@@ -10,7 +10,7 @@ import ./seasons
 import ./standings
 import ./teams
 
-pub fn add_routes(edit router: http.Router<Text>) {
+pub fn add_routes(edit router: http.Router<access.Bearer>) {
   router.change("PUT /fixtures/:id/result", set_result)
   router.change("DELETE /fixtures/:id/result", remove_result)
   router.query("GET /seasons/:id/table", show_table)
@@ -34,7 +34,7 @@ fn remove_result(caller: Caller, edit tx: Tx, id: FixtureId) {
   fixture_rows.save(edit tx, rows, fixture, Fixture { ..fixture, state: :scheduled })
 }
 
-fn show_table(_: SignedIn<Text>, edit tx: Tx, id: SeasonId) -> List<standings.Line> {
+fn show_table(_: Reader, edit tx: Tx, id: SeasonId) -> List<standings.Line> {
   season = seasons.find(edit tx, id)
   standings.of(season, teams.in_season(edit tx, id), fixture_rows.in_season(edit tx, id))
 }

@@ -3,15 +3,15 @@ import error
 import json { Json }
 import sql
 import server/db { Tx }
-import server/http { Created, SignedIn }
+import server/http { Created }
 import server/row
 import server/verbs { Verbs }
-import ./access { Caller, PlayerId, Players, TeamId }
+import ./access { Caller, PlayerId, Players, Reader, TeamId }
 import ./names { Name }
 import ./shirts { Player, Shirt }
 import ./teams
 
-pub fn add_routes(edit router: http.Router<Text>) {
+pub fn add_routes(edit router: http.Router<access.Bearer>) {
   router.query("GET /teams/:id/players", list_players)
   router.change("POST /teams/:id/players", add_player)
   router.change("PATCH /players/:id", edit_player)
@@ -30,7 +30,7 @@ fn of_team(edit tx: Tx, id: TeamId) -> List<Player> {
   tx.all<Player>("select * from {access.players()} where team_id = {id} order by shirt")
 }
 
-fn list_players(_: SignedIn<Text>, edit tx: Tx, id: TeamId) -> List<Player> {
+fn list_players(_: Reader, edit tx: Tx, id: TeamId) -> List<Player> {
   of_team(edit tx, teams.find(edit tx, id).id)
 }
 

@@ -3,13 +3,13 @@ import error
 import json { Json }
 import sql { Row }
 import server/db { Page, Tx }
-import server/http { Created, SignedIn }
+import server/http { Created }
 import server/owned
 import server/verbs { Verbs }
-import ./access { SeasonId, Secretary }
+import ./access { Reader, SeasonId, Secretary }
 import ./names { Name }
 
-pub fn add_routes(edit router: http.Router<Text>) {
+pub fn add_routes(edit router: http.Router<access.Bearer>) {
   router.change("POST /seasons", add_season)
   router.read("GET /seasons", list_seasons)
 }
@@ -46,7 +46,7 @@ fn add_season(secretary: Secretary, edit tx: Tx, new: NewSeason) -> Created<Seas
   Created(season else fail error.conflict("A season has that name.", code: "name_taken"))
 }
 
-fn list_seasons(_: SignedIn<Text>, paging: owned.Wanted<100>) -> Page<Season> {
+fn list_seasons(_: Reader, paging: owned.Wanted<100>) -> Page<Season> {
   db.page<Season>(access.seasons(), "id", paging.page())
 }
 

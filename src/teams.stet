@@ -3,16 +3,16 @@ import error
 import json { Json }
 import sql { Row }
 import server/db { Tx }
-import server/http { Created, SignedIn }
+import server/http { Created }
 import server/row
 import server/verbs { Verbs }
-import ./access { AccountId, SeasonId, Secretary, TeamId }
+import ./access { AccountId, Reader, SeasonId, Secretary, TeamId }
 import ./accounts
 import ./names { Name }
 import ./repair { Verdict }
 import ./seasons
 
-pub fn add_routes(edit router: http.Router<Text>) {
+pub fn add_routes(edit router: http.Router<access.Bearer>) {
   router.change("POST /seasons/:id/teams", add_team)
   router.query("GET /seasons/:id/teams", list_teams)
   router.change("PUT /teams/:id/captain", replace_captain)
@@ -87,7 +87,7 @@ fn check_is_captain(secretary: Secretary, edit tx: Tx, id: AccountId) {
   error.check(is_captain, "That isn't a captain's account.", code: "not_a_captain")
 }
 
-fn list_teams(_: SignedIn<Text>, edit tx: Tx, id: SeasonId) -> List<Team> {
+fn list_teams(_: Reader, edit tx: Tx, id: SeasonId) -> List<Team> {
   in_season(edit tx, seasons.find(edit tx, id).id)
 }
 
