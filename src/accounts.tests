@@ -36,6 +36,17 @@ test "a secretary who is locked out can't get back in by a request that was alre
   })
 }
 
+test "the first secretary's token is a setting, so no route replaces it" {
+  with_server(() => {
+    for client in [secretary(), add_person("Sam", "secretary").client] {
+      refusal = client.post("/accounts/1/token", "")
+      expect refusal.status() == 409 and refusal.text_at("code") == "token_is_a_setting"
+    }
+
+    expect secretary().get("/accounts").status() == 200
+  })
+}
+
 test "the secretary lists the accounts" {
   with_server(() => {
     ann = add_person("Ann", "captain")
