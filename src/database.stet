@@ -200,5 +200,13 @@ pub Migrations is db.Schema {
       "team",
       "status <> 'merged' or not exists (select 1 from player where player.team_id = team.id)",
     ),
+    // An account has one token, and the first secretary's is a setting.
+    db.step(
+      "one_token_each",
+      """
+        update account set token_hash = null where id = 1;
+        alter table account add constraint one_token_each check (id <> 1 or token_hash is null)
+        """,
+    ),
   ]
 }

@@ -81,3 +81,10 @@ test "the database refuses to rewrite a departure, or to let one lose a score or
     expect_refused_by("voided_keeps_its_score", "update fixture set home_goals = 0 where id = 1")
   })
 }
+
+test "the first secretary has no stored token, even if one was once handed out" {
+  scenes.with_upgraded_server(17, ["update account set token_hash = sha256('old')"], () => {
+    expect test_db.rows("select id from account where token_hash is not null").is_empty()
+    expect_refused_by("one_token_each", "update account set token_hash = sha256('new')")
+  })
+}

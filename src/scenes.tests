@@ -2,6 +2,7 @@
 // clock.
 import json
 import keys { FakeKeys }
+import sql
 import server/db { Schema }
 import server/scenarios { Reply, TestClient, as_user }
 import server/test_db
@@ -16,6 +17,12 @@ pub fn fake_keys() -> FakeKeys {
 }
 
 pub fn with_server(scene: fn()) { test_db.run(main.main, database.Migrations.steps, scene) }
+
+// The database has only had this many of the migrations when it's given the rows, and the server
+// runs the rest as it starts.
+pub fn with_upgraded_server(migrated: Size, inserts: [Sql], scene: fn()) {
+  test_db.run(main.main, database.Migrations.steps[..migrated], inserts: inserts, scene)
+}
 
 fn with_token(name: Str, token: Str) -> TestClient {
   as_user(name).with_header("authorization", "Bearer {token}")
