@@ -40,7 +40,7 @@ Every call has a bearer token. The secretary may call every route, and a `?` mar
 | Route | Who else | Body, or what it shows |
 |-|-|-|
 | `POST /accounts` | | `name`, and a `role` of `captain`, `referee` or `secretary` |
-| `POST /accounts/:id/token` | | Shows a new token once, and ends the last one |
+| `POST /accounts/:id/token` | | Shows a new token once, and ends the last one. Account 1 is refused, since its token is `SECRETARY_TOKEN` |
 | `GET /accounts` | | |
 | `POST /seasons` | | `name`, `percent_to_stand`? (50), `win_points`? (3), `draw_points`? (1) |
 | `POST /seasons/:id/teams` | | `name`, `captain_id`. A season takes up to 64 |

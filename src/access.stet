@@ -61,7 +61,7 @@ fn is_or_stands_in_for(caller: Caller, account: AccountId?) -> Bool {
 }
 
 // A migration adds this account.
-const first_secretary = AccountId(1)
+pub const first_secretary = AccountId(1)
 
 data TokenOwner is Row { id: AccountId, role: Role }
 

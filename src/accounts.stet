@@ -1,4 +1,5 @@
 // The secretary adds captains, referees and other secretaries, and hands out their tokens.
+import error
 import json { Json }
 import sql { Row }
 import server/auth
@@ -34,6 +35,13 @@ fn list_accounts(secretary: Secretary, edit tx: Tx, paging: owned.Wanted<100>) -
 
 // The token that was last handed out for the account stops working.
 fn replace_token(secretary: Secretary, edit tx: Tx, id: AccountId) -> http.Response {
+  if id == access.first_secretary {
+    fail error.conflict(
+      "The first secretary's token is replaced by changing SECRETARY_TOKEN.",
+      code: "token_is_a_setting",
+    )
+  }
+
   token = auth.new_token()
   tx.must_change(
     "update {access.accounts(secretary)} set token_hash = {token.hash} where id = {id}"
