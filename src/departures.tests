@@ -193,6 +193,26 @@ test "a team can leave once the booking of a match that wasn't played is release
   })
 }
 
+test "a result for a match that's still to come doesn't decide a departure" {
+  with_server(() => {
+    _ = play_first_round()
+    rex = add_person("Rex", "referee")
+    _ = book(4, add_field("North"), rex)
+    expect enter_result(rex.client, 4, 1, 0).status() == 200
+
+    before = server_rows()
+    for refusal in [withdraw(rams), merge(rams, lions), withdraw(pumas)] {
+      expect refusal.status() == 409 and refusal.text_at("code") == "result_before_kickoff"
+    }
+
+    expect server_rows() == before
+    expect rex.client.delete("/fixtures/4/result").status() == 204
+    report = withdraw(rams)
+    expect report.json_at("ruling") == `{"played":1,"matches":3,"results":"voided"}`
+    expect report.int_at("released.0.fixture_id") == 4 and rounds()[1] == "2v1 bye:3"
+  })
+}
+
 test "a team that withdraws before the draw is left out of it" {
   with_server(() => {
     (season, ann) = (add_season("Spring"), add_person("Ann", "captain"))
