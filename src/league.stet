@@ -138,6 +138,24 @@ spec fn spares_the_rest(before: [Fixture], after: [Fixture], leaver: TeamId) -> 
   }
 }
 
+// No field or referee is kept waiting for the team that left, and no match is called off or handed
+// over once it has kicked off.
+pub spec fn agrees_with_the_clock(
+  before: [Fixture],
+  after: [Fixture],
+  leaver: TeamId,
+  now: Moment,
+) -> Bool {
+  after.size == before.size and every i in 0..before.size {
+    match before[i].booking {
+      none => after[i].booking is none
+      some(booking) if booking.starts_at > now =>
+        after[i].booking is none or not is_in(leaver, after[i])
+      some(_) => before[i].state is not :scheduled or after[i] == before[i]
+    }
+  }
+}
+
 spec fn League.has_active(self, id: TeamId) -> Bool {
   any team in @teams {
     team.id == id and team.status is :active and team.results is none

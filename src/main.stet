@@ -31,6 +31,13 @@ claim before League.merge(loaded, joiner, _) inside db.change {
   departures.check_results_are_in(loaded.fixtures, joiner, _) returned _
 }
 
+// Nor does what it records disagree with the clock about which matches have been played.
+claim before departures.conclude(_, _, leaver, _, was, becomes) inside db.change {
+  any Clock.now() returned now {
+    league.agrees_with_the_clock(was.fixtures, becomes.fixtures, leaver, now)
+  }
+}
+
 fn add_routes(edit router: http.Router<access.Bearer>) {
   accounts.add_routes(edit router)
   seasons.add_routes(edit router)
