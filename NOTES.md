@@ -35,12 +35,14 @@
 - A team that has played nothing is treated as voided, even if the season's share is 0%.
 - A team can't leave while one of its booked matches has kicked off and has no result. The secretary
   first enters the result, or releases the booking if the match wasn't played.
+- Nor can it leave while one of its matches has a result and a kickoff that's still to come. The
+  secretary first removes the result, or releases or redates the booking if the match was played early.
 - A called-off fixture stays in its round as `cancelled`. Any team that's still in the league and has no
   match in a round has a bye.
 - A result that stands can be corrected after one of its teams has left, but not removed. A voided one
   can't be changed.
-- A voided match was played, so it keeps its booking, even if its result was entered before kickoff.
-  The secretary can release it.
+- A voided match was played, so it keeps its booking. No match of a team that has left can be booked
+  for a time that's still to come.
 
 **Mergers**
 - Both teams have to be in the same season, and still in the league.

@@ -86,9 +86,10 @@ Departures (src/league.stet and repair.stet):
 - If nobody was due to play a team that has left, and nobody had a result standing against a voided
   one, that's still so afterward. This takes it that the leaver and its host were still in the league.
   Refusing those that weren't is only tested.
-- Every route that records a departure first checks the team's fixtures for an outstanding result. That
-  check refuses exactly when one of its own matches has no result and a booking that has started. That
-  it's given the right time is only tested.
+- Every route that records a departure first checks the team's results against the clock. That check
+  refuses exactly when one of its own booked matches has kicked off with no result, or has a result
+  before kickoff. So the team keeps no booking that's still to come, and no match that has kicked off
+  is called off or handed over. Refusing such a booking afterward is only tested.
 
 Shirts (src/shirts.stet):
 - A merger keeps every player, and leaves no number worn twice. A player's number changes exactly when

@@ -40,6 +40,7 @@ fn list_fields(_: Reader, paging: owned.Wanted<100>) -> Page<Field> {
 fn set_booking(secretary: Secretary, edit tx: Tx, id: FixtureId, booking: Booking) -> Fixture {
   fixture = fixture_rows.find(edit tx, id)
   fixtures.check_is_not_off(fixture)
+  if booking.starts_at > Clock.now() { fixtures.check_both_teams_are_active(edit tx, fixture) }
   error.check(booking.starts_at < booking.ends_at, "A booking has to end after it starts.")
   is_field = tx.find<Field>(access.fields(), booking.field_id) is not none
   error.check(is_field, "There's no such field.", code: "not_a_field")

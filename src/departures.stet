@@ -93,19 +93,30 @@ fn load_for_leaving(edit tx: Tx, id: TeamId) -> League {
 }
 
 // A departure is final. If a referee is merely late, it would call off a match that was played, and
-// could void the team's season for want of that one result.
+// could void the team's season for want of that one result. And a result that was entered against a
+// match that's still to come would count toward the team's share, and could never be removed.
 pub fn check_results_are_in(fixtures: [Fixture], team: TeamId, now: Moment) {
   claim fails == any fixture in fixtures {
     is_in(team, fixture)
-      and fixture.state is :scheduled
       and fixture.booking is some(booking)
-      and booking.starts_at <= now
+      and if fixture.state is :scheduled {
+        booking.starts_at <= now
+      } else {
+        booking.starts_at > now
+      }
   }
 
   if fixtures.any(fixture => fixture.involves(team) and fixture.awaits_result(now)) {
     fail error.conflict(
       "One of the team's matches has kicked off. Enter its result, or release its booking.",
       code: "result_outstanding",
+    )
+  }
+
+  if fixtures.any(fixture => fixture.involves(team) and fixture.has_early_result(now)) {
+    fail error.conflict(
+      "One of the team's matches has a result before kickoff. Remove that, or release its booking.",
+      code: "result_before_kickoff",
     )
   }
 }

@@ -85,19 +85,22 @@ test "a departure releases the bookings of all that it calls off, and keeps ever
       expect book(i + 1, fields[i % 2], referees[i % 2], hour: 10 + i / 2 * 2).status() == 200
     }
 
+    scenes.move_clock_to(hour: 11)
     _ = enter_result(secretary(), 2, 1, 0)
 
     // The Rams' first match is voided, but it was played, so it keeps its booking.
     expect bookings_in(withdraw(rams).json_at("released"), "fixture_id")
       == ["6 field 2 at 14", "7 field 1 at 16"]
 
-    // The Lions take over the Owls' matches in the first and fourth rounds, which they have free.
+    // The Owls' first match is put off until the evening. The Lions take over that and their match
+    // in the fourth round, since they have both rounds free.
+    expect book(1, fields[0], referees[0], hour: 20).status() == 200
     report = merge(owls, lions)
     expect bookings_in(report.json_at("released"), "fixture_id") == ["3 field 1 at 12"]
     expect report.int_at("released.0.round") == 2
     expect bookings_in(secretary().get("/bookings").json_at("items"), "id") == [
-      "1 field 1 at 10", "2 field 2 at 10", "4 field 2 at 12", "5 field 1 at 14", "8 field 2 at 16",
-      "9 field 1 at 18",
+      "2 field 2 at 10", "4 field 2 at 12", "5 field 1 at 14", "8 field 2 at 16",
+      "9 field 1 at 18", "1 field 1 at 20",
     ]
   })
 }
@@ -210,6 +213,25 @@ test "a result for a match that's still to come doesn't decide a departure" {
     report = withdraw(rams)
     expect report.json_at("ruling") == `{"played":1,"matches":3,"results":"voided"}`
     expect report.int_at("released.0.fixture_id") == 4 and rounds()[1] == "2v1 bye:3"
+  })
+}
+
+test "a match that was played early counts once its booking is released, and gets no later one" {
+  with_server(() => {
+    _ = play_first_round()
+    (north, rex) = (add_field("North"), add_person("Rex", "referee"))
+    _ = enter_result(secretary(), 4, 1, 0)
+    expect book(4, north, rex).status() == 200
+    leaver = each(rams, pumas)
+    expect withdraw(leaver).text_at("code") == "result_before_kickoff"
+
+    expect secretary().delete("/fixtures/4/booking").status() == 204
+    expect withdraw(leaver).json_at("ruling") == `{"played":2,"matches":3,"results":"stand"}`
+    expect book(4, north, rex).text_at("code") == "team_has_left"
+
+    // Where and when it was played can still be recorded.
+    scenes.move_clock_to(hour: 11)
+    expect book(4, north, rex).status() == 200
   })
 }
 

@@ -25,6 +25,10 @@ pub fn check_is_not_off(fixture: Fixture) {
   }
 }
 
+pub fn check_both_teams_are_active(edit tx: Tx, fixture: Fixture) {
+  for team in [fixture.home_id, fixture.away_id] { teams.find(edit tx, team).check_is_active() }
+}
+
 // Byes aren't stored. A team has one whenever it has no match, so it can never have both.
 data Round is Json { round: Int, fixtures: List<Fixture>, byes: List<TeamId> }
 

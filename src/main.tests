@@ -27,14 +27,15 @@ fn set_up_season(name: Str) -> Customer {
   drawn = secretary().post("/seasons/{season}/rounds", `{"legs":1}`)
   (first, second) = (drawn.int_at("0.fixtures.1.id"), drawn.int_at("1.fixtures.0.id"))
   field = add_field(name)
+  scenes.move_clock_to(hour: 14)
   _ = book(first, field, spare, hour: 10)
   _ = book(second, field, referee, hour: 12)
   _ = enter_result(spare.client, first, 1, 0)
   _ = enter_result(referee.client, second, 0, 1)
   _ = referee.client.delete("/fixtures/{second}/result")
   _ = enter_result(referee.client, second, 1, 0)
-  _ = withdraw(others[3])
-  _ = merge(others[1], others[0])
+  expect withdraw(others[3]).status() == 200
+  expect merge(others[1], others[0]).status() == 200
 
   both = [captain.client, referee.client]
   Customer {

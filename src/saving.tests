@@ -87,6 +87,9 @@ test "the server's season agrees with the one in memory through three departures
 
 fn play_round(edit model: League, home_goals: Pick) {
   round = model.fixtures.first_where(fixture => fixture.state is :scheduled)?.round else return
+
+  // Its two matches have kicked off, and no later one has.
+  scenes.move_clock_to(hour: 4 * round + 1)
   for edit fixture in model.fixtures {
     if fixture.round != round or fixture.state is not :scheduled { continue }
     away_goals = fixture.id.value % 3

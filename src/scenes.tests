@@ -3,6 +3,7 @@
 import json
 import keys { FakeKeys }
 import sql
+import time
 import server/db { Schema }
 import server/scenarios { Reply, TestClient, as_user }
 import server/test_db
@@ -93,11 +94,19 @@ pub fn book(fixture: Int, field: Int, referee: Person, hour: Int = 10) -> Reply 
   body = json.object()
     .put("field_id", field)
     .put("referee_id", referee.id)
-    .put("starts_at", "2027-03-06T{hour.zero_pad(2)}:00:00Z")
-    .put("ends_at", "2027-03-06T{(hour + 2).zero_pad(2)}:00:00Z")
+    .put("starts_at", on_saturday(hour))
+    .put("ends_at", on_saturday(hour + 2))
 
   secretary().put("/fixtures/{fixture}/booking", body.finish())
 }
+
+// Moves the clock to an hour of that Saturday.
+pub fn move_clock_to(hour: Int) {
+  then = time.parse(on_saturday(hour)) else panic("a day has that hour")
+  scenarios.move_clock(then - Moment.from_ms(scenarios.checkpoint().at))
+}
+
+fn on_saturday(hour: Int) -> Text { "2027-03-06T{hour.zero_pad(2)}:00:00Z" }
 
 pub fn enter_result(by: TestClient, fixture: Int, home: Int, away: Int) -> Reply {
   body = json.object().put("home_goals", home).put("away_goals", away).finish()

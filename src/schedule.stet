@@ -45,6 +45,11 @@ pub fn Fixture.awaits_result(self, now: Moment) -> Bool {
   @state is :scheduled and @booking is some(booking) and booking.starts_at <= now
 }
 
+// A cancelled fixture has no booking, so any other that isn't scheduled has a result.
+pub fn Fixture.has_early_result(self, now: Moment) -> Bool {
+  @state is not :scheduled and @booking is some(booking) and booking.starts_at > now
+}
+
 // Whether this is the team's match in its round. A cancelled fixture is nobody's.
 pub fn Fixture.occupies(self, team: TeamId) -> Bool { @involves(team) and @state is not :cancelled }
 
