@@ -40,3 +40,18 @@ test "a captain who is replaced loses the roster to the new one" {
     expect bo.client.delete("/players/{kim}").status() == 204
   })
 }
+
+test "a name is taken whatever kind of space is typed in it" {
+  with_server(() => {
+    (season, ann) = (add_season("North End"), add_person("Ann", "captain"))
+    _ = enter_team(season, "North End", ann)
+    _ = scenes.add_field("North End")
+    for name in ["North\u{a0}End", "North \u{2009}End", "North\u{3000}End"] {
+      expect enter_team(season, name, ann).text_at("code") == "name_taken"
+      body = json.object().put("name", name).finish()
+      for path in ["/seasons", "/fields"] {
+        expect secretary().post(path, body).text_at("code") == "name_taken"
+      }
+    }
+  })
+}
