@@ -208,5 +208,22 @@ pub Migrations is db.Schema {
         alter table account add constraint one_token_each check (id <> 1 or token_hash is null)
         """,
     ),
+    // Gives each key plain spaces, as `names.key` does. If several rows would then share one, only
+    // one of them gets it. Teams are compared by their names, so their keys can stay.
+    db.step(
+      "respace_name_keys",
+      """
+        update season set name_key = respaced.key from (
+          select distinct on (key) id, key from season, regexp_replace(
+            name_key, '[\\t-\\r \\u0085\\u00a0\\u1680\\u2000-\\u200a\\u2028\\u2029\\u202f\\u205f\\u3000]+', ' ', 'g') key
+          order by key, name_key <> key, id) respaced
+        where season.id = respaced.id;
+        update field set name_key = respaced.key from (
+          select distinct on (key) id, key from field, regexp_replace(
+            name_key, '[\\t-\\r \\u0085\\u00a0\\u1680\\u2000-\\u200a\\u2028\\u2029\\u202f\\u205f\\u3000]+', ' ', 'g') key
+          order by key, name_key <> key, id) respaced
+        where field.id = respaced.id
+        """,
+    ),
   ]
 }

@@ -1,5 +1,6 @@
 // No route should be able to break these rules, so the tests send statements of their own.
 import error
+import json
 import keys
 import sql
 import server/scenarios
@@ -86,5 +87,29 @@ test "the first secretary has no stored token, even if one was once handed out" 
   scenes.with_upgraded_server(17, ["update account set token_hash = sha256('old')"], () => {
     expect test_db.rows("select id from account where token_hash is not null").is_empty()
     expect_refused_by("one_token_each", "update account set token_hash = sha256('new')")
+  })
+}
+
+test "a name that was stored with an unusual space is still taken, and its twins are kept" {
+  stored: [Sql] = [
+    """
+      insert into field (name, name_key) select name, name
+      from unnest(array['a\u{a0}b', 'a b', 'c\u{a0} d', 'c\u{3000}d']) name
+      """,
+    """
+      insert into season (name, name_key, percent_to_stand, win_points, draw_points)
+      select name, name_key, 50, 3, 1 from field
+      """,
+  ]
+
+  scenes.with_upgraded_server(18, stored, () => {
+    for path in ["/fields", "/seasons"] {
+      for name in ["a\u{a0}b", "c\u{3000}d"] {
+        body = json.object().put("name", name).finish()
+        expect secretary().post(path, body).text_at("code") == "name_taken"
+      }
+
+      expect secretary().get(path).int_at("items.size") == 4
+    }
   })
 }

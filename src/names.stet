@@ -6,7 +6,7 @@ pub type Name = Text
     "must have 1 to 100 characters, and can't be blank"
 
 // Two names with the same key would be mistaken for each other, so a unique index is on this.
-pub fn key(name: Str) -> Text { unicode.name_key(name).words().list().join(" ") }
+pub fn key(name: Str) -> Text { unicode.words(unicode.name_key(name)).join(" ") }
 
 expect key("Red Lions") == key(" red  LIONS")
 expect key("Red Lions") != key("Red Lions B")
