@@ -1,6 +1,7 @@
 import keys
 import tasks
 import server/scenarios
+import server/test_db
 import ./scenes { add_person, book, draw_season, secretary, with_server }
 
 with scenarios
@@ -38,4 +39,33 @@ test "when two matches are booked on a field at once, only one gets it" {
     statuses = tasks.map_index(2, i => book(i + 1, north, referees[i]).status())
     expect statuses.sorted() == [200, 409]
   })
+}
+
+// A scene never pauses a request between its write and its commit, so the test plays the winner.
+test "a booking that loses a race is told what was taken" {
+  (field, referee, code) = each((0, 1, "field_taken"), (1, 0, "referee_taken"))
+  with_server(() => {
+    _ = draw_season(["Lions", "Owls", "Pumas", "Rams"])
+    fields = [scenes.add_field("North"), scenes.add_field("South")]
+    referees = [add_person("Rex", "referee"), add_person("Sue", "referee")]
+    expect book(1, fields[0], referees[0], hour: 8).status() == 200
+    (_, loser) = tasks.all(
+      () => slowly_extend_first_booking(),
+      () => {
+        scenarios.wait(100ms)
+        book(2, fields[field], referees[referee], hour: 10)
+      },
+    )
+
+    expect loser.status() == 409 and loser.text_at("code") == code
+  })
+}
+
+fn slowly_extend_first_booking() {
+  with db.Pool = db.new_pool(), db.Db = test_db.of_scene() {
+    db.transaction_no_retry(tx => {
+      _ = tx.execute_and_count("update fixture set ends_at = ends_at + {1h} where id = 1")
+      scenarios.wait(500ms)
+    })
+  }
 }
