@@ -1,36 +1,11 @@
 #!/usr/bin/env python3
 """Runs the built server through the largest season that it allows: 64 teams, four legs and a
 merged squad of 99, with eight referees entering results at once."""
-import json
-import os
-import subprocess
 import time
-import urllib.error
-import urllib.request
 from concurrent.futures import ThreadPoolExecutor
 from datetime import datetime, timedelta, timezone
 
-SECRETARY = "a token for this script alone"
-
-
-def call(method, path, body=None, token=SECRETARY):
-    request = urllib.request.Request(
-        os.environ["URL"] + path,
-        method=method,
-        data=None if body is None else json.dumps(body).encode(),
-        headers={"authorization": f"Bearer {token}", "content-type": "application/json"},
-    )
-    try:
-        with urllib.request.urlopen(request, timeout=60) as reply:
-            return json.load(reply)
-    except urllib.error.HTTPError as refusal:
-        return {"refused": refusal.code, **json.load(refusal)}
-
-
-def must(method, path, body=None, token=SECRETARY):
-    reply = call(method, path, body, token)
-    assert "refused" not in reply, (method, path, reply)
-    return reply
+from support.server import call, must, with_server
 
 
 def timed(method, path, body=None):
@@ -38,15 +13,6 @@ def timed(method, path, body=None):
     reply = must(method, path, body)
     print(f"{method} {path}: {time.monotonic() - began:.2f} s")
     return reply
-
-
-def wait_for_server():
-    for _ in range(300):
-        try:
-            return must("GET", "/seasons")
-        except OSError:
-            time.sleep(0.1)
-    raise SystemExit("the server didn't start")
 
 
 def long_name(number):
@@ -107,11 +73,4 @@ def play_season():
         assert sorted([team for fixture in on for team in sides(fixture)] + each["byes"]) == teams[2:]
 
 
-with open("server.log", "w") as log:
-    server = subprocess.Popen([os.environ["PROGRAM"]], env={**os.environ, "SECRETARY_TOKEN": SECRETARY}, stderr=log)
-try:
-    wait_for_server()
-    play_season()
-finally:
-    server.terminate()
-    server.wait()
+with_server(play_season)

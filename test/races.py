@@ -1,0 +1,58 @@
+#!/usr/bin/env python3
+"""Has eight callers of the built server race for each thing that only one can have. One wins, and
+the rest are refused just as if they had come later."""
+from concurrent.futures import ThreadPoolExecutor
+
+from support.server import call, must, with_server
+
+CALLERS = 8
+
+
+def race(code, send):
+    with ThreadPoolExecutor(CALLERS) as pool:
+        replies = list(pool.map(send, range(CALLERS)))
+    assert [reply.get("code") for reply in replies if "refused" in reply] == [code] * (CALLERS - 1), replies
+
+
+def add(path, **body):
+    return must("POST", path, body)["id"]
+
+
+def book(fixture, field, referee, day):
+    return call("PUT", f"/fixtures/{fixture}/booking", {
+        "field_id": field,
+        "referee_id": referee,
+        "starts_at": f"2020-01-{day:02}T10:00:00Z",
+        "ends_at": f"2020-01-{day:02}T12:00:00Z",
+    })
+
+
+def race_for_everything(name):
+    season = f"/seasons/{add('/seasons', name=f'{name} season')}"
+    captain = add("/accounts", name="Ann", role="captain")
+    race("name_taken", lambda _: call("POST", "/seasons", {"name": name}))
+    race("name_taken", lambda _: call("POST", "/fields", {"name": name}))
+    race("name_taken", lambda _: call("POST", f"{season}/teams", {"name": name, "captain_id": captain}))
+
+    teams = [add(f"{season}/teams", name=f"Team {n}", captain_id=captain) for n in range(2 * CALLERS)]
+    race("shirt_taken", lambda _: call("POST", f"/teams/{teams[0]}/players", {"name": "Kim", "shirt": 9}))
+    players = [add(f"/teams/{teams[1]}/players", name="Lee", shirt=n + 1) for n in range(CALLERS)]
+    race("shirt_taken", lambda n: call("PATCH", f"/players/{players[n]}", {"shirt": 99}))
+
+    race("already_drawn", lambda _: call("POST", f"{season}/rounds", {"legs": 1}))
+    fixtures = [fixture["id"] for each in must("GET", f"{season}/rounds") for fixture in each["fixtures"]]
+    fields = [add("/fields", name=f"{name} field {n}") for n in range(CALLERS)]
+    referees = [add("/accounts", name="Rex", role="referee") for _ in range(CALLERS)]
+    race("field_taken", lambda n: book(fixtures[n], fields[0], referees[n], day=1))
+    race("referee_taken", lambda n: book(fixtures[n], fields[n], referees[0], day=2))
+
+    race("name_taken", lambda n: call("POST", f"/teams/{teams[n]}/merger", {"into_team_id": teams[-1 - n], "name": "United"}))
+    race("team_has_left", lambda _: call("POST", f"/teams/{teams[-1]}/withdrawal"))
+
+
+def race_many_times():
+    for number in range(15):
+        race_for_everything(f"Race {number}")
+
+
+with_server(race_many_times)
