@@ -123,4 +123,4 @@ captains, the other refusals, the draw (at every size), each round's byes, who m
 replaced token can't write, retries, and requests that race each other. src/league.tests checks the rules on generated seasons, and
 src/saving.tests checks that the server agrees with the proved code through generated departures.
 test/largest-season.py runs the largest season through the built server, where a departure takes about
-a tenth of a second.
+a tenth of a second. test/races.py has its callers race for names, shirts, fields and referees.

@@ -46,28 +46,33 @@ fn set_booking(secretary: Secretary, edit tx: Tx, id: FixtureId, booking: Bookin
   error.check(is_field, "There's no such field.", code: "not_a_field")
   is_referee = accounts.has_role(secretary, edit tx, booking.referee_id, :referee)
   error.check(is_referee, "That isn't a referee's account.", code: "not_a_referee")
-  check_is_free(edit tx, id, booking)
 
+  // Rival bookings take turns, or each would wait for the other in the database's test for a clash.
+  _ = tx.one<Int>(
+    "select id from {access.writable_fields(secretary)} where id = {booking.field_id} for no key update"
+  )
+  _ = tx.one<Int>(
+    "select id from {access.accounts(secretary)} where id = {booking.referee_id} for no key update"
+  )
+
+  // Only the database can see a clash with a booking that's being made at the same moment.
   booked = Fixture { ..fixture, booking }
-  fixture_rows.save(edit tx, access.writable_fixtures(secretary), fixture, booked)
+  rows = access.writable_fixtures(secretary)
+  tx.savepoint(same => fixture_rows.save(edit same, rows, fixture, booked)) catch e {
+    fail explain_clash(e)
+  }
+
   booked
 }
 
-// The database would refuse a clash too, but wouldn't tell the secretary what had clashed.
-fn check_is_free(edit tx: Tx, fixture: FixtureId, wanted: Booking) {
-  is_field_taken = tx.one<Bool>("""
-    select field_id = {wanted.field_id} from {access.fixtures()}
-    where (field_id = {wanted.field_id} or referee_id = {wanted.referee_id})
-      and starts_at < {wanted.ends_at} and {wanted.starts_at} < ends_at and id <> {fixture}
-    order by id limit 1
-    """)
-    else return
-
-  if is_field_taken {
-    fail error.conflict("The field is booked then.", code: "field_taken")
+fn explain_clash(take refusal: error.Error) -> error.Error {
+  match refusal.cause {
+    :duplicate("field_is_booked_once") =>
+      error.conflict("The field is booked then.", code: "field_taken")
+    :duplicate("referee_is_booked_once") =>
+      error.conflict("The referee is booked then.", code: "referee_taken")
+    else => refusal
   }
-
-  fail error.conflict("The referee is booked then.", code: "referee_taken")
 }
 
 fn release_booking(secretary: Secretary, edit tx: Tx, id: FixtureId) {

@@ -70,9 +70,12 @@ fn add_team(secretary: Secretary, edit tx: Tx, id: SeasonId, new: NewTeam) -> Cr
   check_name_is_free(entered, new.name)
   check_is_captain(secretary, edit tx, new.captain_id)
 
+  // If a rival has taken the name since, `on conflict` makes this run again, and so be refused
+  // above.
   Created(row.required(tx.execute_one<Team>("""
     insert into {access.writable_teams(secretary)} (season_id, name, name_key, captain_id)
-    values ({id}, {new.name}, {names.key(new.name)}, {new.captain_id}) returning *
+    values ({id}, {new.name}, {names.key(new.name)}, {new.captain_id})
+    on conflict (season_id, name_key) do nothing returning *
     """)))
 }
 

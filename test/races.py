@@ -22,8 +22,8 @@ def book(fixture, field, referee, day):
     return call("PUT", f"/fixtures/{fixture}/booking", {
         "field_id": field,
         "referee_id": referee,
-        "starts_at": f"2020-01-{day:02}T10:00:00Z",
-        "ends_at": f"2020-01-{day:02}T12:00:00Z",
+        "starts_at": f"2099-01-{day:02}T10:00:00Z",
+        "ends_at": f"2099-01-{day:02}T12:00:00Z",
     })
 
 
