@@ -1,6 +1,6 @@
 #!/usr/bin/env python3
 """Has eight callers of the built server race for each thing that only one can have. One wins, and
-the rest are refused just as if they had come later."""
+the rest are refused just as if they had come later, with no deadlock."""
 from concurrent.futures import ThreadPoolExecutor
 
 from support.server import call, must, with_server
@@ -53,6 +53,11 @@ def race_for_everything(name):
 def race_many_times():
     for number in range(15):
         race_for_everything(f"Race {number}")
+
+    # Each costs a second, while its callers hold connections that everyone shares.
+    with open("server.log") as log:
+        deadlocks = log.read().count("40P01")
+    assert deadlocks == 0, f"{deadlocks} deadlocks"
 
 
 with_server(race_many_times)
