@@ -222,3 +222,20 @@ Notices is tables.Shared { name = "notice" }
 
 pub fn notices() -> sql.Rows<Notices> { Notices.rows().read_only() }
 pub fn writable_notices(_: Secretary) -> sql.Writable<Notices, sql.Everyone> { Notices.rows() }
+
+// ## Taking turns
+// Rivals that wrote first would deadlock, each waiting to learn whether the other's value is taken.
+// So they wait here, before they write. These locks don't hold up a foreign key's check.
+
+pub fn lock_season(edit tx: Tx, id: SeasonId) {
+  _ = tx.one<Int>("select id from {Seasons.rows()} where id = {id} for no key update")
+}
+
+pub fn lock_team(edit tx: Tx, id: TeamId) {
+  _ = tx.one<Int>("select id from {Teams.rows()} where id = {id} for no key update")
+}
+
+pub fn lock_field_and_referee(edit tx: Tx, field: FieldId, referee: AccountId) {
+  _ = tx.one<Int>("select id from {Fields.rows()} where id = {field} for no key update")
+  _ = tx.one<Int>("select id from {Accounts.rows()} where id = {referee} for no key update")
+}

@@ -47,13 +47,7 @@ fn set_booking(secretary: Secretary, edit tx: Tx, id: FixtureId, booking: Bookin
   is_referee = accounts.has_role(secretary, edit tx, booking.referee_id, :referee)
   error.check(is_referee, "That isn't a referee's account.", code: "not_a_referee")
 
-  // Rival bookings take turns, or each would wait for the other in the database's test for a clash.
-  _ = tx.one<Int>(
-    "select id from {access.writable_fields(secretary)} where id = {booking.field_id} for no key update"
-  )
-  _ = tx.one<Int>(
-    "select id from {access.accounts(secretary)} where id = {booking.referee_id} for no key update"
-  )
+  access.lock_field_and_referee(edit tx, booking.field_id, booking.referee_id)
 
   // Only the database can see a clash with a booking that's being made at the same moment.
   booked = Fixture { ..fixture, booking }

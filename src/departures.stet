@@ -83,6 +83,7 @@ fn conclude(
 fn load_for_leaving(edit tx: Tx, id: TeamId) -> League {
   team = teams.find(edit tx, id)
   team.check_is_active()
+  access.lock_season(edit tx, team.season_id)
   fixtures = fixture_rows.in_season(edit tx, team.season_id)
   check_results_are_in(fixtures, id, Clock.now())
   League {

@@ -38,6 +38,7 @@ fn writable_roster(caller: Caller, edit tx: Tx, id: TeamId) -> sql.Writable<Play
   team = teams.find(edit tx, id)
   roster = access.writable_roster(caller, team.id, team.captain_id)
   team.check_is_active()
+  access.lock_team(edit tx, id)
   roster
 }
 
