@@ -3,7 +3,10 @@
 ## Open questions about the spec
 1. **Two teams that met have both left, and one's results stand while the other's are voided.**
    Their match can't both stand and be voided, so "all stand or all voided" can't hold of both
-   teams. Voiding wins, whichever left first. So nobody ever keeps points from a voided team.
+   teams. Voiding wins, whichever left first. So nobody ever keeps points from a voided team, but a
+   team whose results `stand` can lose that one. Only its own unranked line of the table is affected.
+   One withdrawal and one merger are enough for this, because of question 3. If a joining team's
+   results always stood, it would take two withdrawals.
 2. **The spec doesn't give the league's rule.** Each season sets a percentage, 50 by default. A
    leaving team's results stand if it has played at least that share of its matches.
 3. **Whose record does a merged side have?** The secretary names the team that continues, which
@@ -13,10 +16,22 @@
    one against itself, and any in a round where it has a match already. It takes over the rest, so
    it can meet an opponent more often than the draw said.
 5. **Does a bye earn points?** No. Some leagues award a walkover, but the spec speaks only of byes.
+6. **Should the order in which departures are recorded matter?** It does, since the first one's byes
+   shrink the second's number of matches. If two of four teams fold after round one without having met,
+   the first is voided at 1 of 3, and the second stands at 1 of 2. Counting the matches that were drawn
+   would treat them alike, but would hold a bye against a team.
+7. **Should a merged side take over a match that overlaps one of its own?** It does if they're in
+   different rounds, as when one was postponed, and the secretary has to notice and rebook it. The
+   match could instead lose its booking, or become a bye.
+8. **May a captain rename a player?** Yes, and the registration date stays, so a captain can pass a
+   veteran's seniority to a newcomer. Renaming could be left to the secretary, as backdating is.
+9. **May a merged side take the joining team's name?** No, since that name stays taken. Allowing it
+   could put two lines with one name in the table.
 
 ## Rules that must always hold
 1. No team is ever scheduled against itself, or twice in one round.
 2. A team that leaves has all its results stand or all of them voided, by how much it played.
+   Question 1 has the only exception.
 3. No two players of a team wear the same number, and in a merger the longer-registered player keeps
    a contested one.
 4. Nobody turns up to play a team that has left, and no field or referee is held for a match that's
@@ -61,4 +76,5 @@
 - Kickoff times aren't compared with the order of the rounds, or with the team's other matches.
 - The table goes by points, goal difference and goals scored, and teams level on all three share a position.
 - A team that has left is listed last, with no position, if its results stand. Otherwise it isn't listed.
-- The names of seasons, of fields and of one season's teams have to differ by more than case or spacing.
+- The names of seasons, of fields and of one season's teams have to differ by more than case, or the
+  kind and number of spaces between their words. A character that can't be seen counts as a difference.

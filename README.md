@@ -78,6 +78,8 @@ Departures (src/league.stet and repair.stet):
 - If no team was scheduled against itself or twice in a round, none is after a withdrawal or a merger.
 - A leaving team's results stand exactly when it has played at least one match, and the season's share
   of them. They then all stay as they were, and otherwise they're all voided, with their scores kept.
+  That's of one departure. A match against a team whose results are voided, earlier or later, is void
+  even if this team's stand (NOTES.md, question 1).
 - Each match that it still had to play is taken over by the merged side, if that has the round free,
   or else is cancelled and loses its field and referee. No other match loses its booking, and no match
   between two other teams changes.
@@ -120,7 +122,8 @@ score, and no player is left in a team that has merged.
 
 **Only tested:** loading and saving a season, putting the report in the reply and keeping it for
 captains, the other refusals, the draw (at every size), each round's byes, who may do what, that a
-replaced token can't write, retries, and requests that race each other. src/league.tests checks the rules on generated seasons, and
-src/saving.tests checks that the server agrees with the proved code through generated departures.
-test/largest-season.py runs the largest season through the built server, where a departure takes about
-a tenth of a second. test/races.py has its callers race for names, shirts, fields and referees.
+replaced token can't write, retries, and requests that race each other. src/league.tests checks the
+rules on generated seasons, and src/saving.tests checks that the server agrees with the proved code
+through generated departures. test/largest-season.py runs the largest season through the built server,
+where a departure takes about a tenth of a second. test/races.py has its callers race for names,
+shirts, fields and referees.
