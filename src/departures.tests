@@ -15,6 +15,7 @@ const lions = 1
 const owls = 2
 const pumas = 3
 const rams = 4
+const seals = 5
 
 // Four teams, of which the Lions have beaten the Rams and the Pumas have beaten the Owls.
 fn play_first_round() -> List<Person> {
@@ -49,6 +50,60 @@ test "a team that withdraws late keeps its results, but not its position" {
   })
 }
 
+test "two teams that fold get the same rulings, whichever is recorded first" {
+  with_server(() => {
+    _ = play_first_round()
+    for team in each([lions, owls], [owls, lions]) {
+      expect withdraw(team).json_at("ruling") == `{"played":1,"matches":3,"results":"voided"}`
+    }
+
+    expect table_lines() == ["1 Pumas 0", "1 Rams 0"]
+  })
+}
+
+test "a match that's lost to another team's departure counts as unplayed" {
+  with_server(() => {
+    season = secretary().post("/seasons", `{"name":"Spring","percent_to_stand":100}`).int_at("id")
+    ann = add_person("Ann", "captain")
+    for name in ["Lions", "Owls", "Pumas", "Rams"] { _ = enter_team(season, name, ann) }
+    _ = secretary().post("/seasons/{season}/rounds", `{"legs":1}`)
+    for fixture in 1..=4 { _ = enter_result(secretary(), fixture, 1, 0) }
+
+    expect withdraw(lions).status() == 200 and rounds()[2] == "2v4 bye:3"
+    expect withdraw(pumas).json_at("ruling") == `{"played":2,"matches":3,"results":"voided"}`
+  })
+}
+
+fn draw_five_teams() {
+  _ = draw_season(["Lions", "Owls", "Pumas", "Rams", "Seals"])
+  expect rounds()
+    == ["5v2 4v3 bye:1", "2v1 3v5 bye:4", "1v3 5v4 bye:2", "4v1 3v2 bye:5", "1v5 2v4 bye:3"]
+}
+
+test "a match that's taken over counts as played, and doesn't raise the merged side's bar" {
+  with_server(() => {
+    draw_five_teams()
+    _ = enter_result(secretary(), 9, 1, 0)
+    expect merge(seals, lions).json_at("ruling") == `{"played":1,"matches":4,"results":"voided"}`
+    for fixture in [1, 3, 5, 7] { _ = enter_result(secretary(), fixture, 1, 0) }
+    expect withdraw(lions).json_at("ruling") == `{"played":5,"matches":4,"results":"stand"}`
+  })
+}
+
+test "a team that left before the draw has no matches, and adds none to the others'" {
+  with_server(() => {
+    (season, ann) = (add_season("Spring"), add_person("Ann", "captain"))
+    for name in ["Lions", "Owls", "Pumas", "Rams", "Seals"] { _ = enter_team(season, name, ann) }
+    expect withdraw(seals).json_at("ruling") == `{"played":0,"matches":0,"results":"voided"}`
+
+    _ = secretary().post("/seasons/{season}/rounds", `{"legs":2}`)
+    for fixture in 1..=6 { _ = enter_result(secretary(), fixture, 1, 0) }
+    for team in [lions, owls] {
+      expect withdraw(team).json_at("ruling") == `{"played":3,"matches":6,"results":"stand"}`
+    }
+  })
+}
+
 test "a called-off match's field and referee can be booked again" {
   with_server(() => {
     _ = play_first_round()
@@ -76,9 +131,7 @@ fn bookings_in(list_json: Str, id_field: Str) -> List<Text> {
 
 test "a departure releases the bookings of all that it calls off, and keeps every other" {
   with_server(() => {
-    _ = draw_season(["Lions", "Owls", "Pumas", "Rams", "Seals"])
-    expect rounds()
-      == ["5v2 4v3 bye:1", "2v1 3v5 bye:4", "1v3 5v4 bye:2", "4v1 3v2 bye:5", "1v5 2v4 bye:3"]
+    draw_five_teams()
     fields = [add_field("North"), add_field("South")]
     referees = [add_person("Rex", "referee"), add_person("Sue", "referee")]
     for i in 0..9 {  // The last fixture has no booking.
