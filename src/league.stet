@@ -37,6 +37,12 @@ pub fn League.withdraw(edit self, id: TeamId) -> Ruling {
   claim spares_the_rest(old @fixtures, @fixtures, id)
   claim if (old self).is_in_step() and (old self).has_active(id) { @is_in_step() }
 
+  // Whoever leaves next gets the ruling that they'd have had by leaving first.
+  claim every next: TeamId {
+    repair.rule_on(@fixtures, next, @season.percent_to_stand)
+      == repair.rule_on(old @fixtures, next, @season.percent_to_stand)
+  }
+
   ruling = repair.rule_on(@fixtures, id, @season.percent_to_stand)
   @fixtures = repair.withdraw(@fixtures, id, ruling.results)
   edit team = @team(id)
@@ -83,6 +89,14 @@ pub fn League.merge(edit self, joiner: TeamId, host: TeamId) -> Ruling {
       and (old self).has_active(joiner)
       and (old self).has_active(host) {
     @is_in_step()
+  }
+
+  // Whoever leaves next gets the ruling that they'd have had by leaving first.
+  claim if are_paired(old @fixtures, joiner, host) {
+    every next: TeamId {
+      repair.rule_on(@fixtures, next, @season.percent_to_stand)
+        == repair.rule_on(old @fixtures, next, @season.percent_to_stand)
+    }
   }
 
   ruling = repair.rule_on(@fixtures, joiner, @season.percent_to_stand)
@@ -154,6 +168,11 @@ pub spec fn agrees_with_the_clock(
       some(_) => before[i].state is not :scheduled or after[i] == before[i]
     }
   }
+}
+
+// A round robin makes this true of any two teams that are still in the league.
+spec fn are_paired(fixtures: [Fixture], a: TeamId, b: TeamId) -> Bool {
+  fixtures.is_empty() or any fixture in fixtures { is_in(a, fixture) and is_in(b, fixture) }
 }
 
 spec fn League.has_active(self, id: TeamId) -> Bool {

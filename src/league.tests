@@ -74,6 +74,7 @@ test "the rules hold through any run of results, withdrawals and mergers" (
   steps: List<Step>,
 ) {
   var league = new_league(team_count, legs, percent), players = List<Player>()
+  drawn = (team_count - 1) * legs
   for step in steps {
     active = league.teams.filter(team => team.status is :active).map(team => team.id)
     open = league.fixtures.filter(fixture => fixture.state is :scheduled)
@@ -91,7 +92,8 @@ test "the rules hold through any run of results, withdrawals and mergers" (
       }
       :withdraw(pick) => if not active.is_empty() {
         leaver = active[pick % active.size]
-        _ = league.withdraw(leaver)
+        ruling = league.withdraw(leaver)
+        expect_fair_ruling(ruling, before, league, leaver, drawn)
         expect_fair_departure(before, league, leaver)
       }
       :merge(first, second) => if active.size >= 2 {
@@ -100,7 +102,8 @@ test "the rules hold through any run of results, withdrawals and mergers" (
         before.players =
           shirts.by_seniority(players.filter(player => [joiner, host].has(player.team_id)))
         league = copy before
-        _ = league.merge(joiner, host)
+        ruling = league.merge(joiner, host)
+        expect_fair_ruling(ruling, before, league, joiner, drawn)
         expect_fair_departure(before, league, joiner, host)
         expect_fair_numbers(before.players, league.players, host)
         for player in replace(edit league.players, []) { players[player.id.value] = player }
@@ -186,12 +189,15 @@ fn expect_table_in_order(lines: [Line]) {
   }
 }
 
-fn expect_fair_departure(before: League, after: League, leaver: TeamId, host: TeamId? = none) {
-  own = matches_of(before, leaver)
-  played = own.count(fixture => fixture.state is not :scheduled)
-  stands = played > 0 and played * 100 >= own.size * before.season.percent_to_stand
-  expect after.teams[leaver.value].results == if stands { some(:stand) } else { some(:voided) }
+// The bar was set on the day of the draw, whoever has left since.
+fn expect_fair_ruling(ruling: Ruling, before: League, after: League, leaver: TeamId, drawn: Size) {
+  played = matches_of(before, leaver).count(fixture => fixture.state is not :scheduled)
+  stands = played > 0 and played * 100 >= drawn * before.season.percent_to_stand
+  expect ruling == Ruling { played, matches: drawn, results: if stands { :stand } else { :voided } }
+  expect after.teams[leaver.value].results == ruling.results
+}
 
+fn expect_fair_departure(before: League, after: League, leaver: TeamId, host: TeamId? = none) {
   everyone = changes.between(before, after)
   expect everyone.map(told => told.team_id) == after.teams.map(team => team.id)
   for told in everyone {
