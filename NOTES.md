@@ -16,10 +16,6 @@
    one against itself, and any in a round where it has a match already. It takes over the rest, so
    it can meet an opponent more often than the draw said.
 5. **Does a bye earn points?** No. Some leagues award a walkover, but the spec speaks only of byes.
-6. **Should the order in which departures are recorded matter?** It does, since the first one's byes
-   shrink the second's number of matches. If two of four teams fold after round one without having met,
-   the first is voided at 1 of 3, and the second stands at 1 of 2. Counting the matches that were drawn
-   would treat them alike, but would hold a bye against a team.
 7. **Should a merged side take over a match that overlaps one of its own?** It does if they're in
    different rounds, as when one was postponed, and the secretary has to notice and rebook it. The
    match could instead lose its booking, or become a bye.
@@ -41,12 +37,17 @@
 7. Only a team's captain changes its roster, only a match's referee enters its result, and only the
    secretary records a departure. The secretary may stand in for either of the others.
 8. A token that has been replaced changes nothing, even by a request that was already on its way.
+9. A team's verdict depends only on how much it played, the draw and the season's share, and never on
+   who left before it.
 
 ## Other rules
 **Departures**
 - A departure is final. Afterward the team's roster is frozen, and its name stays taken in that season.
-- A team's matches are those that it has played or still has to. Byes aren't among them, and a match
-  that another team's departure voided still counts as played.
+- A team's matches are the number that the draw gave it, or 0 if it wasn't drawn. So one that it lost
+  to another team's departure counts as unplayed.
+- A match that was voided still counts as played, and so does one that a merged side took over and
+  played. So a merged side can have played more than its matches.
+- A verdict that has been recorded is never worked out again.
 - A team that has played nothing is treated as voided, even if the season's share is 0%.
 - A team can't leave while one of its booked matches has kicked off and has no result. The secretary
   first enters the result, or releases the booking if the match wasn't played.

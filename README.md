@@ -63,7 +63,8 @@ reply's `next` as `?after=`. A refusal is `{"error": …}`, often with a `code` 
 To retry a write safely, send an `Idempotency-Key` header. `GET /healthz` needs no token.
 
 A withdrawal or a merger replies with:
-- `ruling`: how many of its `matches` the leaving team had `played`, and whether its `results` `stand` or are `voided`.
+- `ruling`: how many `matches` the draw gave the leaving team, how many it had `played`, and whether its
+  `results` `stand` or are `voided`.
 - `standings`: the revised table.
 - `released`: each booking that was given up.
 - `teams`: each team's `changes`. A change's `type` is `withdrew`, `merged_into`, `joined_by`,
@@ -77,9 +78,12 @@ or players have the same id, and say nothing of a call that panics, which saves 
 Departures (src/league.stet and repair.stet):
 - If no team was scheduled against itself or twice in a round, none is after a withdrawal or a merger.
 - A leaving team's results stand exactly when it has played at least one match, and the season's share
-  of them. They then all stay as they were, and otherwise they're all voided, with their scores kept.
+  of its `matches`. They then all stay as they were, and otherwise they're all voided, with their scores kept.
   That's of one departure. A match against a team whose results are voided, earlier or later, is void
   even if this team's stand (NOTES.md, question 1).
+- No departure changes any team's `played`, `matches` or verdict, so it doesn't matter who left first.
+  For a merger, this takes it that the two teams were drawn against each other, or that there's no draw
+  yet. That `matches` starts as the number that the draw gave is only tested, at every size of draw.
 - Each match that it still had to play is taken over by the merged side, if that has the round free,
   or else is cancelled and loses its field and referee. No other match loses its booking, and no match
   between two other teams changes.

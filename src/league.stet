@@ -45,6 +45,7 @@ pub fn League.withdraw(edit self, id: TeamId) -> Ruling {
 
   ruling = repair.rule_on(@fixtures, id, @season.percent_to_stand)
   @fixtures = repair.withdraw(@fixtures, id, ruling.results)
+  proof repair.rules_alike(old @fixtures, @fixtures, @season.percent_to_stand)
   edit team = @team(id)
   team.status = :withdrawn
   team.results = ruling.results
@@ -101,6 +102,7 @@ pub fn League.merge(edit self, joiner: TeamId, host: TeamId) -> Ruling {
 
   ruling = repair.rule_on(@fixtures, joiner, @season.percent_to_stand)
   @fixtures = repair.withdraw(repair.hand_over(@fixtures, joiner, host), joiner, ruling.results)
+  proof repair.rules_alike(old @fixtures, @fixtures, @season.percent_to_stand)
   @players = shirts.settle(@players).map(player => Player { ..player, team_id: host })
   edit team = @team(joiner)
   team.status = :merged

@@ -9,23 +9,63 @@ pub type Verdict = stand | voided
 pub Verdict is Json
 pub Verdict is Row
 
-// A team's `matches` are those that it has played or still has to, so its byes aren't among them.
+// A team's `matches` are those that the draw gave it, so a merged side may have played more.
 pub data Ruling is Json { played: Size, matches: Size, results: Verdict }
 
 // A match counts as played even if the other team's departure has since voided it.
 pub fn rule_on(fixtures: [Fixture], team: TeamId, percent_to_stand: Percent) -> Ruling {
   claim result.played == fixtures.count(f => is_in(team, f) and f.state is :played(_) | :voided(_))
-  claim result.matches == fixtures.count(f => is_in(team, f) and f.state is not :cancelled)
+  claim result.matches == drawn_matches(fixtures, team)
   claim (result.results is :stand)
     == (result.played > 0 and 100 * result.played >= percent_to_stand * result.matches)
 
   // A team that finished its season never has it struck out.
-  claim if result.played == result.matches > 0 { result.results is :stand }
+  claim if result.played >= result.matches > 0 { result.results is :stand }
 
   played = fixtures.count(fixture => fixture.involves(team) and fixture.score() is not none)
-  matches = fixtures.count(fixture => fixture.occupies(team))
+  matches = drawn_matches(fixtures, team)
   is_enough = played > 0 and 100 * played >= percent_to_stand * matches
   Ruling { played, matches, results: if is_enough { :stand } else { :voided } }
+}
+
+// A round robin gives each of its teams the same number of matches. Counting a team's own fixtures
+// wouldn't do, since a merger moves them. But no departure adds or drops a fixture, and every team
+// that was drawn stays in at least one, since a joiner keeps its match against its host.
+fn drawn_matches(fixtures: [Fixture], team: TeamId) -> Size {
+  drawn = teams_in(fixtures)
+  if drawn.has(team) { 2 * fixtures.size / drawn.size } else { 0 }
+}
+
+fn teams_in(fixtures: [Fixture]) -> Set<TeamId> {
+  claim every team: TeamId { result.has(team) == is_drawn(team, fixtures) }
+
+  Set.of(fixtures.map(fixture => fixture.home_id) + fixtures.map(fixture => fixture.away_id))
+}
+
+// Rulings stay as they were if the same teams are in the draw, and the same ones have each result.
+pub proof fn rules_alike(before: [Fixture], after: [Fixture], share: Percent) {
+  require after.size == before.size <= 1 << 48
+  require every team: TeamId {
+    every i in 0..before.size { has_played(team, after[i]) == has_played(team, before[i]) }
+  }
+
+  claim if every team: TeamId { is_drawn(team, after) == is_drawn(team, before) } {
+    every team: TeamId { rule_on(after, team, share) == rule_on(before, team, share) }
+  }
+
+  if every team: TeamId { is_drawn(team, after) == is_drawn(team, before) } {
+    prove teams_in(after) == teams_in(before)
+    prove teams_in(after).size == teams_in(before).size
+    prove every team: TeamId { drawn_matches(after, team) == drawn_matches(before, team) }
+  }
+}
+
+spec fn is_drawn(team: TeamId, fixtures: [Fixture]) -> Bool {
+  any fixture in fixtures { is_in(team, fixture) }
+}
+
+spec fn has_played(team: TeamId, fixture: Fixture) -> Bool {
+  is_in(team, fixture) and fixture.state is :played(_) | :voided(_)
 }
 
 // Returns the same fixtures in the same order, as they are once the team has left.

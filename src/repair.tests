@@ -1,5 +1,7 @@
 import ./access { AccountId, FieldId, FixtureId, SeasonId }
+import ./draw
 import ./schedule { Booking, Score, State }
+import ./teams { max_teams }
 
 const score = Score { home_goals: 2, away_goals: 1 }
 const lions = TeamId(1)
@@ -21,8 +23,9 @@ fn booked(round: Int, home: Int, away: Int, state: State) -> Fixture {
   }
 }
 
+// Two teams were drawn, with a leg for each state.
 fn verdict_after(states: [State], percent: Percent) -> Verdict {
-  fixtures = List.filled_by(states.size, i => booked(i + 1, 1, i + 2, states[i]))
+  fixtures = List.filled_by(states.size, i => booked(i + 1, 1, 2, states[i]))
   rule_on(fixtures, lions, percent).results
 }
 
@@ -35,9 +38,22 @@ test "results stand from exactly the season's share" {
   expect verdict_after([played], 100) == :stand
 }
 
-test "a bye isn't held against a team, and nor is a match that another's departure voided" {
-  expect verdict_after([:played(score), :scheduled, :cancelled], 50) == :stand
+test "a match that another's departure called off is unplayed, and one that it voided is played" {
+  expect verdict_after([:played(score), :scheduled, :cancelled], 50) == :voided
   expect verdict_after([:voided(score), :scheduled], 50) == :stand
+}
+
+test "a team's matches are those that it was drawn, in every draw that a season can have" {
+  for team_count in 2..=max_teams {
+    for legs in 1..=4 {
+      pairings = draw.round_robin(team_count, legs)
+      fixtures = pairings.map(pair => booked(pair.round, pair.home, pair.away, :scheduled))
+      for team in [0, team_count - 1, team_count] {  // The last of these wasn't drawn.
+        expect rule_on(fixtures, TeamId(team), 50).matches
+          == pairings.count(pair => pair.home == team or pair.away == team)
+      }
+    }
+  }
 }
 
 test "a team that never played has no results to stand" {

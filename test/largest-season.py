@@ -62,7 +62,7 @@ def play_season():
 
     assert timed("POST", f"/teams/{folded}/withdrawal")["ruling"] == {"played": 125, "matches": 252, "results": "voided"}
     report = timed("POST", f"/teams/{joiner}/merger", {"into_team_id": host})
-    assert report["ruling"] == {"played": 126, "matches": 250, "results": "stand"}
+    assert report["ruling"] == {"played": 126, "matches": 252, "results": "stand"}
     assert len(report["teams"]) == 64 and len(report["standings"]) == 63
     assert timed("GET", f"{season}/table") == report["standings"]
     assert [player["shirt"] for player in timed("GET", f"/teams/{host}/players")] == list(range(1, 100))
