@@ -1,7 +1,7 @@
 import json
 import keys
 import tasks
-import server/scenarios { day, kill, start, wait }
+import server/scenarios { Reply, day, kill, start, wait }
 import server/test_db
 import ./scenes {
   Person, add_field, add_person, add_season, book, draw_season, enter_result, enter_team, merge,
@@ -455,6 +455,63 @@ test "one team folds, and two others merge" {
       "Seals: bye",
       "Toads:",
     ]
+  })
+}
+
+// Books two hours with a new field and referee, and returns the booking's JSON.
+fn book_apart(fixture: Int, hour: Int) -> Text {
+  (field, referee) = (add_field("Field {fixture}"), add_person("Referee {fixture}", "referee"))
+  book(fixture, field, referee, hour).json_at("booking")
+}
+
+// The Lions have taken over the Seals' match against the Owls, and all three are told of that.
+fn expect_told_of_takeover(report: Reply, released: Text?) {
+  ending = released.map(booking => `,"released":` + booking) else ""
+  for (team, kind, opponent) in [
+    (lions, "fixture_taken_over", owls),
+    (owls, "opponent_changed", lions),
+    (seals, "fixture_handed_over", owls),
+  ] {
+    told = report.json_at("teams.{team - 1}.changes")
+    expect told.contains(
+      "\"{kind}\",\"fixture_id\":1,\"round\":1,\"opponent_id\":{opponent}{ending}\}"
+    )
+    expect secretary().get("/teams/{team}/changes").json_at("0.changes") == told
+  }
+}
+
+test "a match that's taken over loses a booking that overlaps one of the merged side's own" {
+  with_server(() => {
+    draw_five_teams()
+    (own, overlapping) = (book_apart(5, hour: 10), book_apart(1, hour: each(11, 10, 9)))
+
+    report = merge(seals, lions)
+    shown = secretary().get("/seasons/1/rounds")
+    expect shown.json_at("0.fixtures.0")
+      == `{"id":1,"season_id":1,"round":1,"home_id":1,"away_id":2,"state":{"type":"scheduled"}}`
+    expect shown.json_at("2.fixtures.0.booking") == own
+    expect report.int_at("released.size") == 1 and report.int_at("released.0.fixture_id") == 1
+    expect report.json_at("released.0.booking") == overlapping
+    expect_told_of_takeover(report, released: overlapping)
+
+    // The field and the referee are free, and the secretary may even put the overlap back.
+    expect secretary().put("/fixtures/{each(2, 1)}/booking", overlapping).status() == 200
+  })
+}
+
+test "a match that's taken over keeps a booking that only touches those the merged side keeps" {
+  with_server(() => {
+    draw_five_teams()
+    _ = book_apart(5, hour: 10)
+    hour = each(12, 8)
+    (touching, called_off) = (book_apart(1, hour), book_apart(9, hour))
+
+    report = merge(seals, lions)
+    expect rounds()[0] == "1v2 4v3" and rounds()[4] == "2v4 bye:1 bye:3"
+    expect secretary().get("/seasons/1/rounds").json_at("0.fixtures.0.booking") == touching
+    expect report.int_at("released.size") == 1 and report.int_at("released.0.fixture_id") == 9
+    expect report.json_at("released.0.booking") == called_off
+    expect_told_of_takeover(report, released: none)
   })
 }
 
