@@ -85,6 +85,7 @@ pub fn League.merge(edit self, joiner: TeamId, host: TeamId) -> Ruling {
 
   claim @season == old @season
 
+  claim is_never_in_two_places(old @fixtures, @fixtures, host)
   claim spares_the_rest(old @fixtures, @fixtures, joiner)
   claim if (old self).is_in_step()
       and (old self).has_active(joiner)
@@ -152,6 +153,25 @@ spec fn spares_the_rest(before: [Fixture], after: [Fixture], leaver: TeamId) -> 
         }
     }
   }
+}
+
+// There's no moment when the host is due both at a match that it was handed and at one of its own.
+spec fn is_never_in_two_places(before: [Fixture], after: [Fixture], host: TeamId) -> Bool {
+  after.size == before.size and every handed in 0..before.size {
+    every own in 0..before.size {
+      if is_in(host, after[handed])
+          and not is_in(host, before[handed])
+          and is_in(host, before[own]) {
+        every moment: Moment {
+          not (is_on_at(after[handed], moment) and is_on_at(after[own], moment))
+        }
+      }
+    }
+  }
+}
+
+spec fn is_on_at(fixture: Fixture, moment: Moment) -> Bool {
+  fixture.booking is some(booking) and booking.starts_at <= moment < booking.ends_at
 }
 
 // No field or referee is kept waiting for the team that left, and no match is called off or handed

@@ -18,16 +18,15 @@ type Step =
   | withdraw(Pick)
   | merge(Pick, Pick)
 
-fn new_league(team_count: TeamCount, legs: draw.Legs, percent_to_stand: Percent) -> League {
+// A match takes two hours, so one round's bookings may overlap the next's, touch them or be apart.
+fn new_league(
+  team_count: TeamCount,
+  legs: draw.Legs,
+  percent_to_stand: Percent,
+  hours_a_round: Small = 2,
+) -> League {
   season_id = SeasonId(1)
   pairings = draw.round_robin(team_count, legs)
-  booking = Booking {
-    field_id: FieldId(1),
-    referee_id: AccountId(1),
-    starts_at: Moment.epoch(),
-    ends_at: Moment.epoch() + 2h,
-  }
-
   League {
     season: Season {
       id: season_id,
@@ -49,9 +48,13 @@ fn new_league(team_count: TeamCount, legs: draw.Legs, percent_to_stand: Percent)
       home_id: TeamId(pairings[i].home),
       away_id: TeamId(pairings[i].away),
       state: :scheduled,
-      booking,
+      booking: booking_at(Moment.epoch() + 1h * hours_a_round * pairings[i].round),
     }),
   }
+}
+
+fn booking_at(starts_at: Moment) -> Booking {
+  Booking { field_id: FieldId(1), referee_id: AccountId(1), starts_at, ends_at: starts_at + 2h }
 }
 
 // With so few numbers and days, most mergers have contests, and many of those are ties.
@@ -71,9 +74,10 @@ test "the rules hold through any run of results, withdrawals and mergers" (
   team_count: TeamCount,
   legs: draw.Legs,
   percent: Percent,
+  hours_a_round: Small,
   steps: List<Step>,
 ) {
-  var league = new_league(team_count, legs, percent), players = List<Player>()
+  var league = new_league(team_count, legs, percent, hours_a_round), players = List<Player>()
   drawn = (team_count - 1) * legs
   for step in steps {
     active = league.teams.filter(team => team.status is :active).map(team => team.id)
@@ -198,6 +202,7 @@ fn expect_fair_ruling(ruling: Ruling, before: League, after: League, leaver: Tea
 }
 
 fn expect_fair_departure(before: League, after: League, leaver: TeamId, host: TeamId? = none) {
+  expect_only_clashes_released(before, after, host)
   everyone = changes.between(before, after)
   expect everyone.map(told => told.team_id) == after.teams.map(team => team.id)
   for told in everyone {
@@ -211,6 +216,24 @@ fn expect_fair_departure(before: League, after: League, leaver: TeamId, host: Te
       }
     }
   }
+}
+
+// A match that's still on keeps its booking, unless it was handed to a host that's busy then.
+fn expect_only_clashes_released(before: League, after: League, host: TeamId?) {
+  own = host.map(id => matches_of(before, id)) else []
+  busy = own.flat_map(fixture => booked_hours(after.fixtures[fixture.id.value]))
+  for i, was in before.fixtures {
+    now = after.fixtures[i]
+    if now.state is :cancelled { continue }
+    was_handed = (was.home_id, was.away_id) != (now.home_id, now.away_id)
+    clashes = was_handed and booked_hours(was).any(hour => busy.has(hour))
+    expect now.booking == if clashes { none } else { was.booking }
+  }
+}
+
+fn booked_hours(fixture: Fixture) -> List<Moment> {
+  booking = fixture.booking else return []
+  [booking.starts_at, booking.starts_at + 1h]
 }
 
 // The two squads line up by seniority. Each player takes their own number if it's still there, and
