@@ -16,9 +16,6 @@
    one against itself, and any in a round where it has a match already. It takes over the rest, so
    it can meet an opponent more often than the draw said.
 5. **Does a bye earn points?** No. Some leagues award a walkover, but the spec speaks only of byes.
-7. **Should a merged side take over a match that overlaps one of its own?** It does if they're in
-   different rounds, as when one was postponed, and the secretary has to notice and rebook it. The
-   match could instead lose its booking, or become a bye.
 8. **May a captain rename a player?** Yes, and the registration date stays, so a captain can pass a
    veteran's seniority to a newcomer. Renaming could be left to the secretary, as backdating is.
 9. **May a merged side take the joining team's name?** No, since that name stays taken. Allowing it
@@ -39,6 +36,8 @@
 8. A token that has been replaced changes nothing, even by a request that was already on its way.
 9. A team's verdict depends only on how much it played, the draw and the season's share, and never on
    who left before it.
+10. A merger never hands a side a booking that overlaps one of its own, and every booking that's given
+    up is reported.
 
 ## Other rules
 **Departures**
@@ -62,7 +61,10 @@
 
 **Mergers**
 - Both teams have to be in the same season, and still in the league.
-- The merged side keeps the continuing team's captain, and a match that it takes over keeps its booking.
+- The merged side keeps the continuing team's captain.
+- A match that it takes over keeps its booking, unless that overlaps one that the continuing team's own
+  matches keep, played or not. It's then still to be played, with no booking. Bookings that only touch
+  don't overlap.
 - Players keep their registration times. Of two with the same time, the one entered first is senior.
 - Those who lose a number take the lowest ones that nobody in either team wore, the most senior first.
 - A merger is refused if the two rosters have more than 99 players between them.
@@ -74,7 +76,7 @@
 **Fixtures and the table**
 - A season is drawn once, among the teams that haven't left, and then takes no more teams.
 - A field or a referee has one match at a time, across all seasons. One booking may start as another ends.
-- Kickoff times aren't compared with the order of the rounds, or with the team's other matches.
+- A booking that's made by hand isn't compared with the order of the rounds, or with the team's other matches.
 - The table goes by points, goal difference and goals scored, and teams level on all three share a position.
 - A team that has left is listed last, with no position, if its results stand. Otherwise it isn't listed.
 - The names of seasons, of fields and of one season's teams have to differ by more than case, or the

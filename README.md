@@ -69,7 +69,8 @@ A withdrawal or a merger replies with:
 - `released`: each booking that was given up.
 - `teams`: each team's `changes`. A change's `type` is `withdrew`, `merged_into`, `joined_by`,
   `renamed`, `result_voided`, `bye`, `fixture_cancelled`, `fixture_handed_over`, `fixture_taken_over`,
-  `opponent_changed`, `player_moved`, `shirt_changed` or `standing_changed`.
+  `opponent_changed`, `player_moved`, `shirt_changed` or `standing_changed`. A change to a match that
+  lost its booking gives that as `released`.
 
 ## What's proved, and what isn't
 **Proved,** of the code that works on a season once it's loaded. The proofs take it that no two teams
@@ -85,8 +86,9 @@ Departures (src/league.stet and repair.stet):
   For a merger, this takes it that the two teams were drawn against each other, or that there's no draw
   yet. That `matches` starts as the number that the draw gave is only tested, at every size of draw.
 - Each match that it still had to play is taken over by the merged side, if that has the round free,
-  or else is cancelled and loses its field and referee. No other match loses its booking, and no match
-  between two other teams changes.
+  or else is cancelled and loses its field and referee. No match between two other teams changes.
+- A match that's taken over loses its booking exactly when that overlaps one that the host's own matches
+  keep. So the host is never due at both at once. No other match that's still on loses its booking.
 - The team is marked as withdrawn, or as merged into its host, with the verdict that was ruled. No
   other team changes, and giving the merged side a name changes only that name.
 - If nobody was due to play a team that has left, and nobody had a result standing against a voided

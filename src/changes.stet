@@ -15,8 +15,8 @@ pub type Change =
   | joined_by(OtherTeam)
   | renamed
   | result_voided(Match)
-  | bye(Lost)                // The team's opponent has left, so it has the round off.
-  | fixture_cancelled(Lost)  // The team itself has left.
+  | bye(Match)                // The team's opponent has left, so it has the round off.
+  | fixture_cancelled(Match)  // The team itself has left.
   | fixture_handed_over(Match)
   | fixture_taken_over(Match)
   | opponent_changed(Match)  // This names the new opponent.
@@ -32,8 +32,9 @@ pub Change is Json {
 pub data OtherTeam { team_id: TeamId }
 pub data Transfer { player_id: PlayerId, to_team_id: TeamId }
 pub data Renumbering { player_id: PlayerId, from: Int, to: Int }
-pub data Match { fixture_id: FixtureId, round: Int, opponent_id: TeamId }
-pub data Lost { fixture_id: FixtureId, round: Int, opponent_id: TeamId, released: Booking? }
+
+// `released` is the booking that the match lost in this departure.
+pub data Match { fixture_id: FixtureId, round: Int, opponent_id: TeamId, released: Booking? }
 
 // Each is none if the team isn't in the table.
 pub data Move { from: Standing?, to: Standing? }
@@ -146,15 +147,15 @@ fn of_fixture(team: Team, before: Fixture, after: Fixture) -> Change? {
   if not (was_in or is_now_in) or before == after { return none }
 
   opponent_id = if is_now_in { after.opponent_of(team.id) } else { before.opponent_of(team.id) }
-  game = Match { fixture_id: before.id, round: before.round, opponent_id }
+  released = if after.booking is none { before.booking } else { none }
+  game = Match { fixture_id: before.id, round: before.round, opponent_id, released }
   if not was_in { return :fixture_taken_over(game) }
   if not is_now_in { return :fixture_handed_over(game) }
 
-  lost = Lost { fixture_id: before.id, round: before.round, opponent_id, released: before.booking }
   match after.state {
     :scheduled => :opponent_changed(game)
     :voided(_) => :result_voided(game)
-    :cancelled => if team.is_active() { :bye(lost) } else { :fixture_cancelled(lost) }
+    :cancelled => if team.is_active() { :bye(game) } else { :fixture_cancelled(game) }
     :played(_) => panic("a departure neither enters a result nor changes one that stands")
   }
 }
@@ -166,24 +167,18 @@ spec fn tells_of_fixture(change: Change, team: Team, before: Fixture, after: Fix
     fixture_id: before.id,
     round: before.round,
     opponent_id: other_side(team.id, before),
+    released: if after.booking is none { before.booking } else { none },
   }
 
   game = Match { ..old_game, opponent_id: other_side(team.id, after) }
-  lost = Lost {
-    fixture_id: game.fixture_id,
-    round: game.round,
-    opponent_id: game.opponent_id,
-    released: before.booking,
-  }
-
   match change {
     :fixture_taken_over(told) => is_now_in and not was_in and told == game
     :fixture_handed_over(told) => was_in and not is_now_in and told == old_game
     :opponent_changed(told) => is_kept and after.state is :scheduled and told == game
     :result_voided(told) => is_kept and after.state is :voided(_) and told == game
-    :bye(told) => is_kept and after.state is :cancelled and team.status is :active and told == lost
+    :bye(told) => is_kept and after.state is :cancelled and team.status is :active and told == game
     :fixture_cancelled(told) =>
-      is_kept and after.state is :cancelled and team.status is not :active and told == lost
+      is_kept and after.state is :cancelled and team.status is not :active and told == game
     else => false
   }
 }

@@ -1,7 +1,7 @@
 // A season as one value, and the departures that change it. Nothing here reads or saves anything.
 import ./access { TeamId }
 import ./repair { Ruling }
-import ./schedule { Fixture, is_in, is_sound }
+import ./schedule { Fixture, are_booked_at_once, is_in, is_sound }
 import ./seasons { Season }
 import ./shirts { Player }
 import ./standings
@@ -34,7 +34,7 @@ pub fn League.withdraw(edit self, id: TeamId) -> Ruling {
 
   claim @season == old @season and @players == old @players
 
-  claim spares_the_rest(old @fixtures, @fixtures, id)
+  claim spares_the_rest(old @fixtures, @fixtures, id, host: none)
   claim if (old self).is_in_step() and (old self).has_active(id) { @is_in_step() }
 
   // Whoever leaves next gets the ruling that they'd have had by leaving first.
@@ -86,7 +86,7 @@ pub fn League.merge(edit self, joiner: TeamId, host: TeamId) -> Ruling {
   claim @season == old @season
 
   claim is_never_in_two_places(old @fixtures, @fixtures, host)
-  claim spares_the_rest(old @fixtures, @fixtures, joiner)
+  claim spares_the_rest(old @fixtures, @fixtures, joiner, host)
   claim if (old self).is_in_step()
       and (old self).has_active(joiner)
       and (old self).has_active(host) {
@@ -136,8 +136,13 @@ spec fn changes_one_team(
 }
 
 // A match between two other teams isn't touched, every result keeps its score and its teams, and
-// only a match that's called off loses its booking.
-spec fn spares_the_rest(before: [Fixture], after: [Fixture], leaver: TeamId) -> Bool {
+// a match only loses its booking if it's called off, or overlaps one that the host keeps.
+spec fn spares_the_rest(
+  before: [Fixture],
+  after: [Fixture],
+  leaver: TeamId,
+  host: TeamId?,
+) -> Bool {
   after.size == before.size and every i in 0..before.size {
     match before[i].state {
       _ if not is_in(leaver, before[i]) => after[i] == before[i]
@@ -149,7 +154,12 @@ spec fn spares_the_rest(before: [Fixture], after: [Fixture], leaver: TeamId) -> 
         and if after[i].state is :cancelled {
           after[i].booking is none
         } else {
-          after[i].state is :scheduled and after[i].booking == before[i].booking
+          clashes = host is some(id) and any own in 0..before.size {
+            is_in(id, before[own]) and are_booked_at_once(after[own], before[i])
+          }
+
+          after[i].state is :scheduled
+            and after[i].booking == if clashes { none } else { before[i].booking }
         }
     }
   }

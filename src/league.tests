@@ -142,7 +142,7 @@ fn expect_playable(league: League) {
     sides = [league.teams[fixture.home_id.value], league.teams[fixture.away_id.value]]
     expect fixture.home_id != fixture.away_id
     match fixture.state {
-      :scheduled => expect sides.all(team => team.status is :active) and fixture.booking is not none
+      :scheduled => expect sides.all(team => team.status is :active)
       :cancelled => expect sides.any(team => team.status is not :active) and fixture.booking is none
       :played(_) => expect sides.all(team => team.results != some(:voided))
       :voided(_) => expect sides.any(team => team.results == some(:voided))
@@ -207,6 +207,7 @@ fn expect_fair_departure(before: League, after: League, leaver: TeamId, host: Te
   expect everyone.map(told => told.team_id) == after.teams.map(team => team.id)
   for told in everyone {
     expect_told_of_teams(told, leaver, host)
+    expect_told_of_bookings(told, before.fixtures, after.fixtures)
     expect_told_of_players(told, before.players, after.players)
     expect_told_of_standing(told, before.standings(), after.standings())
     expect replayed(opponents(before, told.team_id), told.changes) == opponents(after, told.team_id)
@@ -261,6 +262,21 @@ fn expect_told_of_teams(told: TeamChanges, leaver: TeamId, host: TeamId?) {
   }
 }
 
+// Each booking that a team hears about is either still held or given as released, and never both.
+fn expect_told_of_bookings(told: TeamChanges, before: [Fixture], after: [Fixture]) {
+  for change in told.changes {
+    if change is :bye(game)
+        | :fixture_cancelled(game)
+        | :result_voided(game)
+        | :fixture_handed_over(game)
+        | :fixture_taken_over(game)
+        | :opponent_changed(game) {
+      (was, now) = (before[game.fixture_id.value].booking, after[game.fixture_id.value].booking)
+      expect game.released == if now == was { none } else { was }
+    }
+  }
+}
+
 // A team hears of its own players and of those it gains, and of nobody else's.
 fn expect_told_of_players(told: TeamChanges, before: [Player], after: [Player]) {
   var due = List<Change>()
@@ -309,9 +325,7 @@ fn replayed(take diary: Map<Int, TeamId>, told: [Change]) -> Map<Int, TeamId> {
   var updated = diary
   for change in told {
     match change {
-      :bye(lost) | :fixture_cancelled(lost) =>
-        expect updated.swap_remove(lost.round) == lost.opponent_id
-      :result_voided(game) | :fixture_handed_over(game) =>
+      :bye(game) | :fixture_cancelled(game) | :result_voided(game) | :fixture_handed_over(game) =>
         expect updated.swap_remove(game.round) == game.opponent_id
       :fixture_taken_over(game) | :opponent_changed(game) => {
         expect updated.has(game.round) == (change is :opponent_changed(_))

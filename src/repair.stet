@@ -2,7 +2,7 @@
 import json { Json }
 import sql { Row }
 import ./access { TeamId }
-import ./schedule { Fixture, is_in, is_sound }
+import ./schedule { Fixture, are_booked_at_once, is_in, is_sound }
 import ./seasons { Percent }
 
 pub type Verdict = stand | voided
@@ -106,26 +106,37 @@ spec fn keeps_the_record(before: Fixture, after: Fixture, team: TeamId, results:
 }
 
 // Gives the host each of the joiner's remaining matches that it's free to play, along with its
-// field and referee. What the joiner still has after this is surplus.
+// field and referee unless the host is booked then. What the joiner still has after this is
+// surplus.
 pub fn hand_over(fixtures: [Fixture], joiner: TeamId, host: TeamId) -> List<Fixture> {
   claim result.size == fixtures.size
   claim if is_sound(fixtures) { is_sound(result) }
   claim every i in 0..fixtures.size {
     if can_take_over(fixtures, fixtures[i], joiner, host) {
       is_taken_over(fixtures[i], result[i], joiner, host)
+        and result[i].booking
+          == if is_host_busy(fixtures, fixtures[i], joiner, host) {
+            none
+          } else {
+            fixtures[i].booking
+          }
     } else {
       result[i] == fixtures[i]
     }
   }
 
   hosts = fixtures.filter(fixture => fixture.occupies(host))
+  kept = fixtures
+    .filter(own => own.involves(host) and not own.awaits(joiner))
+    .filter_map(own => own.booking)
   fixtures.map(fixture => {
-    is_open = fixture.state is :scheduled and fixture.involves(joiner)
-    if not is_open or hosts.any(own => own.round == fixture.round) { return fixture }
+    if not fixture.awaits(joiner) or hosts.any(own => own.round == fixture.round) { return fixture }
+    clashes = fixture.booking is some(held) and kept.any(own => own.overlaps(held))
+    booking = if clashes { none } else { fixture.booking }
     if fixture.home_id == joiner {
-      Fixture { ..fixture, home_id: host }
+      Fixture { ..fixture, home_id: host, booking }
     } else {
-      Fixture { ..fixture, away_id: host }
+      Fixture { ..fixture, away_id: host, booking }
     }
   })
 }
@@ -136,7 +147,18 @@ spec fn can_take_over(fixtures: [Fixture], fixture: Fixture, joiner: TeamId, hos
   }
 }
 
+// The host's match against the joiner doesn't count if it's about to be called off.
+spec fn is_host_busy(fixtures: [Fixture], fixture: Fixture, joiner: TeamId, host: TeamId) -> Bool {
+  any own in fixtures {
+    is_in(host, own)
+      and not (is_in(joiner, own) and own.state is :scheduled)
+      and are_booked_at_once(own, fixture)
+  }
+}
+
 spec fn is_taken_over(before: Fixture, after: Fixture, joiner: TeamId, host: TeamId) -> Bool {
-  (before.home_id == joiner and after == Fixture { ..before, home_id: host })
-    or (before.away_id == joiner and after == Fixture { ..before, away_id: host })
+  (before.home_id == joiner
+      and after == Fixture { ..before, home_id: host, booking: after.booking })
+    or (before.away_id == joiner
+      and after == Fixture { ..before, away_id: host, booking: after.booking })
 }

@@ -17,8 +17,8 @@ fn booked(round: Int, home: Int, away: Int, state: State) -> Fixture {
     booking: Booking {
       field_id: FieldId(1),
       referee_id: AccountId(1),
-      starts_at: Moment.epoch(),
-      ends_at: Moment.epoch() + 2h,
+      starts_at: Moment.epoch() + 24h * round,
+      ends_at: Moment.epoch() + 24h * round + 2h,
     },
   }
 }
@@ -88,11 +88,25 @@ test "a merged side takes over a match only in a round that it has free" {
     booked(3, 2, 4, :scheduled),  // or has played one, though that's void.
     booked(3, 1, 5, :voided(score)),
     booked(4, 5, 2, :scheduled),  // Its own match is off.
-    booked(4, 1, 6, :cancelled),
+    Fixture { ..booked(4, 1, 6, :cancelled), booking: none },
     booked(5, 2, 6, :played(score)),  // A result isn't handed on.
   ]
 
   var expected = copy before
   expected[5].away_id = lions
   expect hand_over(before, owls, lions) == expected[..]
+}
+
+test "a match that the host has played still holds its time, even if it was against the joiner" {
+  own = booked(1, 1, each(2, 3), each(State.played(score), State.voided(score)))
+  handed = Fixture { ..booked(2, 2, 4, :scheduled), booking: own.booking }
+  expect hand_over([own, handed], TeamId(2), lions)
+    == [own, Fixture { ..handed, home_id: lions, booking: none }]
+}
+
+test "two matches that are taken over keep bookings that only overlap each other" {
+  first = booked(1, 2, 3, :scheduled)
+  second = Fixture { ..booked(2, 2, 4, :scheduled), booking: first.booking }
+  expect hand_over([first, second], TeamId(2), lions)
+    == [Fixture { ..first, home_id: lions }, Fixture { ..second, home_id: lions }]
 }

@@ -9,6 +9,11 @@ pub data Booking is Json {
   ends_at: Moment,
 }
 
+// One booking may start as another ends.
+pub fn Booking.overlaps(self, other: Booking) -> Bool {
+  @starts_at < other.ends_at and other.starts_at < @ends_at
+}
+
 pub type Goals = Int where 0 <= it <= 999
 pub data Score is Json { home_goals: Goals, away_goals: Goals }
 
@@ -53,6 +58,9 @@ pub fn Fixture.has_early_result(self, now: Moment) -> Bool {
 // Whether this is the team's match in its round. A cancelled fixture is nobody's.
 pub fn Fixture.occupies(self, team: TeamId) -> Bool { @involves(team) and @state is not :cancelled }
 
+// Whether the team still has to play this.
+pub fn Fixture.awaits(self, team: TeamId) -> Bool { @involves(team) and @state is :scheduled }
+
 // No team is scheduled against itself, or twice in one round. This calls none of the helpers above,
 // so that a slip in one of them can't hide itself.
 pub spec fn is_sound(fixtures: [Fixture]) -> Bool {
@@ -67,6 +75,11 @@ spec fn clash(a: Fixture, b: Fixture) -> Bool {
     and a.state is not :cancelled
     and b.state is not :cancelled
     and (is_in(a.home_id, b) or is_in(a.away_id, b))
+}
+
+pub spec fn are_booked_at_once(a: Fixture, b: Fixture) -> Bool {
+  (some(first), some(second)) = (a.booking, b.booking) else return false
+  not (first.ends_at <= second.starts_at or second.ends_at <= first.starts_at)
 }
 
 pub spec fn is_in(team: TeamId, fixture: Fixture) -> Bool {
