@@ -546,6 +546,24 @@ test "a merger that's refused changes nothing" {
   })
 }
 
+test "a merger's body doesn't withdraw a team, and asking for a dry run records nothing" {
+  with_server(() => {
+    _ = play_first_round()
+    before = server_rows()
+    (route, body, unexpected) = each(
+      ("withdrawal", `{"into_team_id":2}`, "body"),
+      ("withdrawal", "junk", "body"),
+      ("withdrawal?dry_run=true", "", "dry_run"),
+      ("merger?dry_run=true", `{"into_team_id":2}`, "dry_run"),
+    )
+
+    refusal = secretary().post("/teams/{lions}/{route}", body)
+    expect refusal.status() == 400 and refusal.text_at("error").contains(unexpected)
+    expect server_rows() == before
+    expect secretary().post("/teams/{lions}/withdrawal", `{}`).status() == 200
+  })
+}
+
 fn server_rows() -> List<List<Text?>> {
   test_db.rows("select * from team order by id")
     + test_db.rows("select * from fixture order by id")
