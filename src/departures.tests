@@ -564,6 +564,55 @@ test "a merger's body doesn't withdraw a team, and asking for a dry run records 
   })
 }
 
+type Stray = bytes(List<u8>) | value(json.Sample) | field(Text, json.Sample) | parameter(Text, Text)
+
+// Sends it with each kind of departure that has no use for it.
+fn send_stray(stray: Stray) -> List<Reply> {
+  (withdrawal, merger) = ("/teams/{lions}/withdrawal", "/teams/{lions}/merger")
+  match stray {
+    :bytes(body) => {
+      if body.is_empty()
+          or body.filter(byte => byte is not ' ' | '\t' | '\r' | '\n') == `{}`.bytes {
+        return []
+      }
+
+      [secretary().call_with_bytes("POST", withdrawal, body)]
+    }
+    :value(sample) => send_stray(:bytes(json.encode(sample.tree()).into_bytes()))
+    :field(name, sample) => {
+      member = "{json.quote(name)}:{json.encode(sample.tree())}"
+      var replies: List<Reply> = [secretary().post(withdrawal, "\{{member}\}")]
+      if name != "name" {
+        replies.push(secretary().post(merger, "\{\"into_team_id\":2,{member}\}"))
+      }
+
+      replies
+    }
+    :parameter(name, value) => {
+      query = "?{name.percent_encode()}={value.percent_encode()}"
+      [
+        secretary().post(withdrawal + query, ""),
+        secretary().post(merger + query, `{"into_team_id":2}`),
+      ]
+    }
+  }
+}
+
+test "a departure that's sent anything it doesn't take is refused, and changes nothing" (
+  strays: List<Stray>,
+) {
+  set_time_limit(120s)
+  with_server(() => {
+    _ = draw_season(["Lions", "Owls"])
+    before = server_rows()
+    for stray in strays {
+      for reply in send_stray(stray) { expect reply.status() == 400 }
+    }
+
+    expect server_rows() == before
+  })
+}
+
 fn server_rows() -> List<List<Text?>> {
   test_db.rows("select * from team order by id")
     + test_db.rows("select * from fixture order by id")
