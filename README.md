@@ -48,7 +48,7 @@ Every call has a bearer token. The secretary may call every route, and a `?` mar
 | `POST /seasons/:id/rounds` | | `legs`, from 1 to 4. Draws a round robin |
 | `POST /fields` | | `name` |
 | `PUT`, `DELETE /fixtures/:id/booking` | | `field_id`, `referee_id`, `starts_at`, `ends_at` |
-| `POST /teams/:id/withdrawal` | | No body |
+| `POST /teams/:id/withdrawal` | | No body, or `{}` |
 | `POST /teams/:id/merger` | | `into_team_id`, and a `name`? for the merged side |
 | `POST /teams/:id/players` | Its captain | `name`, `shirt` from 1 to 99, `registered_at`? (secretary only) |
 | `PATCH`, `DELETE /players/:id` | Their captain | Any of those three |
@@ -61,6 +61,9 @@ Every call has a bearer token. The secretary may call every route, and a `?` mar
 Times are in RFC 3339. The lists of accounts, seasons, fields and bookings come in pages, so pass a
 reply's `next` as `?after=`. A refusal is `{"error": …}`, often with a `code` such as `shirt_taken`.
 To retry a write safely, send an `Idempotency-Key` header. `GET /healthz` needs no token.
+
+A departure is final and has no dry run. So one that has any query parameter gets 400
+`unexpected_query`, and a withdrawal with any other body gets 400 `unexpected_body`.
 
 A withdrawal or a merger replies with:
 - `ruling`: how many `matches` the draw gave the leaving team, how many it had `played`, and whether its

@@ -2,6 +2,7 @@
 // and saves the difference.
 import error
 import json { Json }
+import url
 import server/db { Tx }
 import server/http
 import server/verbs { Verbs }
@@ -33,7 +34,15 @@ data Report is Json {
   released: List<Release>,
 }
 
-fn record_withdrawal(secretary: Secretary, edit tx: Tx, id: TeamId) -> Report {
+fn record_withdrawal(
+  secretary: Secretary,
+  edit tx: Tx,
+  id: TeamId,
+  request: http.Request,
+  body: http.Body,
+) -> Report {
+  check_has_no_query(request)
+  check_is_empty(body)
   before = load_for_leaving(edit tx, id)
   var after = copy before
   ruling = after.withdraw(id)
@@ -42,7 +51,14 @@ fn record_withdrawal(secretary: Secretary, edit tx: Tx, id: TeamId) -> Report {
 
 data Merger is Json { into_team_id: TeamId, name: Name? = none }
 
-fn record_merger(secretary: Secretary, edit tx: Tx, id: TeamId, merger: Merger) -> Report {
+fn record_merger(
+  secretary: Secretary,
+  edit tx: Tx,
+  id: TeamId,
+  request: http.Request,
+  merger: Merger,
+) -> Report {
+  check_has_no_query(request)
   var before = load_for_leaving(edit tx, id)
   host = before.teams.first_where(team => team.id == merger.into_team_id and team.id != id)
     else fail error.bad_request("A team can only join another in its season.", code: "not_a_host")
@@ -64,6 +80,23 @@ fn record_merger(secretary: Secretary, edit tx: Tx, id: TeamId, merger: Merger) 
   }
 
   conclude(secretary, edit tx, id, ruling, before, after)
+}
+
+// The library ignores what a handler doesn't read. A departure is final, so it mustn't go ahead
+// when the secretary may have meant something else.
+fn check_has_no_query(request: http.Request) {
+  (_, query) = request.target().cut('?')
+  parameters = url.parse_query(query else return)
+  first = parameters.first() else return
+  refusal = error.bad_request("A departure takes no query parameters.", code: "unexpected_query")
+  fail error.with_field(refusal, first.name)
+}
+
+fn check_is_empty(body: http.Body) {
+  if body.bytes.is_empty() { return }
+  refusal = error.bad_request("A withdrawal takes no body.", code: "unexpected_body")
+  fields = json.decode<Map<Text, json.RawJson>>(body.bytes) catch _ { fail refusal }
+  if fields.keys().first() is some(name) { fail error.with_field(refusal, name) }
 }
 
 fn conclude(

@@ -564,6 +564,22 @@ test "a merger's body doesn't withdraw a team, and asking for a dry run records 
   })
 }
 
+test "a withdrawal's empty object may have spaces, and an empty query has no parameter" {
+  with_server(() => {
+    _ = play_first_round()
+    expect secretary().post("/teams/{lions}/withdrawal", " \{ \}\n", :text).status() == 200
+    expect secretary().post("/teams/{owls}/withdrawal?", "").status() == 200
+    for body in [" ", "null", "[]", `""`, `{}{}`] {
+      expect secretary().post("/teams/{rams}/withdrawal", body).text_at("code") == "unexpected_body"
+    }
+
+    for query in ["dry_run", "dry_run=", "=", "&a=1&a=2", "%ff"] {
+      expect secretary().post("/teams/{rams}/withdrawal?{query}", "").text_at("code")
+        == "unexpected_query"
+    }
+  })
+}
+
 type Stray = bytes(List<u8>) | value(json.Sample) | field(Text, json.Sample) | parameter(Text, Text)
 
 // Sends it with each kind of departure that has no use for it.
