@@ -66,3 +66,23 @@ test "when two players are given one number at once, only one gets it" {
     expect statuses.sorted() == [201, 409]
   })
 }
+
+fn add_veteran(team: Int) -> Text {
+  body = `{"name":"Lee","shirt":9,"registered_at":"2015-09-01T00:00:00Z"}`
+  "/players/{secretary().post("/teams/{team}/players", body).int_at("id")}"
+}
+
+test "only the secretary renames a player, who keeps their registration" {
+  with_server(() => {
+    (lions, ann) = add_lions()
+    lee = add_veteran(lions)
+    expect ann.client.patch(lee, `{"name":"Kim","shirt":7}`).status() == 403
+    expect scenes.roster(lions) == ["9 Lee"]
+    expect ann.client.patch(lee, `{"name":"Lee","shirt":8}`).status() == 200
+
+    expect secretary().patch(lee, `{"name":"Leigh"}`).status() == 200
+    expect scenes.roster(lions) == ["8 Leigh"]
+    expect ann.client.get("/teams/{lions}/players").text_at("0.registered_at")
+      == "2015-09-01T00:00:00.000Z"
+  })
+}
