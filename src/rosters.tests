@@ -1,7 +1,9 @@
+import json
 import keys
 import tasks
 import server/scenarios
 import ./scenes { Person, add_person, add_season, enter_team, register, secretary, with_server }
+import ./shirts { Player }
 
 with scenarios
 with Keys, keys.KeyChecks = scenes.fake_keys()
@@ -84,5 +86,52 @@ test "only the secretary renames a player, who keeps their registration" {
     expect scenes.roster(lions) == ["8 Leigh"]
     expect ann.client.get("/teams/{lions}/players").text_at("0.registered_at")
       == "2015-09-01T00:00:00.000Z"
+  })
+}
+
+const spellings: [Str; 4] = ["Lee", "Kim", "lee", "Lee "]
+
+type Pick = Int where 0 <= it <= 3
+data Details { name: Pick?, shirt: Pick?, is_backdated: Bool }
+type Step = add(Details) | change(Pick, Details) | remove(Pick)
+
+fn Details.body(self) -> Text {
+  var body = json.object()
+  if @name is some(pick) { body = body.put("name", spellings[pick]) }
+  if @shirt is some(pick) { body = body.put("shirt", 9 - pick) }
+  if @is_backdated { body = body.put("registered_at", "2015-09-01T00:00:00Z") }
+  body.finish()
+}
+
+fn players_of(team: Int) -> List<Player> {
+  json.decode<List<Player>>(secretary().get("/teams/{team}/players").body)
+}
+
+test "whatever a captain does, each player has their own seniority or is the newest" (
+  steps: [Step; 40],
+) {
+  set_time_limit(120s)
+  with_server(() => {
+    (lions, ann) = add_lions()
+    for step in steps {
+      if players_of(lions).is_empty() { _ = add_veteran(lions) }
+      (before, began) = (players_of(lions), Moment.from_ms(scenarios.checkpoint().at))
+      paths = before.map(player => "/players/{player.id.value}")
+      reply = match step {
+        :add(details) => ann.client.post("/teams/{lions}/players", details.body())
+        :change(pick, details) => ann.client.patch(paths[pick % paths.size], details.body())
+        :remove(pick) => ann.client.delete(paths[pick % paths.size])
+      }
+
+      after = players_of(lions)
+      expect reply.status() < 400 or after == before
+      for player in after {
+        match before.first_where(other => other.id == player.id) {
+          some(was) => expect (player.name, player.registered_at) == (was.name, was.registered_at)
+          none => expect player.registered_at >= began
+            and before.all(other => other.id.value < player.id.value)
+        }
+      }
+    }
   })
 }
