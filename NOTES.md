@@ -16,8 +16,6 @@
    one against itself, and any in a round where it has a match already. It takes over the rest, so
    it can meet an opponent more often than the draw said.
 5. **Does a bye earn points?** No. Some leagues award a walkover, but the spec speaks only of byes.
-8. **May a captain rename a player?** Yes, and the registration date stays, so a captain can pass a
-   veteran's seniority to a newcomer. Renaming could be left to the secretary, as backdating is.
 9. **May a merged side take the joining team's name?** No, since that name stays taken. Allowing it
    could put two lines with one name in the table.
 
@@ -38,6 +36,7 @@
    who left before it.
 10. A merger never hands a side a booking that overlaps one of its own, and every booking that's given
     up is reported.
+11. No captain can give one player another's seniority.
 
 ## Other rules
 **Departures**
@@ -71,6 +70,8 @@
 
 **Rosters**
 - A player's registration dates from when they were added, unless the secretary gives an earlier time.
+- Only the secretary changes a player's name, which keeps their registration date. A captain's edit is
+  refused whole if its name differs at all from the stored one, even by case or spacing.
 - Outside a merger, a number that's in use is refused, however senior the player who asks for it.
 
 **Fixtures and the table**

@@ -51,7 +51,7 @@ Every call has a bearer token. The secretary may call every route, and a `?` mar
 | `POST /teams/:id/withdrawal` | | No body, or `{}` |
 | `POST /teams/:id/merger` | | `into_team_id`, and a `name`? for the merged side |
 | `POST /teams/:id/players` | Its captain | `name`, `shirt` from 1 to 99, `registered_at`? (secretary only) |
-| `PATCH`, `DELETE /players/:id` | Their captain | Any of those three |
+| `PATCH`, `DELETE /players/:id` | Their captain | Any of those three. Only the secretary may change the `name` |
 | `PUT`, `DELETE /fixtures/:id/result` | Its referee | `home_goals`, `away_goals`, from 0 to 999 |
 | `GET /seasons`, `/fields` | Everyone | |
 | `GET /seasons/:id/teams`, `/rounds`, `/table` | Everyone | Each round has its `fixtures` and `byes` |

@@ -171,6 +171,13 @@ pub fn check_may_backdate(caller: Caller) {
   }
 }
 
+// A captain who could rename a veteran could hand their seniority to a newcomer.
+pub fn check_may_rename(caller: Caller) {
+  if not caller.is_secretary {
+    fail error.forbidden("Only the secretary may change a player's name.")
+  }
+}
+
 // ## Fixtures
 
 pub type Fixtures {}

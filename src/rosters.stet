@@ -73,7 +73,11 @@ fn edit_player(caller: Caller, edit tx: Tx, id: PlayerId, wanted: PlayerEdit) ->
   player = error.found(tx.find<Player>(access.players(), id))
   roster = writable_roster(caller, edit tx, player.team_id)
   var edited = copy player
-  if wanted.name is some(name) { edited.name = name }
+  if wanted.name is some(name) and name != player.name {
+    access.check_may_rename(caller)
+    edited.name = name
+  }
+
   if wanted.registered_at is some(moment) {
     check_backdating(caller, moment)
     edited.registered_at = moment

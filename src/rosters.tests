@@ -21,13 +21,13 @@ test "a captain keeps a roster in which no number is worn twice" {
     expect register(ann.client, lions, "Max", 9).text_at("code") == "shirt_taken"
     expect [0, 100].all(shirt => register(ann.client, lions, "Max", shirt).status() == 400)
     expect ann.client.patch("/players/{lee}", `{"shirt":9}`).text_at("code") == "shirt_taken"
-    expect ann.client.patch("/players/{lee}", `{"name":"Leigh","shirt":4}`).status() == 200
+    expect ann.client.patch("/players/{lee}", `{"name":"Lee","shirt":4}`).status() == 200
 
     expect ann.client.delete("/players/{kim}").status() == 204
     expect ann.client.patch("/players/{lee}", `{"shirt":9}`).status() == 200
     roster = ann.client.get("/teams/{lions}/players")
     expect roster.int_at("size") == 1
-    expect roster.text_at("0.name") == "Leigh" and roster.int_at("0.shirt") == 9
+    expect roster.text_at("0.name") == "Lee" and roster.int_at("0.shirt") == 9
   })
 }
 
@@ -78,7 +78,11 @@ test "only the secretary renames a player, who keeps their registration" {
   with_server(() => {
     (lions, ann) = add_lions()
     lee = add_veteran(lions)
-    expect ann.client.patch(lee, `{"name":"Kim","shirt":7}`).status() == 403
+    for name in ["Kim", "lee", "Lee ", "Lee\u{200b}"] {
+      body = json.object().put("name", name).put("shirt", 7).finish()
+      expect ann.client.patch(lee, body).status() == 403
+    }
+
     expect scenes.roster(lions) == ["9 Lee"]
     expect ann.client.patch(lee, `{"name":"Lee","shirt":8}`).status() == 200
 
@@ -86,6 +90,23 @@ test "only the secretary renames a player, who keeps their registration" {
     expect scenes.roster(lions) == ["8 Leigh"]
     expect ann.client.get("/teams/{lions}/players").text_at("0.registered_at")
       == "2015-09-01T00:00:00.000Z"
+  })
+}
+
+test "a captain who sends back the old name can't undo a renaming that it races" {
+  with_server(() => {
+    (lions, ann) = add_lions()
+    lee = add_veteran(lions)
+    (renamed, edited) = simulate(
+      only: [],
+      () => tasks.all(
+        () => secretary().patch(lee, `{"name":"Leigh"}`).status(),
+        () => ann.client.patch(lee, `{"name":"Lee","shirt":8}`).status(),
+      ),
+    )
+
+    expect renamed == 200 and edited is 200 | 403
+    expect scenes.roster(lions) == [if edited == 200 { "8 Leigh" } else { "9 Leigh" }]
   })
 }
 
