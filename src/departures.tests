@@ -615,7 +615,7 @@ fn send_stray(stray: Stray) -> List<Reply> {
 }
 
 test "a departure that's sent anything it doesn't take is refused, and changes nothing" (
-  strays: List<Stray>,
+  strays: [Stray; 40],
 ) {
   set_time_limit(120s)
   with_server(() => {
