@@ -1,28 +1,17 @@
 # Notes
 
 ## Open questions about the spec
-1. **Two teams that met have both left, and one's results stand while the other's are voided.**
-   Their match can't both stand and be voided, so "all stand or all voided" can't hold of both
-   teams. Voiding wins, whichever left first. So nobody ever keeps points from a voided team, but a
-   team whose results `stand` can lose that one. Only its own unranked line of the table is affected.
-   One withdrawal and one merger are enough for this, because of question 3. If a joining team's
-   results always stood, it would take two withdrawals.
-2. **The spec doesn't give the league's rule.** Each season sets a percentage, 50 by default. A
-   leaving team's results stand if it has played at least that share of its matches.
-3. **Whose record does a merged side have?** The secretary names the team that continues, which
-   keeps its own results. The team that joins it leaves under the same rule as one that withdraws,
-   and its points aren't handed on.
-4. **Which fixtures are surplus after a merger?** Only those that the merged side can't play: the
-   one against itself, and any in a round where it has a match already. It takes over the rest, so
-   it can meet an opponent more often than the draw said.
-5. **Does a bye earn points?** No. Some leagues award a walkover, but the spec speaks only of byes.
-9. **May a merged side take the joining team's name?** No, since that name stays taken. Allowing it
-   could put two lines with one name in the table.
+1. **Should two matches that are taken over keep bookings that overlap each other?** They do, since
+   only an overlap with the continuing team's own matches releases one. It takes a joining team that was
+   already booked twice at once by hand. Releasing one would need a rule for which.
+2. **Should other writes refuse a query or a body that they don't read?** Only departures do. So
+   `?dry_run=true` is ignored by a draw or a player's removal, and neither can be undone.
 
 ## Rules that must always hold
 1. No team is ever scheduled against itself, or twice in one round.
 2. A team that leaves has all its results stand or all of them voided, by how much it played.
-   Question 1 has the only exception.
+   The only exception is that nobody keeps points from a voided team. A match against one is void,
+   whichever left first, even for a team whose results stand.
 3. No two players of a team wear the same number, and in a merger the longer-registered player keeps
    a contested one.
 4. Nobody turns up to play a team that has left, and no field or referee is held for a match that's
@@ -41,6 +30,8 @@
 ## Other rules
 **Departures**
 - A departure is final. Afterward the team's roster is frozen, and its name stays taken in that season.
+- Each season sets a share, 50% by default. A leaving team's results stand if it has played at least
+  that share of its matches.
 - A team's matches are the number that the draw gave it, or 0 if it wasn't drawn. So one that it lost
   to another team's departure counts as unplayed.
 - A match that was voided still counts as played, and so does one that a merged side took over and
@@ -52,7 +43,7 @@
 - Nor can it leave while one of its matches has a result and a kickoff that's still to come. The
   secretary first removes the result, or releases or redates the booking if the match was played early.
 - A called-off fixture stays in its round as `cancelled`. Any team that's still in the league and has no
-  match in a round has a bye.
+  match in a round has a bye, which earns no points.
 - A result that stands can be corrected after one of its teams has left, but not removed. A voided one
   can't be changed.
 - A voided match was played, so it keeps its booking. No match of a team that has left can be booked
@@ -60,7 +51,12 @@
 
 **Mergers**
 - Both teams have to be in the same season, and still in the league.
-- The merged side keeps the continuing team's captain.
+- The secretary names the team that continues, which keeps its captain and its own results. The team
+  that joins it leaves under the same rule as one that withdraws, and its points aren't handed on.
+- The merged side can't take the joining team's name, since that stays taken.
+- The only surplus fixtures are those that the merged side can't play: the one against itself, and any
+  in a round where it has a match already. It takes over the rest, so it can meet an opponent more often
+  than the draw said.
 - A match that it takes over keeps its booking, unless that overlaps one that the continuing team's own
   matches keep, played or not. It's then still to be played, with no booking. Bookings that only touch
   don't overlap.
@@ -77,7 +73,8 @@
 **Fixtures and the table**
 - A season is drawn once, among the teams that haven't left, and then takes no more teams.
 - A field or a referee has one match at a time, across all seasons. One booking may start as another ends.
-- A booking that's made by hand isn't compared with the order of the rounds, or with the team's other matches.
+- A booking that's made by hand isn't compared with the order of the rounds, or with the team's other
+  matches.
 - The table goes by points, goal difference and goals scored, and teams level on all three share a position.
 - A team that has left is listed last, with no position, if its results stand. Otherwise it isn't listed.
 - The names of seasons, of fields and of one season's teams have to differ by more than case, or the

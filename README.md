@@ -62,6 +62,8 @@ Times are in RFC 3339. The lists of accounts, seasons, fields and bookings come 
 reply's `next` as `?after=`. A refusal is `{"error": …}`, often with a `code` such as `shirt_taken`.
 To retry a write safely, send an `Idempotency-Key` header. `GET /healthz` needs no token.
 
+To dismiss a secretary, replace their token. The tokens that they issued work until each is replaced.
+
 A departure is final and has no dry run. So one that has any query parameter gets 400
 `unexpected_query`, and a withdrawal with any other body gets 400 `unexpected_body`.
 
@@ -82,9 +84,9 @@ or players have the same id, and say nothing of a call that panics, which saves 
 Departures (src/league.stet and repair.stet):
 - If no team was scheduled against itself or twice in a round, none is after a withdrawal or a merger.
 - A leaving team's results stand exactly when it has played at least one match, and the season's share
-  of its `matches`. They then all stay as they were, and otherwise they're all voided, with their scores kept.
-  That's of one departure. A match against a team whose results are voided, earlier or later, is void
-  even if this team's stand (NOTES.md, question 1).
+  of its `matches`. They then all stay as they were, and otherwise they're all voided, with their scores
+  kept. That's of one departure. A match against a team whose results are voided, earlier or later, is
+  void even if this team's stand (NOTES.md, rule 2).
 - No departure changes any team's `played`, `matches` or verdict, so it doesn't matter who left first.
   For a merger, this takes it that the two teams were drawn against each other, or that there's no draw
   yet. That `matches` starts as the number that the draw gave is only tested, at every size of draw.
@@ -130,7 +132,8 @@ teams' results are. A departure and its verdict can't be undone or changed, a vo
 score, and no player is left in a team that has merged.
 
 **Only tested:** loading and saving a season, putting the report in the reply and keeping it for
-captains, the other refusals, the draw (at every size), each round's byes, who may do what, that a
+captains, the other refusals (a departure's stray body or query among them), the draw (at every size),
+each round's byes, who may do what, that no captain can pass on a player's seniority, that a
 replaced token can't write, retries, and requests that race each other. src/league.tests checks the
 rules on generated seasons, and src/saving.tests checks that the server agrees with the proved code
 through generated departures. test/largest-season.py runs the largest season through the built server,
