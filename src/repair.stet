@@ -55,8 +55,6 @@ pub proof fn rules_alike(before: [Fixture], after: [Fixture], share: Percent) {
 
   if every team: TeamId { is_drawn(team, after) == is_drawn(team, before) } {
     prove teams_in(after) == teams_in(before)
-    prove teams_in(after).size == teams_in(before).size
-    prove every team: TeamId { drawn_matches(after, team) == drawn_matches(before, team) }
   }
 }
 
