@@ -1,11 +1,9 @@
 # Notes
 
 ## Open questions about the spec
-1. **Should two matches that are taken over keep bookings that overlap each other?** They do, since
-   only an overlap with the continuing team's own matches releases one. It takes a joining team that was
-   already booked twice at once by hand. Releasing one would need a rule for which.
-2. **Should other writes refuse a query or a body that they don't read?** Only departures do. So
-   `?dry_run=true` is ignored by a draw or a player's removal, and neither can be undone.
+1. **Should a merged side's name be free of the order of departures too?** If two teams join the same
+   one, and both mergers rename it, the later name wins, since renaming is as it was. That name is in
+   its line of the table, so it's the one exception to rule 13.
 
 ## Rules that must always hold
 1. No team is ever scheduled against itself, or twice in one round.
@@ -16,7 +14,7 @@
    a contested one.
 4. Nobody turns up to play a team that has left, and no field or referee is held for a match that's
    off.
-5. A departure loses no player and no score, and doesn't touch a match between two other teams.
+5. A departure loses no player and no result's score, and doesn't touch a match between two other teams.
 6. Every team is told of each change to its fixtures, results, shirts and place in the table.
 7. Only a team's captain changes its roster, only a match's referee enters its result, and only the
    secretary records a departure. The secretary may stand in for either of the others.
@@ -26,6 +24,12 @@
 10. A merger never hands a side a booking that overlaps one of its own, and every booking that's given
     up is reported.
 11. No captain can give one player another's seniority.
+12. In a season with walkovers, every team that's still in the league has the same number of matches
+    that count in the table or are still to be played.
+13. In such a season, the order of the same departures, with no results entered between them, changes
+    no verdict, no fixture and no line of the table.
+14. A walkover is only ever held by a team that's still in the league, against one that has left and
+    whose results stand. It holds no field or referee.
 
 ## Other rules
 **Departures**
@@ -48,21 +52,37 @@
   can't be changed.
 - A voided match was played, so it keeps its booking. No match of a team that has left can be booked
   for a time that's still to come.
+- Only a departure refuses a query or a body that it doesn't read. Other writes ignore them, so
+  `?dry_run=true` doesn't stop a draw or a player's removal.
 
 **Mergers**
 - Both teams have to be in the same season, and still in the league.
 - The secretary names the team that continues, which keeps its captain and its own results. The team
   that joins it leaves under the same rule as one that withdraws, and its points aren't handed on.
 - The merged side can't take the joining team's name, since that stays taken.
-- The only surplus fixtures are those that the merged side can't play: the one against itself, and any
-  in a round where it has a match already. It takes over the rest, so it can meet an opponent more often
-  than the draw said.
+- Without walkovers, the only surplus fixtures are those that the merged side can't play: the one against
+  itself, and any in a round where it has a match already. It takes over the rest, so it can meet an
+  opponent more often than the draw said.
 - A match that it takes over keeps its booking, unless that overlaps one that the continuing team's own
   matches keep, played or not. It's then still to be played, with no booking. Bookings that only touch
-  don't overlap.
+  don't overlap. Two matches that it takes over keep bookings that overlap only each other.
 - Players keep their registration times. Of two with the same time, the one entered first is senior.
 - Those who lose a number take the lowest ones that nobody in either team wore, the most senior first.
 - A merger is refused if the two rosters have more than 99 players between them.
+
+**Walkovers,** in a season that has `walkover_goals`
+- The secretary can set, change or remove `walkover_goals` until a team that was in the draw has left.
+  After that, even a request that would change nothing is refused.
+- If a leaver's results stand, each match that it still had to play is awarded to its opponent, by
+  `walkover_goals` to 0, and gives up its booking. If they're voided, those matches are cancelled.
+- A merged side takes over no matches. The joiner's are treated as a withdrawing team's are, including
+  those against the continuing team.
+- A walkover is the winner's match in its round, and the table counts it for both teams as a match played
+  with that score. It never counts as played in a ruling.
+- Nobody can enter or remove a result for a walkover, or book it. Releasing its booking does nothing, as
+  for any match that has none.
+- If its winner later withdraws or joins another team, it's cancelled, whatever the verdict. A winner
+  that's joined by another team keeps it.
 
 **Rosters**
 - A player's registration dates from when they were added, unless the secretary gives an earlier time.
