@@ -225,5 +225,9 @@ pub Migrations is db.Schema {
         where field.id = respaced.id
         """,
     ),
+    db.step(
+      "add_walkover_goals",
+      "alter table season add walkover_goals integer check (walkover_goals between 1 and 99)",
+    ),
   ]
 }

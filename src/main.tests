@@ -37,6 +37,11 @@ fn set_up_season(name: Str) -> Customer {
   expect withdraw(others[3]).status() == 200
   expect merge(others[1], others[0]).status() == 200
 
+  // That season's rules are now fixed, so this is the one whose walkovers can still change.
+  next = add_season("{name} next")
+  expect secretary().delete("/seasons/{next}/walkovers").status() == 204
+  expect scenes.choose_walkovers(secretary(), 3, next).status() == 200
+
   both = [captain.client, referee.client]
   Customer {
     people: both,
@@ -44,6 +49,7 @@ fn set_up_season(name: Str) -> Customer {
     staff_only: [
       "/accounts/*",
       "POST /seasons/*",
+      "/seasons/:id/walkovers",
       "POST /fields",
       "/fixtures/:id/booking",
       "/teams/:id/captain",
@@ -51,6 +57,7 @@ fn set_up_season(name: Str) -> Customer {
       "/teams/:id/merger",
     ],
     never_changes: [
+      (both, "select * from season"),
       (both, "select * from team"),
       (both, "select * from notice"),
       ([captain.client], "select * from fixture"),

@@ -44,6 +44,10 @@ pub fn add_season(name: Str) -> Int {
   secretary().post("/seasons", json.object().put("name", name).finish()).int_at("id")
 }
 
+pub fn choose_walkovers(by: TestClient, goals: Int, season: Int = 1) -> Reply {
+  by.put("/seasons/{season}/walkovers", json.object().put("walkover_goals", goals).finish())
+}
+
 pub fn enter_team(season: Int, name: Str, captain: Person) -> Reply {
   body = json.object().put("name", name).put("captain_id", captain.id).finish()
   secretary().post("/seasons/{season}/teams", body)
