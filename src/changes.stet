@@ -23,6 +23,8 @@ pub type Change =
   | player_moved(Transfer)
   | shirt_changed(Renumbering)
   | standing_changed(Move)
+  | walkover_awarded(Match)
+  | walkover_conceded(Match)
 
 pub Change is Json {
   tag = :member("type")
@@ -156,6 +158,11 @@ fn of_fixture(team: Team, before: Fixture, after: Fixture) -> Change? {
     :scheduled => :opponent_changed(game)
     :voided(_) => :result_voided(game)
     :cancelled => if team.is_active() { :bye(game) } else { :fixture_cancelled(game) }
+    :walkover(_) => if team.is_active() {
+      :walkover_awarded(game)
+    } else {
+      :walkover_conceded(game)
+    }
     :played(_) => panic("a departure neither enters a result nor changes one that stands")
   }
 }
@@ -179,6 +186,10 @@ spec fn tells_of_fixture(change: Change, team: Team, before: Fixture, after: Fix
     :bye(told) => is_kept and after.state is :cancelled and team.status is :active and told == game
     :fixture_cancelled(told) =>
       is_kept and after.state is :cancelled and team.status is not :active and told == game
+    :walkover_awarded(told) =>
+      is_kept and after.state is :walkover(_) and team.status is :active and told == game
+    :walkover_conceded(told) =>
+      is_kept and after.state is :walkover(_) and team.status is not :active and told == game
     else => false
   }
 }

@@ -229,5 +229,18 @@ pub Migrations is db.Schema {
       "add_walkover_goals",
       "alter table season add walkover_goals integer check (walkover_goals between 1 and 99)",
     ),
+    db.step(
+      "add_walkovers",
+      """
+        alter table fixture
+          drop constraint score_fits_status,
+          add constraint score_fits_status check (
+            status in ('scheduled', 'cancelled') and num_nulls(home_goals, away_goals) = 2
+            or status in ('played', 'voided', 'walkover') and num_nulls(home_goals, away_goals) = 0),
+          add constraint walkover_is_won_to_nil
+            check (status <> 'walkover' or (home_goals = 0) <> (away_goals = 0)),
+          add constraint walkover_holds_nothing check (status <> 'walkover' or field_id is null)
+        """,
+    ),
   ]
 }

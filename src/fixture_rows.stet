@@ -5,7 +5,7 @@ import server/db { Page, Tx }
 import ./access { AccountId, FieldId, FixtureId, Fixtures, SeasonId, TeamId }
 import ./schedule { Booking, Fixture, Goals, Score, State }
 
-type Status = scheduled | played | voided | cancelled
+type Status = scheduled | played | voided | cancelled | walkover
 Status is Row
 
 data FixtureRow is Row {
@@ -29,6 +29,7 @@ fn FixtureRow.of(fixture: Fixture) -> FixtureRow {
     :played(_) => :played
     :voided(_) => :voided
     :cancelled => :cancelled
+    :walkover(_) => :walkover
   }
 
   FixtureRow {
@@ -65,12 +66,13 @@ fn FixtureRow.state(self) -> State {
     :played => :played(@score())
     :voided => :voided(@score())
     :cancelled => :cancelled
+    :walkover => :walkover(@score())
   }
 }
 
 fn FixtureRow.score(self) -> Score {
   (some(home_goals), some(away_goals)) = (@home_goals, @away_goals)
-    else panic("the constraint score_fits_status gives each result its goals")
+    else panic("the constraint score_fits_status gives each result and walkover its goals")
   Score { home_goals, away_goals }
 }
 

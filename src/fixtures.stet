@@ -22,7 +22,12 @@ pub fn check_is_not_off(fixture: Fixture) {
     :scheduled | :played(_) => {}
     :voided(_) => fail error.conflict("That match's result was voided.", code: "voided")
     :cancelled => fail error.conflict("That match was called off.", code: "cancelled")
+    :walkover(_) => fail walkover_refusal()
   }
+}
+
+pub fn walkover_refusal() -> error.Error {
+  error.conflict("That match was awarded as a walkover.", code: "walkover")
 }
 
 pub fn check_both_teams_are_active(edit tx: Tx, fixture: Fixture) {

@@ -1,7 +1,7 @@
 // A season as one value, and the departures that change it. Nothing here reads or saves anything.
 import ./access { TeamId }
 import ./repair { Ruling }
-import ./schedule { Fixture, are_booked_at_once, is_in, is_sound }
+import ./schedule { Fixture, Score, are_booked_at_once, is_in, is_sound }
 import ./seasons { Season }
 import ./shirts { Player }
 import ./standings
@@ -24,7 +24,7 @@ fn League.team(self, id: TeamId) -> edit Team {
 
 pub fn League.withdraw(edit self, id: TeamId) -> Ruling {
   claim result == repair.rule_on(old @fixtures, id, @season.percent_to_stand)
-  claim @fixtures == repair.withdraw(old @fixtures, id, result.results)
+  claim @fixtures == repair.withdraw(old @fixtures, id, result.results, @season.walkover_goals)
   claim if is_sound(old @fixtures) { is_sound(@fixtures) }
   claim changes_one_team(old @teams, @teams, id, team => Team {
     ..team,
@@ -44,7 +44,7 @@ pub fn League.withdraw(edit self, id: TeamId) -> Ruling {
   }
 
   ruling = repair.rule_on(@fixtures, id, @season.percent_to_stand)
-  @fixtures = repair.withdraw(@fixtures, id, ruling.results)
+  @fixtures = repair.withdraw(@fixtures, id, ruling.results, @season.walkover_goals)
   proof repair.rules_alike(old @fixtures, @fixtures, @season.percent_to_stand)
   edit team = @team(id)
   team.status = :withdrawn
@@ -61,7 +61,7 @@ pub fn League.merge(edit self, joiner: TeamId, host: TeamId) -> Ruling {
   // Handing matches over mustn't make the joiner's share of played ones look larger.
   claim result == repair.rule_on(old @fixtures, joiner, @season.percent_to_stand)
   claim @fixtures
-    == repair.withdraw(repair.hand_over(old @fixtures, joiner, host), joiner, result.results)
+    == repair.withdraw(repair.hand_over(old @fixtures, joiner, host), joiner, result.results, none)
   claim if is_sound(old @fixtures) { is_sound(@fixtures) }
   claim @players == shirts.settle(old @players).map(player => Player { ..player, team_id: host })
 
@@ -102,7 +102,8 @@ pub fn League.merge(edit self, joiner: TeamId, host: TeamId) -> Ruling {
   }
 
   ruling = repair.rule_on(@fixtures, joiner, @season.percent_to_stand)
-  @fixtures = repair.withdraw(repair.hand_over(@fixtures, joiner, host), joiner, ruling.results)
+  @fixtures =
+    repair.withdraw(repair.hand_over(@fixtures, joiner, host), joiner, ruling.results, none)
   proof repair.rules_alike(old @fixtures, @fixtures, @season.percent_to_stand)
   @players = shirts.settle(@players).map(player => Player { ..player, team_id: host })
   edit team = @team(joiner)
@@ -136,7 +137,8 @@ spec fn changes_one_team(
 }
 
 // A match between two other teams isn't touched, every result keeps its score and its teams, and
-// a match only loses its booking if it's called off, or overlaps one that the host keeps.
+// a match only loses its booking if it's called off or awarded, or overlaps one that the host
+// keeps.
 spec fn spares_the_rest(
   before: [Fixture],
   after: [Fixture],
@@ -149,9 +151,10 @@ spec fn spares_the_rest(
       :played(score) => after[i] == before[i]
         or after[i] == Fixture { ..before[i], state: :voided(score) }
       :voided(_) | :cancelled => after[i] == before[i]
+      :walkover(_) => after[i] == Fixture { ..before[i], state: :cancelled, booking: none }
       :scheduled => after[i].id == before[i].id
         and after[i].round == before[i].round
-        and if after[i].state is :cancelled {
+        and if after[i].state is :cancelled | :walkover(_) {
           after[i].booking is none
         } else {
           clashes = host is some(id) and any own in 0..before.size {
@@ -215,7 +218,7 @@ spec fn League.has_active(self, id: TeamId) -> Bool {
 
 // The fixtures agree with what's recorded of the teams. Nobody turns up to play a team that has
 // left or keeps points from a voided one, nothing is struck out without a departure to account for
-// it, and a match that's called off holds no field or referee.
+// it, and a match that's called off or awarded holds no field or referee.
 spec fn League.is_in_step(self) -> Bool {
   is_sound(@fixtures) and @teams.all_distinct(team => team.id) and every fixture in @fixtures {
     match fixture.state {
@@ -223,6 +226,21 @@ spec fn League.is_in_step(self) -> Bool {
       :cancelled => has_a_leaver(fixture, @teams) and fixture.booking is none
       :played(_) => not has_a_voided_team(fixture, @teams)
       :voided(_) => has_a_voided_team(fixture, @teams)
+      :walkover(score) => is_rightly_held(fixture, score, @teams) and fixture.booking is none
+    }
+  }
+}
+
+// A walkover's winner is still in the league, and its loser has left with results that stand.
+spec fn is_rightly_held(walkover: Fixture, score: Score, entered: [Team]) -> Bool {
+  winner = if score.home_goals > score.away_goals { walkover.home_id } else { walkover.away_id }
+  score.home_goals != score.away_goals and every team in entered {
+    if team.id == winner {
+      team.status is :active
+    } else if is_in(team.id, walkover) {
+      team.status is not :active and team.results is some(:stand)
+    } else {
+      true
     }
   }
 }

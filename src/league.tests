@@ -146,6 +146,17 @@ fn expect_playable(league: League) {
       :cancelled => expect sides.any(team => team.status is not :active) and fixture.booking is none
       :played(_) => expect sides.all(team => team.results != some(:voided))
       :voided(_) => expect sides.any(team => team.results == some(:voided))
+      :walkover(score) => {
+        expect sides.count(team => team.status is :active) == 1 and fixture.booking is none
+        expect sides.count(team => team.results == some(:stand)) == 1
+        for (team, goals) in [(sides[0], score.home_goals), (sides[1], score.away_goals)] {
+          expect if team.status is :active {
+            league.season.walkover_goals == goals
+          } else {
+            goals == 0
+          }
+        }
+      }
     }
   }
 

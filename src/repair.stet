@@ -2,8 +2,8 @@
 import json { Json }
 import sql { Row }
 import ./access { TeamId }
-import ./schedule { Fixture, are_booked_at_once, is_in, is_sound }
-import ./seasons { Percent }
+import ./schedule { Fixture, Score, are_booked_at_once, is_in, is_sound }
+import ./seasons { Percent, WalkoverGoals }
 
 pub type Verdict = stand | voided
 pub Verdict is Json
@@ -12,7 +12,8 @@ pub Verdict is Row
 // A team's `matches` are those that the draw gave it, so a merged side may have played more.
 pub data Ruling is Json { played: Size, matches: Size, results: Verdict }
 
-// A match counts as played even if the other team's departure has since voided it.
+// A match counts as played even if the other team's departure has since voided it. A walkover
+// never does.
 pub fn rule_on(fixtures: [Fixture], team: TeamId, percent_to_stand: Percent) -> Ruling {
   claim result.played == fixtures.count(f => is_in(team, f) and f.state is :played(_) | :voided(_))
   claim result.matches == drawn_matches(fixtures, team)
@@ -22,7 +23,7 @@ pub fn rule_on(fixtures: [Fixture], team: TeamId, percent_to_stand: Percent) -> 
   // A team that finished its season never has it struck out.
   claim if result.played >= result.matches > 0 { result.results is :stand }
 
-  played = fixtures.count(fixture => fixture.involves(team) and fixture.score() is not none)
+  played = fixtures.count(fixture => fixture.involves(team) and fixture.was_played())
   matches = drawn_matches(fixtures, team)
   is_enough = played > 0 and 100 * played >= percent_to_stand * matches
   Ruling { played, matches, results: if is_enough { :stand } else { :voided } }
@@ -67,7 +68,12 @@ spec fn has_played(team: TeamId, fixture: Fixture) -> Bool {
 }
 
 // Returns the same fixtures in the same order, as they are once the team has left.
-pub fn withdraw(fixtures: [Fixture], team: TeamId, results: Verdict) -> List<Fixture> {
+pub fn withdraw(
+  fixtures: [Fixture],
+  team: TeamId,
+  results: Verdict,
+  walkover_goals: WalkoverGoals?,
+) -> List<Fixture> {
   claim result.size == fixtures.size
   claim if is_sound(fixtures) { is_sound(result) }
   claim every i in 0..fixtures.size { keeps_the_record(fixtures[i], result[i], team, results) }
@@ -77,27 +83,55 @@ pub fn withdraw(fixtures: [Fixture], team: TeamId, results: Verdict) -> List<Fix
     if is_in(team, fixture) { fixture.state is not :scheduled }
   }
 
-  // Each match that it still had to play is off, and holds no field or referee.
+  // Each match that it still had to play is awarded or off, and holds no field or referee.
   claim every i in 0..fixtures.size {
     if is_in(team, fixtures[i]) and fixtures[i].state is :scheduled {
-      result[i] == Fixture { ..fixtures[i], state: :cancelled, booking: none }
+      result[i] == Fixture { ..fixtures[i], state: result[i].state, booking: none }
+        and if results is :stand and walkover_goals is some(goals) {
+          is_conceded(result[i], team, goals)
+        } else {
+          result[i].state is :cancelled
+        }
     }
   }
 
   fixtures.map(fixture => match fixture.state {
     _ if not fixture.involves(team) => fixture
-    :scheduled => Fixture { ..fixture, state: :cancelled, booking: none }
+    :scheduled if results is :stand and walkover_goals is some(goals) =>
+      concede(fixture, team, goals)
+    // The team was in the league until now, so any walkover that it's in is one that it won.
+    :scheduled | :walkover(_) => Fixture { ..fixture, state: :cancelled, booking: none }
     :played(score) if results is :voided => Fixture { ..fixture, state: :voided(score) }
     :played(_) | :voided(_) | :cancelled => fixture
   })
 }
 
+fn concede(fixture: Fixture, loser: TeamId, goals: WalkoverGoals) -> Fixture {
+  score = if fixture.home_id == loser {
+    Score { home_goals: 0, away_goals: goals }
+  } else {
+    Score { home_goals: goals, away_goals: 0 }
+  }
+
+  Fixture { ..fixture, state: :walkover(score), booking: none }
+}
+
+spec fn is_conceded(fixture: Fixture, loser: TeamId, goals: Int) -> Bool {
+  :walkover(score) = fixture.state else return false
+  if loser == fixture.home_id {
+    score.home_goals == 0 and score.away_goals == goals
+  } else {
+    score.away_goals == 0 and score.home_goals == goals
+  }
+}
+
 // Other teams' matches aren't touched. The team's own results all stand, or are all voided with
-// their scores kept. One that's already void stays so.
+// their scores kept. One that's already void stays so. It gives up its walkovers either way.
 spec fn keeps_the_record(before: Fixture, after: Fixture, team: TeamId, results: Verdict) -> Bool {
   if not is_in(team, before) { return after == before }
   match before.state {
     :scheduled => true
+    :walkover(_) => after == Fixture { ..before, state: :cancelled, booking: none }
     :played(score) if results is :voided => after == Fixture { ..before, state: :voided(score) }
     :played(_) | :voided(_) | :cancelled => after == before
   }

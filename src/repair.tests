@@ -67,16 +67,18 @@ test "a withdrawal calls off the team's matches, and voids its results if that's
     booked(2, 1, 3, :scheduled),
     booked(2, 2, 4, :scheduled),
   ]
-  voided = withdraw(before, lions, :voided)
+  voided = withdraw(before, lions, :voided, none)
   expect voided.map(fixture => fixture.state) == [:voided(score), :cancelled, :scheduled]
   expect voided.map(fixture => fixture.booking is none) == [false, true, false]
-  expect withdraw(before, lions, :stand)[0] == before[0]
+  expect withdraw(before, lions, :stand, none)[0] == before[0]
 }
 
 test "a match against a voided team is void, whichever of the two left first" {
   (before, owls) = ([booked(1, 1, 2, :played(score))], TeamId(2))
-  expect withdraw(withdraw(before, lions, :stand), owls, :voided)[0].state == :voided(score)
-  expect withdraw(withdraw(before, owls, :voided), lions, :stand)[0].state == :voided(score)
+  expect withdraw(withdraw(before, lions, :stand, none), owls, :voided, none)[0].state
+    == :voided(score)
+  expect withdraw(withdraw(before, owls, :voided, none), lions, :stand, none)[0].state
+    == :voided(score)
 }
 
 test "a merged side takes over a match only in a round that it has free" {

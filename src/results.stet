@@ -30,6 +30,7 @@ fn set_result(caller: Caller, edit tx: Tx, id: FixtureId, score: Score) -> Fixtu
 fn remove_result(caller: Caller, edit tx: Tx, id: FixtureId) {
   fixture = fixture_rows.find(edit tx, id)
   rows = access.writable_result(caller, id, fixture.booking?.referee_id)
+  if fixture.state is :walkover(_) { fail fixtures.walkover_refusal() }
   fixtures.check_both_teams_are_active(edit tx, fixture)
   fixture_rows.save(edit tx, rows, fixture, Fixture { ..fixture, state: :scheduled })
 }

@@ -17,8 +17,9 @@ pub fn Booking.overlaps(self, other: Booking) -> Bool {
 pub type Goals = Int where 0 <= it <= 999
 pub data Score is Json { home_goals: Goals, away_goals: Goals }
 
-// A voided match keeps its score for the record, but doesn't count in the table.
-pub type State = scheduled | played(Score) | voided(Score) | cancelled
+// A voided match keeps its score for the record, but doesn't count in the table. A walkover's
+// score counts there, but it's an award and not a result.
+pub type State = scheduled | played(Score) | voided(Score) | cancelled | walkover(Score)
 pub State is Json { tag = :member("type") }
 
 pub data Fixture is Json {
@@ -41,16 +42,18 @@ pub fn Fixture.opponent_of(self, team: TeamId) -> TeamId {
 
 pub fn Fixture.score(self) -> Score? {
   match @state {
-    :played(score) | :voided(score) => score
+    :played(score) | :voided(score) | :walkover(score) => score
     :scheduled | :cancelled => none
   }
 }
+
+pub fn Fixture.was_played(self) -> Bool { @state is :played(_) | :voided(_) }
 
 pub fn Fixture.awaits_result(self, now: Moment) -> Bool {
   @state is :scheduled and @booking is some(booking) and booking.starts_at <= now
 }
 
-// A cancelled fixture has no booking, so any other that isn't scheduled has a result.
+// A cancelled fixture or a walkover has no booking, so any other that isn't scheduled has a result.
 pub fn Fixture.has_early_result(self, now: Moment) -> Bool {
   @state is not :scheduled and @booking is some(booking) and booking.starts_at > now
 }

@@ -1,0 +1,179 @@
+// Departures from a season that awards walkovers, through the server.
+import json
+import keys
+import server/scenarios { Reply }
+import ./scenes {
+  Person, add_field, add_person, book, change_types, choose_walkovers, enter_result, enter_team,
+  rounds, secretary, with_server, withdraw,
+}
+
+with scenarios
+with Keys, keys.KeyChecks = scenes.fake_keys()
+
+const a = 1
+const c = 3
+const e = 5
+
+const with_walkovers: Str = `{"name":"Spring","walkover_goals":3}`
+
+fn open_season(season: Str, team_names: [Str]) -> Person {
+  expect secretary().post("/seasons", season).status() == 201
+  captain = add_person("Ann", "captain")
+  for name in team_names { expect enter_team(1, name, captain).status() == 201 }
+  captain
+}
+
+fn draw() {
+  expect secretary().post("/seasons/1/rounds", `{"legs":1}`).status() == 201
+}
+
+// The fixtures are A-D C-B, B-A D-C and A-C B-D. Returns the captain of every team.
+fn draw_four(season: Str = with_walkovers) -> Person {
+  captain = open_season(season, ["A", "B", "C", "D"])
+  draw()
+  captain
+}
+
+// The fixtures are E-B D-C, B-A C-E, A-C E-D, D-A C-B and A-E B-D.
+fn draw_five() {
+  _ = open_season(with_walkovers, ["A", "B", "C", "D", "E"])
+  draw()
+}
+
+fn play(fixtures: [Int]) {
+  for fixture in fixtures {
+    expect enter_result(secretary(), fixture, 1, 1).status() == 200
+  }
+}
+
+// Each round has two fixtures.
+fn path_to(fixture: Int) -> Text { "{(fixture - 1) / 2}.fixtures.{(fixture - 1) % 2}" }
+
+// Describes each fixture's state, as in "walkover 0-3" or "cancelled".
+fn states(fixtures: [Int]) -> List<Text> {
+  shown = secretary().get("/seasons/1/rounds")
+  fixtures.map(fixture => {
+    state = json.parse(shown.json_at("{path_to(fixture)}.state"))
+    home = state.at("home_goals").opt_int() else return "{state.at("type").text()}"
+    "{state.at("type").text()} {home}-{state.at("away_goals").int()}"
+  })
+}
+
+// The team has this change in the report, and its captain can read the same list later.
+fn expect_told(report: Reply, team: Int, change: Str) {
+  told = report.json_at("teams.{team - 1}.changes")
+  expect told.contains(change)
+  kept = secretary().get("/teams/{team}/changes")
+  expect kept.json_at("{kept.int_at("size") - 1}.changes") == told
+}
+
+test "a match that's left by a team whose results stand is awarded, and gives up its booking" {
+  with_server(() => {
+    _ = draw_four()
+    play([1, 2, 3, 4])
+    booking = book(5, add_field("North"), add_person("Rex", "referee")).json_at("booking")
+
+    report = withdraw(a)
+    expect report.json_at("ruling") == `{"played":2,"matches":3,"results":"stand"}`
+    expect secretary().get("/seasons/1/rounds").json_at(path_to(5))
+      == `{"id":5,"season_id":1,"round":3,"home_id":1,"away_id":3,`
+        + `"state":{"type":"walkover","home_goals":0,"away_goals":3}}`
+    expect rounds()[2] == "1v3 2v4"
+    expect report.json_at("released") == `[{"fixture_id":5,"round":3,"booking":` + booking + `}]`
+    for (team, kind, opponent) in [(c, "walkover_awarded", a), (a, "walkover_conceded", c)] {
+      game = "\"fixture_id\":5,\"round\":3,\"opponent_id\":{opponent},\"released\":{booking}"
+      expect_told(report, team, "\{\"type\":\"{kind}\",{game}\}")
+    }
+  })
+}
+
+test "a walkover takes no result or booking, and its field and referee are free" {
+  with_server(() => {
+    captain = draw_four()
+    play([1, 2, 3, 4])
+    (north, rex) = (add_field("North"), add_person("Rex", "referee"))
+    expect book(5, north, rex).status() == 200 and withdraw(a).status() == 200
+
+    scenes.move_clock_to(hour: 6)
+    for refusal in [
+      enter_result(secretary(), 5, 1, 1),
+      secretary().delete("/fixtures/5/result"),
+      book(5, north, rex, hour: 2),
+      book(5, north, rex, hour: 10),
+    ] {
+      expect refusal.status() == 409 and refusal.text_at("code") == "walkover"
+    }
+
+    for client in [rex.client, captain.client] {
+      expect enter_result(client, 5, 1, 1).status() == 403
+      expect client.delete("/fixtures/5/result").status() == 403
+    }
+
+    expect secretary().delete("/fixtures/5/booking").status() == 204
+    expect states([5]) == ["walkover 0-3"]
+    expect book(6, north, rex).status() == 200
+  })
+}
+
+test "a walkover doesn't lift its winner over the bar, and is cancelled when that leaves" {
+  with_server(() => {
+    draw_five()
+    play([2, 3, 4])
+    expect withdraw(c).text_at("ruling.results") == "stand"
+    expect states([5, 8]) == ["walkover 3-0", "walkover 0-3"]
+
+    report = withdraw(a)
+    expect report.json_at("ruling") == `{"played":1,"matches":4,"results":"voided"}`
+    expect states([5, 7, 8, 9]) == ["cancelled", "cancelled", "walkover 0-3", "cancelled"]
+    expect_told(report, a, `{"type":"fixture_cancelled","fixture_id":5,"round":3,"opponent_id":3}`)
+    expect_told(report, c, `{"type":"fixture_cancelled","fixture_id":5,"round":3,"opponent_id":1}`)
+  })
+}
+
+test "a match between two teams that withdraw is cancelled, whichever is recorded first" {
+  with_server(() => {
+    _ = draw_four()
+    play([1, 2, 3, 4])
+    for team in each([a, c], [c, a]) {
+      expect withdraw(team).json_at("ruling") == `{"played":2,"matches":3,"results":"stand"}`
+    }
+
+    expect states([5]) == ["cancelled"]
+  })
+}
+
+test "walkovers that are chosen in midseason are awarded, and then can't be changed" {
+  with_server(() => {
+    captain = draw_four(`{"name":"Spring"}`)
+    play([1, 2, 3, 4])
+    expect choose_walkovers(captain.client, 2).status() == 403
+    expect [0, 100, 2].map(goals => choose_walkovers(secretary(), goals).status())
+      == [400, 400, 200]
+    expect secretary().get("/seasons").int_at("items.0.walkover_goals") == 2
+
+    expect withdraw(a).status() == 200 and states([5]) == ["walkover 0-2"]
+    expect choose_walkovers(secretary(), 2).text_at("code") == "rules_are_fixed"
+    expect secretary().delete("/seasons/1/walkovers").text_at("code") == "rules_are_fixed"
+  })
+}
+
+test "walkovers can be turned off after a team has left before the draw" {
+  with_server(() => {
+    _ = open_season(with_walkovers, ["A", "B", "C", "D", "E"])
+    expect withdraw(e).status() == 200
+    draw()
+    for _ in 0..2 {
+      expect secretary().delete("/seasons/1/walkovers").status() == 204
+    }
+
+    play([1, 2, 3, 4])
+
+    report = withdraw(a)
+    expect states([5]) == ["cancelled"] and change_types(report)[2] == "C: bye"
+    for reply in [report, secretary().get("/seasons"), secretary().get("/seasons/1/table")] {
+      expect not reply.contains("walkover")
+    }
+
+    expect choose_walkovers(secretary(), 3).text_at("code") == "rules_are_fixed"
+  })
+}
