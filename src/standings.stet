@@ -17,6 +17,7 @@ pub data Line is Json {
   goals_for: Int = 0,
   goals_against: Int = 0,
   points: Int = 0,
+  walkovers: Int? = none,  // Those won or lost, in a season that awards them.
 }
 
 // Teams that are level on points, goal difference and goals scored share a position. A team that
@@ -31,6 +32,7 @@ pub fn of(season: Season, entered: [Team], fixtures: [Fixture]) -> List<Line> {
   }
 
   claim every line in result { adds_up(line, season, fixtures) }
+  claim every line in result { shows_walkovers(line, season, fixtures) }
 
   claim has_right_positions(result)
   claim is_in_order(result)
@@ -170,18 +172,24 @@ spec fn adds_up(line: Line, season: Season, fixtures: [Fixture]) -> Bool {
     and line.points == line.won * season.win_points + line.drawn * season.draw_points
 }
 
+spec fn shows_walkovers(line: Line, season: Season, fixtures: [Fixture]) -> Bool {
+  shown = line.walkovers else return season.walkover_goals is none
+  season.walkover_goals is not none
+    and shown == fixtures.count(f => is_in(line.team_id, f) and f.state is :walkover(_))
+}
+
 spec fn counts_for(team: TeamId, fixture: Fixture) -> Bool {
-  is_in(team, fixture) and fixture.state is :played(_)
+  is_in(team, fixture) and fixture.state is :played(_) | :walkover(_)
 }
 
 spec fn scored(team: TeamId, fixture: Fixture) -> Int {
-  :played(score) = fixture.state else return 0
+  :played(score) | :walkover(score) = fixture.state else return 0
   if not is_in(team, fixture) { return 0 }
   if team == fixture.home_id { score.home_goals } else { score.away_goals }
 }
 
 spec fn let_in(team: TeamId, fixture: Fixture) -> Int {
-  :played(score) = fixture.state else return 0
+  :played(score) | :walkover(score) = fixture.state else return 0
   if not is_in(team, fixture) { return 0 }
   if team == fixture.home_id { score.away_goals } else { score.home_goals }
 }
@@ -191,13 +199,19 @@ fn Line.rank(self) -> (Int, Int, Int) { (-@points, @goals_against - @goals_for, 
 
 fn tally(season: Season, team: Team, fixtures: [Fixture]) -> Line {
   claim is_line_of(team, result) and result.position is none
-  claim adds_up(result, season, fixtures)
+  claim adds_up(result, season, fixtures) and shows_walkovers(result, season, fixtures)
 
-  var line = Line { team_id: team.id, name: team.name, status: team.status }
+  walkovers: Int? = if season.walkover_goals is none {
+    none
+  } else {
+    fixtures.count(fixture => fixture.involves(team.id) and fixture.state is :walkover(_))
+  }
+
+  var line = Line { team_id: team.id, name: team.name, status: team.status, walkovers }
   for at, fixture in fixtures {
     invariant adds_up(line, season, fixtures[..at])
 
-    :played(score) = fixture.state else continue
+    :played(score) | :walkover(score) = fixture.state else continue
     if fixture.home_id == team.id {
       line.add_result(season, score.home_goals, score.away_goals)
     } else if fixture.away_id == team.id {

@@ -6,6 +6,7 @@ import ./scenes {
   Person, add_field, add_person, book, change_types, choose_walkovers, enter_result, enter_team,
   rounds, secretary, with_server, withdraw,
 }
+import ./standings { Line }
 
 with scenarios
 with Keys, keys.KeyChecks = scenes.fake_keys()
@@ -59,6 +60,17 @@ fn states(fixtures: [Int]) -> List<Text> {
   })
 }
 
+// Describes each line of the table, as in "1 C: played 3 (1-2-0), goals 5-2, points 5, walkovers
+// 1".
+fn table_lines() -> List<Text> {
+  json.decode<List<Line>>(secretary().get("/seasons/1/table").body).map(line => {
+    position = line.position.map(number => "{number}") else "-"
+    walkovers = line.walkovers else panic("every line has its walkovers")
+    "{position} {line.name}: played {line.played} ({line.won}-{line.drawn}-{line.lost}), "
+      + "goals {line.goals_for}-{line.goals_against}, points {line.points}, walkovers {walkovers}"
+  })
+}
+
 // The team has this change in the report, and its captain can read the same list later.
 fn expect_told(report: Reply, team: Int, change: Str) {
   told = report.json_at("teams.{team - 1}.changes")
@@ -84,6 +96,21 @@ test "a match that's left by a team whose results stand is awarded, and gives up
       game = "\"fixture_id\":5,\"round\":3,\"opponent_id\":{opponent},\"released\":{booking}"
       expect_told(report, team, "\{\"type\":\"{kind}\",{game}\}")
     }
+
+    expect report.json_at("standings") == secretary().get("/seasons/1/table").body
+    expect table_lines() == [
+      "1 C: played 3 (1-2-0), goals 5-2, points 5, walkovers 1",
+      "2 B: played 2 (0-2-0), goals 2-2, points 2, walkovers 0",
+      "2 D: played 2 (0-2-0), goals 2-2, points 2, walkovers 0",
+      "- A: played 3 (0-2-1), goals 2-5, points 2, walkovers 1",
+    ]
+    expect change_types(report) == [
+      "A: withdrew walkover_conceded standing_changed",
+      "B: standing_changed",
+      "C: walkover_awarded standing_changed",
+      "D: standing_changed",
+    ]
+    expect report.json_at("teams.2.changes.1.to") == `{"position":1,"played":3,"points":5}`
   })
 }
 
@@ -127,6 +154,12 @@ test "a walkover doesn't lift its winner over the bar, and is cancelled when tha
     expect states([5, 7, 8, 9]) == ["cancelled", "cancelled", "walkover 0-3", "cancelled"]
     expect_told(report, a, `{"type":"fixture_cancelled","fixture_id":5,"round":3,"opponent_id":3}`)
     expect_told(report, c, `{"type":"fixture_cancelled","fixture_id":5,"round":3,"opponent_id":1}`)
+    expect table_lines() == [
+      "1 B: played 1 (1-0-0), goals 3-0, points 3, walkovers 1",
+      "2 D: played 1 (0-1-0), goals 1-1, points 1, walkovers 0",
+      "2 E: played 1 (0-1-0), goals 1-1, points 1, walkovers 0",
+      "- C: played 3 (0-2-1), goals 2-5, points 2, walkovers 1",
+    ]
   })
 }
 
@@ -139,6 +172,8 @@ test "a match between two teams that withdraw is cancelled, whichever is recorde
     }
 
     expect states([5]) == ["cancelled"]
+    record = "played 2 (0-2-0), goals 2-2, points 2, walkovers 0"
+    expect table_lines() == ["1 B", "1 D", "- A", "- C"].map(team => "{team}: {record}")
   })
 }
 
