@@ -53,15 +53,19 @@ pub fn League.withdraw(edit self, id: TeamId) -> Ruling {
 }
 
 // The host carries on with its own record. The joiner leaves as if it had withdrawn, once the host
-// has taken its players and the matches that it can.
+// has taken its players and, in a season without walkovers, the matches that it can.
 pub fn League.merge(edit self, joiner: TeamId, host: TeamId) -> Ruling {
   require joiner != host, @players.size <= shirts.highest_shirt
   proved require shirts.is_by_seniority(@players)
 
   // Handing matches over mustn't make the joiner's share of played ones look larger.
   claim result == repair.rule_on(old @fixtures, joiner, @season.percent_to_stand)
-  claim @fixtures
-    == repair.withdraw(repair.hand_over(old @fixtures, joiner, host), joiner, result.results, none)
+  claim @fixtures == match @season.walkover_goals {
+    none =>
+      repair.withdraw(repair.hand_over(old @fixtures, joiner, host), joiner, result.results, none)
+    some(goals) => repair.withdraw(old @fixtures, joiner, result.results, goals)
+  }
+
   claim if is_sound(old @fixtures) { is_sound(@fixtures) }
   claim @players == shirts.settle(old @players).map(player => Player { ..player, team_id: host })
 
@@ -102,8 +106,8 @@ pub fn League.merge(edit self, joiner: TeamId, host: TeamId) -> Ruling {
   }
 
   ruling = repair.rule_on(@fixtures, joiner, @season.percent_to_stand)
-  @fixtures =
-    repair.withdraw(repair.hand_over(@fixtures, joiner, host), joiner, ruling.results, none)
+  if @season.walkover_goals is none { @fixtures = repair.hand_over(@fixtures, joiner, host) }
+  @fixtures = repair.withdraw(@fixtures, joiner, ruling.results, @season.walkover_goals)
   proof repair.rules_alike(old @fixtures, @fixtures, @season.percent_to_stand)
   @players = shirts.settle(@players).map(player => Player { ..player, team_id: host })
   edit team = @team(joiner)

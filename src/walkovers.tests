@@ -4,7 +4,7 @@ import keys
 import server/scenarios { Reply }
 import ./scenes {
   Person, add_field, add_person, book, change_types, choose_walkovers, enter_result, enter_team,
-  rounds, secretary, with_server, withdraw,
+  merge, rounds, secretary, with_server, withdraw,
 }
 import ./standings { Line }
 
@@ -12,6 +12,7 @@ with scenarios
 with Keys, keys.KeyChecks = scenes.fake_keys()
 
 const a = 1
+const b = 2
 const c = 3
 const e = 5
 
@@ -210,5 +211,60 @@ test "walkovers can be turned off after a team has left before the draw" {
     }
 
     expect choose_walkovers(secretary(), 3).text_at("code") == "rules_are_fixed"
+  })
+}
+
+// ## Mergers
+
+test "a merged side takes over no match, and is awarded its own against the joiner" {
+  with_server(() => {
+    draw_five()
+    play([1, 2, 3, 4])
+    _ = scenes.register(secretary(), c, "Kim", 9)
+    expect merge(c, b).json_at("ruling") == `{"played":2,"matches":4,"results":"stand"}`
+    expect states([5, 8]) == ["walkover 3-0", "walkover 0-3"]
+    expect rounds()[2..] == ["1v3 5v4 bye:2", "4v1 3v2 bye:5", "1v5 2v4"]
+    expect scenes.roster(b) == ["9 Kim"]
+
+    play([6, 7, 9, 10])
+    expect table_lines() == [
+      "1 A: played 4 (1-3-0), goals 6-3, points 6, walkovers 1",
+      "1 B: played 4 (1-3-0), goals 6-3, points 6, walkovers 1",
+      "3 D: played 4 (0-4-0), goals 4-4, points 4, walkovers 0",
+      "3 E: played 4 (0-4-0), goals 4-4, points 4, walkovers 0",
+      "- C: played 4 (0-2-2), goals 2-8, points 2, walkovers 2",
+    ]
+  })
+}
+
+test "nobody gains a match or a walkover from a joiner whose results are voided" {
+  with_server(() => {
+    draw_five()
+    play([1, 2])
+    expect merge(c, b).json_at("ruling") == `{"played":1,"matches":4,"results":"voided"}`
+    expect states([2, 4, 5, 8]) == ["voided 1-1", "cancelled", "cancelled", "cancelled"]
+    expect rounds()[2] == "5v4 bye:1 bye:2"
+    expect table_lines().all(line => line.ends_with("walkovers 0"))
+
+    play([3, 6, 7, 9, 10])
+    record = "played 3 (0-3-0), goals 3-3, points 3, walkovers 0"
+    expect table_lines() == ["A", "B", "D", "E"].map(team => "1 {team}: {record}")
+  })
+}
+
+test "a walkover's winner keeps it if it's joined, and loses it if it joins another team" {
+  with_server(() => {
+    draw_five()
+    play([1, 2, 3, 4, 7])
+    expect withdraw(c).status() == 200 and states([5, 8]) == ["walkover 3-0", "walkover 0-3"]
+
+    report = merge(a, b, name: "United")
+    expect report.json_at("ruling") == `{"played":2,"matches":4,"results":"stand"}`
+    expect states([5, 8, 9]) == ["cancelled", "walkover 0-3", "walkover 0-3"]
+    expect change_types(report)[..3] == [
+      "A: merged_into fixture_cancelled walkover_conceded standing_changed",
+      "United: joined_by renamed",
+      "C: fixture_cancelled standing_changed",
+    ]
   })
 }
