@@ -4,7 +4,7 @@ import ./access { AccountId, FieldId, FixtureId, PlayerId, SeasonId }
 import ./changes { Change, Move, OtherTeam, Renumbering, Standing, TeamChanges, Transfer }
 import ./draw
 import ./schedule { Booking, Score }
-import ./seasons { Percent }
+import ./seasons { Percent, WalkoverGoals }
 import ./standings { Line }
 
 type TeamCount = Int where 2 <= it <= 7
@@ -75,9 +75,11 @@ test "the rules hold through any run of results, withdrawals and mergers" (
   legs: draw.Legs,
   percent: Percent,
   hours_a_round: Small,
+  walkover_goals: WalkoverGoals,
   steps: List<Step>,
 ) {
   var league = new_league(team_count, legs, percent, hours_a_round), players = List<Player>()
+  if each(false, true) { league.season.walkover_goals = walkover_goals }
   drawn = (team_count - 1) * legs
   for step in steps {
     active = league.teams.filter(team => team.status is :active).map(team => team.id)
@@ -117,6 +119,47 @@ test "the rules hold through any run of results, withdrawals and mergers" (
     expect_playable(league)
     expect_table_adds_up(league)
     expect_table_in_order(league.standings())
+    if league.season.walkover_goals is not none { expect_equal_matches(league, legs) }
+  }
+}
+
+// The other two teams stay, so that the same departures are possible in any order.
+test "with walkovers, three departures leave the same season in any order" (
+  legs: draw.Legs,
+  percent: Percent,
+  scores: [Score?; 40],
+  hosts: [Small; 3],
+) {
+  var start = new_league(5, legs, percent)
+  start.season.walkover_goals = 3
+  for i, edit fixture in start.fixtures {
+    if scores[i] is some(score) { fixture.state = :played(score) }
+  }
+
+  endings = [[0, 1, 2], [0, 2, 1], [1, 0, 2], [1, 2, 0], [2, 0, 1], [2, 1, 0]].map(order => {
+    var league = copy start, rulings = Map<Int, Ruling>()
+    for team in order {
+      rulings[team] = match hosts[team] {
+        0 | 1 => league.withdraw(TeamId(team))
+        else => league.merge(TeamId(team), TeamId(hosts[team] + 1))
+      }
+
+      expect_playable(league)
+      expect_equal_matches(league, legs)
+    }
+
+    (rulings, league.fixtures, league.standings())
+  })
+
+  for ending in endings { expect ending == endings[0] }
+}
+
+// Each team that's left meets every other, in each leg, apart from those that were struck out.
+fn expect_equal_matches(league: League, legs: draw.Legs) {
+  lines = league.standings()
+  for line in lines.filter(each_line => each_line.status is :active) {
+    to_come = matches_of(league, line.team_id).count(fixture => fixture.state is :scheduled)
+    expect line.played + to_come == (lines.size - 1) * legs
   }
 }
 
@@ -173,7 +216,7 @@ fn expect_table_adds_up(league: League) {
   expect lines.sum(line => line.won) == lines.sum(line => line.lost)
   for line in lines {
     goals: List<(Int, Int)> = matches_of(league, line.team_id).filter_map(fixture => {
-      :played(score) = fixture.state else return none
+      :played(score) | :walkover(score) = fixture.state else return none
       (home, away) = (Int(score.home_goals), Int(score.away_goals))
       if fixture.home_id == line.team_id { (home, away) } else { (away, home) }
     })
@@ -184,6 +227,8 @@ fn expect_table_adds_up(league: League) {
     expect line.points == 5 * line.won + 2 * line.drawn
     expect (line.goals_for, line.goals_against)
       == (goals.sum(pair => pair.0), goals.sum(pair => pair.1))
+    awards = matches_of(league, line.team_id).count(fixture => fixture.state is :walkover(_))
+    expect line.walkovers == league.season.walkover_goals.map(_ => Int(awards))
     expect (line.position is none) == (league.teams[line.team_id.value].status is not :active)
   }
 }
@@ -206,7 +251,7 @@ fn expect_table_in_order(lines: [Line]) {
 
 // The bar was set on the day of the draw, whoever has left since.
 fn expect_fair_ruling(ruling: Ruling, before: League, after: League, leaver: TeamId, drawn: Size) {
-  played = matches_of(before, leaver).count(fixture => fixture.state is not :scheduled)
+  played = matches_of(before, leaver).count(fixture => fixture.state is :played(_) | :voided(_))
   stands = played > 0 and played * 100 >= drawn * before.season.percent_to_stand
   expect ruling == Ruling { played, matches: drawn, results: if stands { :stand } else { :voided } }
   expect after.teams[leaver.value].results == ruling.results
@@ -236,7 +281,7 @@ fn expect_only_clashes_released(before: League, after: League, host: TeamId?) {
   busy = own.flat_map(fixture => booked_hours(after.fixtures[fixture.id.value]))
   for i, was in before.fixtures {
     now = after.fixtures[i]
-    if now.state is :cancelled { continue }
+    if now.state is :cancelled | :walkover(_) { continue }
     was_handed = (was.home_id, was.away_id) != (now.home_id, now.away_id)
     clashes = was_handed and booked_hours(was).any(hour => busy.has(hour))
     expect now.booking == if clashes { none } else { was.booking }
@@ -281,7 +326,9 @@ fn expect_told_of_bookings(told: TeamChanges, before: [Fixture], after: [Fixture
         | :result_voided(game)
         | :fixture_handed_over(game)
         | :fixture_taken_over(game)
-        | :opponent_changed(game) {
+        | :opponent_changed(game)
+        | :walkover_awarded(game)
+        | :walkover_conceded(game) {
       (was, now) = (before[game.fixture_id.value].booking, after[game.fixture_id.value].booking)
       expect game.released == if now == was { none } else { was }
     }
@@ -342,6 +389,8 @@ fn replayed(take diary: Map<Int, TeamId>, told: [Change]) -> Map<Int, TeamId> {
         expect updated.has(game.round) == (change is :opponent_changed(_))
         updated[game.round] = game.opponent_id
       }
+      :walkover_awarded(game) | :walkover_conceded(game) =>
+        expect updated.get(game.round) == game.opponent_id
       else => {}
     }
   }

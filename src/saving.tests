@@ -24,8 +24,12 @@ type Departure = withdraws | merges(Pick) | merges_and_renames(Pick)
 data Turn { rounds_played: Rounds, goals: Pick, leaver: Pick, departure: Departure }
 
 // The league has every player here, and not only those of a merger.
-fn set_up() -> League {
+fn set_up(has_walkovers: Bool) -> League {
   _ = draw_season(["Lions", "Owls", "Pumas", "Rams", "Seals"])
+  if has_walkovers {
+    expect scenes.choose_walkovers(secretary(), 7).status() == 200
+  }
+
   (north, rex) = (add_field("North"), add_person("Rex", "referee"))
   for fixture in 1..=9 {
     expect book(fixture, north, rex, hour: 2 * fixture).status() == 200
@@ -72,7 +76,7 @@ test "the server's season agrees with the one in memory through three departures
 ) {
   set_time_limit(120s)
   with_server(() => {
-    var model = set_up()
+    var model = set_up(has_walkovers: each(false, true))
     add_bystanders()
     untouched = bystanders()
     for turn in turns {
@@ -142,7 +146,8 @@ fn expect_reported(report: Reply, leaver: TeamId, before: League, after: League)
   }
 
   called_off = before.fixtures.filter(fixture => {
-    fixture.booking is not none and after.fixtures[fixture.id.value - 1].state is :cancelled
+    fixture.booking is not none
+      and after.fixtures[fixture.id.value - 1].state is :cancelled | :walkover(_)
   })
 
   expect report.int_at("released.size") == called_off.size
