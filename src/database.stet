@@ -242,5 +242,17 @@ pub Migrations is db.Schema {
           add constraint walkover_holds_nothing check (status <> 'walkover' or field_id is null)
         """,
     ),
+    db_rules.always(
+      "walkover_is_rightly_held",
+      "fixture",
+      """
+        status <> 'walkover' or exists (
+          select 1 from team home, team away
+          where home.id = fixture.home_id and away.id = fixture.away_id and case
+            when fixture.home_goals > 0 then home.status = 'active' and away.results = 'stand'
+            else away.status = 'active' and home.results = 'stand'
+          end)
+        """,
+    ),
   ]
 }

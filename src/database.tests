@@ -83,6 +83,58 @@ test "the database refuses to rewrite a departure, or to let one lose a score or
   })
 }
 
+test "the database refuses a walkover that's wrongly held, or that holds a booking" {
+  with_server(() => {
+    // The fixtures are 1v4 3v2, 2v1 4v3 and 1v3 2v4. The Pumas are awarded the fifth.
+    _ = draw_season(["Lions", "Owls", "Pumas", "Rams"])
+    _ = scenes.choose_walkovers(secretary(), 3)
+    for fixture in 1..=4 { _ = enter_result(secretary(), fixture, 1, 1) }
+    expect withdraw(1).contains("walkover_awarded") and add_field("North") == 1
+
+    rule = "walkover_is_rightly_held"
+    expect_refused_by(rule, "update fixture set home_goals = 3, away_goals = 0 where id = 5")
+    expect_refused_by(rule, "update fixture set status = 'walkover', home_goals = 0 where id = 2")
+    expect_refused_by(rule, "update team set status = 'withdrawn', results = 'stand' where id = 3")
+    expect_refused_by("walkover_is_won_to_nil", "update fixture set home_goals = 1 where id = 5")
+    expect_refused_by(
+      "walkover_holds_nothing",
+      """
+        update fixture
+        set field_id = 1, referee_id = 1, starts_at = '2027-03-06', ends_at = '2027-03-07'
+        where id = 5
+        """,
+    )
+  })
+}
+
+test "a season that was stored before there were walkovers has none, and keeps its rules" {
+  stored: [Sql] = [
+    """
+      insert into season (name, name_key, percent_to_stand, win_points, draw_points)
+      values ('Spring', 'spring', 50, 3, 1)
+      """,
+    """
+      insert into team (season_id, name, name_key, captain_id, status, results) values
+        (1, 'A', 'a', 1, 'withdrawn', 'stand'),
+        (1, 'B', 'b', 1, 'active', null),
+        (1, 'C', 'c', 1, 'active', null)
+      """,
+    """
+      insert into fixture (season_id, round, home_id, away_id, status, home_goals, away_goals) values
+        (1, 1, 1, 2, 'played', 1, 1),
+        (1, 2, 3, 1, 'cancelled', null, null),
+        (1, 3, 2, 3, 'scheduled', null, null)
+      """,
+  ]
+
+  scenes.with_upgraded_server(19, stored, () => {
+    expect scenes.choose_walkovers(secretary(), 3).text_at("code") == "rules_are_fixed"
+    report = withdraw(2)
+    expect report.text_at("ruling.results") == "stand" and scenes.rounds()[2] == "bye:3"
+    expect not report.contains("walkover") and not secretary().get("/seasons").contains("walkover")
+  })
+}
+
 test "the first secretary has no stored token, even if one was once handed out" {
   scenes.with_upgraded_server(17, ["update account set token_hash = sha256('old')"], () => {
     expect test_db.rows("select id from account where token_hash is not null").is_empty()

@@ -1,6 +1,7 @@
 // Departures from a season that awards walkovers, through the server.
 import json
 import keys
+import tasks
 import server/scenarios { Reply }
 import ./scenes {
   Person, add_field, add_person, book, change_types, choose_walkovers, enter_result, enter_team,
@@ -211,6 +212,24 @@ test "walkovers can be turned off after a team has left before the draw" {
     }
 
     expect choose_walkovers(secretary(), 3).text_at("code") == "rules_are_fixed"
+  })
+}
+
+test "a change of walkovers that races a withdrawal either applies to it or is refused" {
+  with_server(() => {
+    _ = draw_four()
+    play([1, 2, 3, 4])
+    turns_off = each(false, true)
+    statuses = simulate(only: [], () => tasks.map_index(2, i => match i {
+      0 => withdraw(a).status()
+      _ if turns_off => secretary().delete("/seasons/1/walkovers").status()
+      else => choose_walkovers(secretary(), 2).status()
+    }))
+
+    expect statuses[0] == 200
+    expect (statuses[1], states([5])[0]) is (409, "walkover 0-3")
+      | (200, "walkover 0-2")
+      | (204, "cancelled")
   })
 }
 

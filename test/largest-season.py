@@ -1,6 +1,7 @@
 #!/usr/bin/env python3
 """Runs the built server through the largest season that it allows: 64 teams, four legs and a
-merged squad of 99, with eight referees entering results at once."""
+merged squad of 99, with eight referees entering results at once. It plays one such season without
+walkovers, and one with them."""
 import time
 from concurrent.futures import ThreadPoolExecutor
 from datetime import datetime, timedelta, timezone
@@ -23,10 +24,17 @@ def sides(fixture):
     return {fixture["home_id"], fixture["away_id"]}
 
 
-def referee_matches(number, fixtures):
+def holders(fixture):
+    """The teams whose match this is. A walkover is only its winner's."""
+    if fixture["state"]["type"] != "walkover":
+        return sides(fixture)
+    return {fixture["home_id" if fixture["state"]["home_goals"] else "away_id"]}
+
+
+def referee_matches(name, fixtures):
     """Books the fixtures for a new referee on a new field, who then enters their results."""
-    field = must("POST", "/fields", {"name": f"Field {number}"})["id"]
-    referee = must("POST", "/accounts", {"name": f"Referee {number}", "role": "referee"})["id"]
+    field = must("POST", "/fields", {"name": f"Field {name}"})["id"]
+    referee = must("POST", "/accounts", {"name": f"Referee {name}", "role": "referee"})["id"]
     token = must("POST", f"/accounts/{referee}/token")["token"]
     for fixture in fixtures:
         starts = datetime(2020, 1, 1, tzinfo=timezone.utc) + timedelta(weeks=fixture["round"], hours=fixture["id"] % 32)
@@ -39,9 +47,10 @@ def referee_matches(number, fixtures):
         must("PUT", f"/fixtures/{fixture['id']}/result", {"home_goals": 999, "away_goals": 0}, token)
 
 
-def play_season():
+def play_season(rules):
+    print(rules)
     captain = must("POST", "/accounts", {"name": "Ann", "role": "captain"})["id"]
-    season = f"/seasons/{must('POST', '/seasons', {'name': 'Spring'})['id']}"
+    season = f"/seasons/{must('POST', '/seasons', rules)['id']}"
     teams = [must("POST", f"{season}/teams", {"name": long_name(n), "captain_id": captain})["id"] for n in range(64)]
     assert call("POST", f"{season}/teams", {"name": "Late", "captain_id": captain})["code"] == "season_full"
 
@@ -58,7 +67,7 @@ def play_season():
         if folded in sides(fixture) and each["round"] <= 125 or joiner in sides(fixture) and each["round"] <= 126
     ]
     with ThreadPoolExecutor(8) as pool:
-        list(pool.map(lambda n: referee_matches(n, played[n::8]), range(8)))
+        list(pool.map(lambda n: referee_matches(f"{rules['name']} {n}", played[n::8]), range(8)))
 
     assert timed("POST", f"/teams/{folded}/withdrawal")["ruling"] == {"played": 125, "matches": 252, "results": "voided"}
     report = timed("POST", f"/teams/{joiner}/merger", {"into_team_id": host})
@@ -68,9 +77,21 @@ def play_season():
     assert [player["shirt"] for player in timed("GET", f"/teams/{host}/players")] == list(range(1, 100))
     assert len(timed("GET", f"/teams/{host}/changes")) == 2
 
-    for each in timed("GET", f"{season}/rounds")[126:]:
+    rounds = timed("GET", f"{season}/rounds")
+    for each in rounds[126:]:
         on = [fixture for fixture in each["fixtures"] if fixture["state"]["type"] != "cancelled"]
-        assert sorted([team for fixture in on for team in sides(fixture)] + each["byes"]) == teams[2:]
+        playing = [team for fixture in on for team in holders(fixture)]
+        assert sorted(playing + each["byes"]) == teams[2:]
+
+    if "walkover_goals" in rules:
+        to_come = [fixture for each in rounds for fixture in each["fixtures"] if fixture["state"]["type"] == "scheduled"]
+        for line in report["standings"]:
+            assert line["played"] + sum(line["team_id"] in sides(fixture) for fixture in to_come) == 248
 
 
-with_server(play_season)
+def play_both_seasons():
+    play_season({"name": "Spring"})
+    play_season({"name": "Fall", "walkover_goals": 99})
+
+
+with_server(play_both_seasons)

@@ -1,6 +1,7 @@
 #!/usr/bin/env python3
 """Has eight callers of the built server race for each thing that only one can have. One wins, and
-the rest are refused just as if they had come later, with no deadlock."""
+the rest are refused just as if they had come later, with no deadlock. They also race departures
+against changes of walkovers."""
 from concurrent.futures import ThreadPoolExecutor
 
 from support.server import call, must, with_server
@@ -50,9 +51,34 @@ def race_for_everything(name):
     race("team_has_left", lambda _: call("POST", f"/teams/{teams[-1]}/withdrawal"))
 
 
+def race_departures_with_walkovers(name):
+    """Half of the callers withdraw a team while the rest change the score of a walkover."""
+    season_id = add("/seasons", name=name, percent_to_stand=0, walkover_goals=99)
+    season = f"/seasons/{season_id}"
+    captain = add("/accounts", name="Ann", role="captain")
+    teams = [add(f"{season}/teams", name=f"Team {n}", captain_id=captain) for n in range(CALLERS)]
+    for fixture in must("POST", f"{season}/rounds", {"legs": 1})[0]["fixtures"]:
+        must("PUT", f"/fixtures/{fixture['id']}/result", {"home_goals": 1, "away_goals": 1})
+
+    def act(n):
+        if n % 2:
+            must("POST", f"/teams/{teams[n]}/withdrawal")
+        else:
+            reply = call("PUT", f"{season}/walkovers", {"walkover_goals": n + 1})
+            assert reply.get("walkover_goals") == n + 1 or reply.get("code") == "rules_are_fixed", reply
+
+    with ThreadPoolExecutor(CALLERS) as pool:
+        list(pool.map(act, range(CALLERS)))
+
+    [goals] = [each["walkover_goals"] for each in must("GET", "/seasons")["items"] if each["id"] == season_id]
+    states = [fixture["state"] for each in must("GET", f"{season}/rounds") for fixture in each["fixtures"]]
+    assert {state["home_goals"] + state["away_goals"] for state in states if state["type"] == "walkover"} == {goals}
+
+
 def race_many_times():
     for number in range(15):
         race_for_everything(f"Race {number}")
+        race_departures_with_walkovers(f"Walkovers {number}")
 
     # Each costs a second, while its callers hold connections that everyone shares.
     with open("server.log") as log:
