@@ -1,6 +1,6 @@
 // A season as one value, and the departures that change it. Nothing here reads or saves anything.
 import ./access { TeamId }
-import ./repair { Ruling }
+import ./repair { Ruling, Verdict }
 import ./schedule { Fixture, Score, are_booked_at_once, is_in, is_sound }
 import ./seasons { Season }
 import ./shirts { Player }
@@ -36,6 +36,7 @@ pub fn League.withdraw(edit self, id: TeamId) -> Ruling {
 
   claim spares_the_rest(old @fixtures, @fixtures, id, host: none)
   claim if (old self).is_in_step() and (old self).has_active(id) { @is_in_step() }
+  claim if (old self).is_in_step() and (old self).has_active(id) { stays_level(old self, self) }
 
   // Whoever leaves next gets the ruling that they'd have had by leaving first.
   claim every next: TeamId {
@@ -49,6 +50,7 @@ pub fn League.withdraw(edit self, id: TeamId) -> Ruling {
   edit team = @team(id)
   team.status = :withdrawn
   team.results = ruling.results
+  proof keeps_level(old self, self, id, ruling.results)
   ruling
 }
 
@@ -97,6 +99,8 @@ pub fn League.merge(edit self, joiner: TeamId, host: TeamId) -> Ruling {
     @is_in_step()
   }
 
+  claim if (old self).is_in_step() and (old self).has_active(joiner) { stays_level(old self, self) }
+
   // Whoever leaves next gets the ruling that they'd have had by leaving first.
   claim if are_paired(old @fixtures, joiner, host) {
     every next: TeamId {
@@ -114,6 +118,7 @@ pub fn League.merge(edit self, joiner: TeamId, host: TeamId) -> Ruling {
   team.status = :merged
   team.results = ruling.results
   team.merged_into_id = host
+  proof keeps_level(old self, self, joiner, ruling.results)
   ruling
 }
 
@@ -155,7 +160,7 @@ spec fn spares_the_rest(
       :played(score) => after[i] == before[i]
         or after[i] == Fixture { ..before[i], state: :voided(score) }
       :voided(_) | :cancelled => after[i] == before[i]
-      :walkover(_) => after[i] == Fixture { ..before[i], state: :cancelled, booking: none }
+      :walkover(_) => after[i] == Fixture { ..before[i], state: :cancelled }
       :scheduled => after[i].id == before[i].id
         and after[i].round == before[i].round
         and if after[i].state is :cancelled | :walkover(_) {
@@ -255,4 +260,67 @@ spec fn has_a_leaver(fixture: Fixture, entered: [Team]) -> Bool {
 
 spec fn has_a_voided_team(fixture: Fixture, entered: [Team]) -> Bool {
   any team in entered { is_in(team.id, fixture) and team.results is some(:voided) }
+}
+
+spec fn stays_level(before: League, after: League) -> Bool {
+  before.season.walkover_goals is none or every legs: Int {
+    if before.is_level(legs) { after.is_level(legs) }
+  }
+}
+
+// Any two teams that are still in the league have the same number of matches that count or are to
+// come, and meet once in each leg. A round robin starts out so.
+spec fn League.is_level(self, legs: Int) -> Bool {
+  every a: TeamId {
+    every b: TeamId {
+      if a != b and @has_active(a) and @has_active(b) {
+        live_matches(@fixtures, a) == live_matches(@fixtures, b)
+          and meetings(@fixtures, a, b) == legs
+      }
+    }
+  }
+}
+
+spec fn live_matches(fixtures: [Fixture], team: TeamId) -> Int {
+  fixtures.count(f => is_in(team, f) and f.state is :scheduled | :played(_) | :walkover(_))
+}
+
+spec fn meetings(fixtures: [Fixture], a: TeamId, b: TeamId) -> Int {
+  fixtures.count(f => is_in(a, f) and is_in(b, f))
+}
+
+// Either every other team keeps all its matches against the leaver, or every one loses them all.
+proof fn keeps_level(before: League, after: League, leaver: TeamId, results: Verdict) {
+  spec applies =
+    before.is_in_step() and before.has_active(leaver) and before.season.walkover_goals is not none
+
+  require if applies {
+    after.fixtures
+        == repair.withdraw(before.fixtures, leaver, results, before.season.walkover_goals)
+      and every team: TeamId {
+        if after.has_active(team) { before.has_active(team) and team != leaver }
+      }
+  }
+
+  claim if applies { stays_level(before, after) }
+
+  if applies {
+    prove every team: TeamId {
+      if after.has_active(team) {
+        live_matches(after.fixtures, team)
+          == live_matches(before.fixtures, team)
+            - if results is :voided { meetings(before.fixtures, team, leaver) } else { 0 }
+      }
+    } by {
+      prove every f in before.fixtures {
+        if is_in(team, f) and is_in(leaver, f) { f.state is :scheduled | :played(_) }
+      }
+    }
+
+    prove every a: TeamId {
+      every b: TeamId {
+        meetings(after.fixtures, a, b) == meetings(before.fixtures, a, b)
+      }
+    }
+  }
 }

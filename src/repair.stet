@@ -99,8 +99,9 @@ pub fn withdraw(
     _ if not fixture.involves(team) => fixture
     :scheduled if results is :stand and walkover_goals is some(goals) =>
       concede(fixture, team, goals)
+    :scheduled => Fixture { ..fixture, state: :cancelled, booking: none }
     // The team was in the league until now, so any walkover that it's in is one that it won.
-    :scheduled | :walkover(_) => Fixture { ..fixture, state: :cancelled, booking: none }
+    :walkover(_) => Fixture { ..fixture, state: :cancelled }
     :played(score) if results is :voided => Fixture { ..fixture, state: :voided(score) }
     :played(_) | :voided(_) | :cancelled => fixture
   })
@@ -131,9 +132,47 @@ spec fn keeps_the_record(before: Fixture, after: Fixture, team: TeamId, results:
   if not is_in(team, before) { return after == before }
   match before.state {
     :scheduled => true
-    :walkover(_) => after == Fixture { ..before, state: :cancelled, booking: none }
+    :walkover(_) => after == Fixture { ..before, state: :cancelled }
     :played(score) if results is :voided => after == Fixture { ..before, state: :voided(score) }
     :played(_) | :voided(_) | :cancelled => after == before
+  }
+}
+
+// Two teams get the same rulings and leave the same fixtures, whichever goes first. In a season
+// with walkovers this covers mergers too, since their fixtures are those of a withdrawal.
+pub proof fn order_is_ignored(
+  fixtures: [Fixture],
+  a: TeamId,
+  b: TeamId,
+  share: Percent,
+  goals: WalkoverGoals?,
+) {
+  require a != b
+
+  claim if rule_on(fixtures, a, share) returns on_a
+      and rule_on(fixtures, b, share) returns on_b
+      and withdraw(fixtures, a, on_a.results, goals) returns without_a
+      and withdraw(fixtures, b, on_b.results, goals) returns without_b {
+    rule_on(without_b, a, share) == on_a
+      and rule_on(without_a, b, share) == on_b
+      and withdraw(without_a, b, on_b.results, goals) == withdraw(without_b, a, on_a.results, goals)
+  }
+
+  if withdraw(fixtures, a, rule_on(fixtures, a, share).results, goals) returns without_a {
+    rules_alike(fixtures, without_a, share)
+  }
+
+  if withdraw(fixtures, b, rule_on(fixtures, b, share).results, goals) returns without_b {
+    rules_alike(fixtures, without_b, share)
+  }
+
+  (of_a, of_b) = (rule_on(fixtures, a, share).results, rule_on(fixtures, b, share).results)
+  if withdraw(fixtures, a, of_a, goals) returns without_a
+      and withdraw(fixtures, b, of_b, goals) returns without_b
+      and withdraw(without_a, b, of_b, goals) returns a_first
+      and withdraw(without_b, a, of_a, goals) returns b_first {
+    prove every i in 0..fixtures.size { a_first[i] == b_first[i] } by { cases fixtures[i].state }
+    prove a_first == b_first
   }
 }
 
