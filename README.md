@@ -2,9 +2,10 @@
 
 An HTTP service, on Postgres, for an amateur league whose teams fold or merge in midseason. Captains
 keep rosters, referees enter results, and the secretary records withdrawals and mergers. Each
-departure keeps or voids the team's results, turns surplus fixtures into byes, releases their fields
-and referees, and settles contested shirt numbers. It replies with the revised table and a list of
-changes for each team. NOTES.md has the league's rules, and the questions that the spec leaves open.
+departure keeps or voids the team's results, turns surplus fixtures into byes or walkovers, releases
+their fields and referees, and settles contested shirt numbers. It replies with the revised table and a
+list of changes for each team. NOTES.md has the league's rules, and the questions that the spec leaves
+open.
 
 ## Running it
 It needs Postgres 14 or later. This builds the server, and runs it on a development database in data/:
@@ -34,6 +35,22 @@ In another shell, with the same `SECRETARY_TOKEN`:
 The Rams had played one match of three, so the Lions' win over them is voided. Lee registered before
 Kim, and so keeps the 9.
 
+## Choosing walkovers
+Without walkovers, teams can end on different numbers of matches. One that had yet to meet a leaver gets
+a bye worth nothing, and a merged side may pick up extra matches. To keep them all on the same number,
+give the season `walkover_goals`, from 1 to 99:
+
+    call POST /seasons '{"name": "Fall", "walkover_goals": 3}'
+    call PUT /seasons/2/walkovers '{"walkover_goals": 2}'    # sets or changes it later
+    call DELETE /seasons/2/walkovers                         # turns it off
+
+The last two work in midseason, but get 409 `rules_are_fixed` once a team that was in the draw has left.
+
+If a leaver's results stand, each match that it still had to play is then awarded to its opponent, with
+a state such as `{"type": "walkover", "home_goals": 0, "away_goals": 3}`. A merged side takes over no
+matches. The table counts a walkover as a match played, and each line has `walkovers`, the number that
+it won or lost. Entering or removing a walkover's result, or booking it, gets 409 `walkover`.
+
 ## Routes
 Every call has a bearer token. The secretary may call every route, and a `?` marks an optional field.
 
@@ -42,7 +59,8 @@ Every call has a bearer token. The secretary may call every route, and a `?` mar
 | `POST /accounts` | | `name`, and a `role` of `captain`, `referee` or `secretary` |
 | `POST /accounts/:id/token` | | Shows a new token once, and ends the last one. Account 1 is refused, since its token is `SECRETARY_TOKEN` |
 | `GET /accounts` | | |
-| `POST /seasons` | | `name`, `percent_to_stand`? (50), `win_points`? (3), `draw_points`? (1) |
+| `POST /seasons` | | `name`, `percent_to_stand`? (50), `win_points`? (3), `draw_points`? (1), `walkover_goals`? |
+| `PUT`, `DELETE /seasons/:id/walkovers` | | `walkover_goals` |
 | `POST /seasons/:id/teams` | | `name`, `captain_id`. A season takes up to 64 |
 | `PUT /teams/:id/captain` | | `captain_id` |
 | `POST /seasons/:id/rounds` | | `legs`, from 1 to 4. Draws a round robin |
@@ -74,8 +92,8 @@ A withdrawal or a merger replies with:
 - `released`: each booking that was given up.
 - `teams`: each team's `changes`. A change's `type` is `withdrew`, `merged_into`, `joined_by`,
   `renamed`, `result_voided`, `bye`, `fixture_cancelled`, `fixture_handed_over`, `fixture_taken_over`,
-  `opponent_changed`, `player_moved`, `shirt_changed` or `standing_changed`. A change to a match that
-  lost its booking gives that as `released`.
+  `opponent_changed`, `walkover_awarded`, `walkover_conceded`, `player_moved`, `shirt_changed` or
+  `standing_changed`. A change to a match that lost its booking gives that as `released`.
 
 ## What's proved, and what isn't
 **Proved,** of the code that works on a season once it's loaded. The proofs take it that no two teams
@@ -90,8 +108,9 @@ Departures (src/league.stet and repair.stet):
 - No departure changes any team's `played`, `matches` or verdict, so it doesn't matter who left first.
   For a merger, this takes it that the two teams were drawn against each other, or that there's no draw
   yet. That `matches` starts as the number that the draw gave is only tested, at every size of draw.
-- Each match that it still had to play is taken over by the merged side, if that has the round free,
-  or else is cancelled and loses its field and referee. No match between two other teams changes.
+- Without walkovers, each match that it still had to play is taken over by the merged side, if that has
+  the round free, or else is cancelled and loses its field and referee.
+- No match between two other teams changes.
 - A match that's taken over loses its booking exactly when that overlaps one that the host's own matches
   keep. So the host is never due at both at once. No other match that's still on loses its booking.
 - The team is marked as withdrawn, or as merged into its host, with the verdict that was ruled. No
@@ -104,6 +123,20 @@ Departures (src/league.stet and repair.stet):
   before kickoff. So the team keeps no booking that's still to come, and no match that has kicked off
   is called off or handed over. Refusing such a booking afterward is only tested.
 
+Walkovers (the same files):
+- Each match that a leaver still had to play is awarded to its opponent by the season's score if its
+  results stand, and is otherwise cancelled. Either way it loses its field and referee. A walkover that
+  the leaver held is cancelled. A merger leaves just the fixtures that a withdrawal would.
+- A walkover never counts as `played` in a ruling.
+- If the teams that are still in the league had the same number of matches that count or are to come,
+  and each pair met equally often, that's still so after a departure.
+- If each walkover was held by a team that's still in the league, against one that has left and whose
+  results stand, and had no booking, that's still so too. This and the last take it that the fixtures
+  agreed with who had left, and that the leaver and its host hadn't. That a draw starts out so, and that
+  entering and removing results keeps it so, is only tested.
+- Two teams get the same rulings and leave the same fixtures, whichever goes first. That the tables are
+  then the same is only tested.
+
 Shirts (src/shirts.stet):
 - A merger keeps every player, and leaves no number worn twice. A player's number changes exactly when
   someone senior to them had it too.
@@ -112,8 +145,9 @@ Shirts (src/shirts.stet):
 
 The table (src/standings.stet):
 - It has one line for each team whose results weren't voided, and no other.
-- A line's matches, goals and points come from the results that stand. A match that's voided, cancelled
-  or still to be played adds nothing.
+- A line's matches, goals and points come from the results that stand, and from walkovers. A match that's
+  voided, cancelled or still to be played adds nothing.
+- A line has `walkovers` exactly when its season awards them, and it's the number won or lost.
 - It goes by points, goal difference and goals scored. A team's position is one more than the number
   ahead of it that are still in the league, so two share one exactly when they're level on all three.
   Teams that have left come last, with no position.
@@ -129,13 +163,16 @@ The report (src/changes.stet and departures.stet):
 round, no number is worn twice, no field or referee is booked twice at once, no cancelled match holds
 a booking, no match is scheduled for a team that has left, and a result is void exactly when one of its
 teams' results are. A departure and its verdict can't be undone or changed, a voided match keeps its
-score, and no player is left in a team that has merged.
+score, and no player is left in a team that has merged. A walkover holds no booking, its winner is still
+in the league, and its loser has left with results that stand.
 
 **Only tested:** loading and saving a season, putting the report in the reply and keeping it for
-captains, the other refusals (a departure's stray body or query among them), the draw (at every size),
+captains, the other refusals (among them a departure's stray body or query, a result or a booking for
+a walkover, and a change of walkovers once the rules are fixed), the draw (at every size),
 each round's byes, who may do what, that no captain can pass on a player's seniority, that a
 replaced token can't write, retries, and requests that race each other. src/league.tests checks the
 rules on generated seasons, and src/saving.tests checks that the server agrees with the proved code
 through generated departures. test/largest-season.py runs the largest season through the built server,
-where a departure takes about a tenth of a second. test/races.py has its callers race for names,
-shirts, fields and referees.
+where a departure takes about a fifth of a second. All three run with and without walkovers.
+test/races.py has its callers race for names, shirts, fields and referees, and change walkovers as teams
+leave.
