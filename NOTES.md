@@ -1,9 +1,11 @@
 # Notes
 
 ## Open questions about the spec
-1. **Should a merged side's name be free of the order of departures too?** If two teams join the same
-   one, and both mergers rename it, the later name wins, since renaming is as it was. That name is in
-   its line of the table, so it's the one exception to rule 13.
+1. **Should a match be called off in a season with walkovers?** The ticket lets any match that's still
+   to be played be called off, but its two teams would then end on fewer matches than the rest. That
+   breaks rule 12, which the ticket doesn't name, so the rule is kept and the request is refused. For the
+   same reason, a season can't choose walkovers while a match is called off. To allow both, rule 12
+   needs an exception for such matches.
 
 ## Rules that must always hold
 1. No team is ever scheduled against itself, or twice in one round.
@@ -15,9 +17,11 @@
 4. Nobody turns up to play a team that has left, and no field or referee is held for a match that's
    off.
 5. A departure loses no player and no result's score, and doesn't touch a match between two other teams.
-6. Every team is told of each change to its fixtures, results, shirts and place in the table.
+6. Every team is told of each change that a departure makes to its fixtures, results, shirts and place
+   in the table.
 7. Only a team's captain changes its roster, only a match's referee enters its result, and only the
-   secretary records a departure. The secretary may stand in for either of the others.
+   secretary records a departure, calls a match off or puts it back on. The secretary may stand in for
+   either of the others.
 8. A token that has been replaced changes nothing, even by a request that was already on its way.
 9. A team's verdict depends only on how much it played, the draw and the season's share, and never on
    who left before it.
@@ -27,9 +31,13 @@
 12. In a season with walkovers, every team that's still in the league has the same number of matches
     that count in the table or are still to be played.
 13. In such a season, the order of the same departures, with no results entered between them, changes
-    no verdict, no fixture and no line of the table.
+    no verdict, no fixture and no line of the table, apart from a name that two mergers both change.
 14. A walkover is only ever held by a team that's still in the league, against one that has left and
     whose results stand. It holds no field or referee.
+15. Calling a match off, or putting it back on, changes no other match, no line of the table and no
+    team's ruling.
+16. A match that the secretary calls off stays off until the secretary puts it back on, by deleting its
+    cancellation.
 
 ## Other rules
 **Departures**
@@ -60,6 +68,7 @@
 - The secretary names the team that continues, which keeps its captain and its own results. The team
   that joins it leaves under the same rule as one that withdraws, and its points aren't handed on.
 - The merged side can't take the joining team's name, since that stays taken.
+- If two teams join the same one, and both mergers rename it, the later name wins.
 - Without walkovers, the only surplus fixtures are those that the merged side can't play: the one against
   itself, and any in a round where it has a match already. It takes over the rest, so it can meet an
   opponent more often than the draw said.
@@ -72,7 +81,8 @@
 
 **Walkovers,** in a season that has `walkover_goals`
 - The secretary can set, change or remove `walkover_goals` until a team that was in the draw has left.
-  After that, even a request that would change nothing is refused.
+  After that, even a request that would change nothing is refused. A called-off match can also stop it
+  being set, as below.
 - If a leaver's results stand, each match that it still had to play is awarded to its opponent, by
   `walkover_goals` to 0, and gives up its booking. If they're voided, those matches are cancelled.
 - A merged side takes over no matches. The joiner's are treated as a withdrawing team's are, including
@@ -83,6 +93,18 @@
   for any match that has none.
 - If its winner later withdraws or joins another team, it's cancelled, whatever the verdict. A winner
   that's joined by another team keeps it.
+
+**Calling a match off**
+- A match that's still to be played can be called off before or after its kickoff, and gives up its
+  booking. It's then like any other cancelled match, and a ruling counts it as unplayed.
+- So a later departure neither awards it nor hands it over, and a merged side may take over another
+  match in the round that it left free.
+- Removing a called-off match's result is refused, as entering one is.
+- A match that's put back on is in the same round, with no booking. That's refused if either team has
+  left (rule 4), or has taken over another match in that round (rule 1), until that one is called off.
+- While more than two teams are still in the league, a season can't have both walkovers and a match that
+  the secretary called off, so whichever comes second is refused (rule 12). That's so even if a whole
+  round is off, since putting one match back on, or voiding a team, would leave the rest unequal.
 
 **Rosters**
 - A player's registration dates from when they were added, unless the secretary gives an earlier time.
