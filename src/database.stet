@@ -254,5 +254,19 @@ pub Migrations is db.Schema {
           end)
         """,
     ),
+    // The secretary can call a match off, so a cancelled one no longer needs a team that has left.
+    db_rules.drop("fixture_follows_departures"),
+    db_rules.always(
+      "fixture_agrees_with_departures",
+      "fixture",
+      """
+        status = 'cancelled' or exists (
+          select 1 from team home, team away
+          where home.id = fixture.home_id and away.id = fixture.away_id and case fixture.status
+            when 'scheduled' then home.status = 'active' and away.status = 'active'
+            else (fixture.status = 'voided') = coalesce('voided' in (home.results, away.results), false)
+          end)
+        """,
+    ),
   ]
 }

@@ -44,14 +44,15 @@ test "the database refuses a write that would break a rule" {
       "update fixture set status = 'cancelled' where id = 3",
     )
 
-    rule = "fixture_follows_departures"
+    rule = "fixture_agrees_with_departures"
     expect_refused_by(rule, "update team set status = 'withdrawn', results = 'stand' where id = 4")
     expect_refused_by(rule, "update fixture set status = 'voided' where id = 1")
-    expect_refused_by(rule, "update fixture set status = 'cancelled' where id = 2")
     _ = withdraw(4)
     expect_refused_by(rule, "update fixture set status = 'played' where id = 1")
     expect_refused_by(rule, "update fixture set status = 'scheduled' where id = 4")
-    expect_refused_by(rule, "update team set results = 'stand' where id = 4")
+    expect_refused_by("leaving_is_final", "update team set results = 'stand' where id = 4")
+    for fixture in [3, 5] { _ = enter_result(secretary(), fixture, 1, 1) }
+    expect_refused_by(rule, "update team set status = 'withdrawn', results = 'voided' where id = 1")
   })
 }
 

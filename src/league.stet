@@ -1,5 +1,8 @@
-// A season as one value, and the departures that change it. Nothing here reads or saves anything.
+// A season as one value, and the departures and cancellations that change it. Nothing here reads or
+// saves anything.
+import error
 import ./access { TeamId }
+import ./fixtures { check_is_not_off }
 import ./repair { Ruling, Verdict }
 import ./schedule { Fixture, Score, are_booked_at_once, is_in, is_sound }
 import ./seasons { Season }
@@ -127,6 +130,19 @@ pub fn League.rename(edit self, id: TeamId, name: Str) {
   claim self == League { ..old self, teams: @teams }
 
   @team(id).name = name
+}
+
+// Returns the fixture as it then is.
+pub fn League.call_off(edit self, at: Int) -> Fixture {
+  fixture = @fixtures[at]
+  if fixture.state is :cancelled { return fixture }
+  check_is_not_off(fixture)
+  if fixture.state is :played(_) {
+    fail error.conflict("That match has a result.", code: "has_result")
+  }
+
+  @fixtures[at] = Fixture { ..fixture, state: :cancelled, booking: none }
+  @fixtures[at]
 }
 
 // Ids are the database's keys, so no two teams have the same one.

@@ -16,6 +16,7 @@ import ./notices
 import ./departures
 import ./results
 import ./bookings
+import ./cancellations
 import ./fixtures
 import ./rosters
 import ./teams
@@ -45,6 +46,7 @@ fn add_routes(edit router: http.Router<access.Bearer>) {
   rosters.add_routes(edit router)
   fixtures.add_routes(edit router)
   bookings.add_routes(edit router)
+  cancellations.add_routes(edit router)
   results.add_routes(edit router)
   departures.add_routes(edit router)
   notices.add_routes(edit router)

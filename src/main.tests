@@ -26,6 +26,7 @@ fn set_up_season(name: Str) -> Customer {
 
   drawn = secretary().post("/seasons/{season}/rounds", `{"legs":1}`)
   (first, second) = (drawn.int_at("0.fixtures.1.id"), drawn.int_at("1.fixtures.0.id"))
+  expect scenes.call_off(drawn.int_at("4.fixtures.0.id")).status() == 200
   field = add_field(name)
   scenes.move_clock_to(hour: 14)
   _ = book(first, field, spare, hour: 10)
@@ -52,6 +53,7 @@ fn set_up_season(name: Str) -> Customer {
       "/seasons/:id/walkovers",
       "POST /fields",
       "/fixtures/:id/booking",
+      "/fixtures/:id/cancellation",
       "/teams/:id/captain",
       "/teams/:id/withdrawal",
       "/teams/:id/merger",

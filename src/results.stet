@@ -32,6 +32,7 @@ fn remove_result(caller: Caller, edit tx: Tx, id: FixtureId) {
   rows = access.writable_result(caller, id, fixture.booking?.referee_id)
   if fixture.state is :walkover(_) { fail fixtures.walkover_refusal() }
   fixtures.check_both_teams_are_active(edit tx, fixture)
+  fixtures.check_is_not_off(fixture)
   fixture_rows.save(edit tx, rows, fixture, Fixture { ..fixture, state: :scheduled })
 }
 

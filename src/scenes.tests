@@ -117,6 +117,10 @@ pub fn enter_result(by: TestClient, fixture: Int, home: Int, away: Int) -> Reply
   by.put("/fixtures/{fixture}/result", body)
 }
 
+pub fn call_off(fixture: Int, by: TestClient = secretary()) -> Reply {
+  by.put("/fixtures/{fixture}/cancellation", "")
+}
+
 // Describes each line of the first season's table, as in "1 Lions 6", which ends with its points.
 pub fn table_lines() -> List<Text> {
   lines = json.parse(secretary().get("/seasons/1/table").body)

@@ -1,0 +1,134 @@
+import keys
+import server/scenarios
+import ./scenes {
+  Person, add_field, add_person, book, call_off, change_types, draw_season, enter_result, merge,
+  rounds, secretary, with_server, withdraw,
+}
+
+with scenarios
+with Keys, keys.KeyChecks = scenes.fake_keys()
+
+const a = 1
+const b = 2
+
+const a_d = 1
+const c_b = 2
+const b_a = 3
+const d_c = 4
+const a_c = 5
+
+const b_a_is_off: Str =
+  `{"id":3,"season_id":1,"round":2,"home_id":2,"away_id":1,"state":{"type":"cancelled"}}`
+
+// The fixtures are A-D C-B, B-A D-C and A-C B-D. Returns each team's captain.
+fn play_first_round() -> List<Person> {
+  captains = draw_season(["A", "B", "C", "D"])
+  for fixture in [a_d, c_b] {
+    expect enter_result(secretary(), fixture, 1, 1).status() == 200
+  }
+
+  captains
+}
+
+fn shown(fixture: Int) -> Text {
+  secretary().get("/seasons/1/rounds").json_at("{(fixture - 1) / 2}.fixtures.{(fixture - 1) % 2}")
+}
+
+fn shown_table() -> Text { secretary().get("/seasons/1/table").body }
+
+fn expect_conflict(reply: scenarios.Reply, code: Str) {
+  expect reply.status() == 409 and reply.text_at("code") == code
+}
+
+test "a match that's called off gives up its booking, and leaves both teams a bye" {
+  with_server(() => {
+    _ = play_first_round()
+    (north, rex) = (add_field("North"), add_person("Rex", "referee"))
+    expect book(b_a, north, rex).status() == 200
+    before = shown_table()
+
+    for _ in 0..2 {
+      reply = call_off(b_a)
+      expect reply.status() == 200 and reply.body == b_a_is_off
+    }
+
+    expect rounds() == ["1v4 3v2", "4v3 bye:1 bye:2", "1v3 2v4"] and shown_table() == before
+    for team in [a, b] { expect secretary().get("/teams/{team}/changes").body == "[]" }
+    expect book(d_c, north, rex).status() == 200
+  })
+}
+
+test "a called-off match takes no result or booking, and removing either doesn't bring it back" {
+  with_server(() => {
+    _ = play_first_round()
+    expect call_off(b_a).status() == 200
+    expect_conflict(enter_result(secretary(), b_a, 2, 0), "cancelled")
+    expect_conflict(book(b_a, add_field("North"), add_person("Rex", "referee")), "cancelled")
+    expect_conflict(secretary().delete("/fixtures/{b_a}/result"), "cancelled")
+    expect secretary().delete("/fixtures/{b_a}/booking").status() == 204
+    expect shown(b_a) == b_a_is_off
+  })
+}
+
+test "a match that has a result can be called off once that's removed" {
+  with_server(() => {
+    _ = play_first_round()
+    expect_conflict(call_off(a_d), "has_result")
+    expect shown(a_d).contains(`{"type":"played","home_goals":1,"away_goals":1}`)
+
+    expect secretary().delete("/fixtures/{a_d}/result").status() == 204
+    expect call_off(a_d).status() == 200 and rounds()[0] == "3v2 bye:1 bye:4"
+  })
+}
+
+test "a voided match or a walkover is refused, and one that a departure cancelled is returned" {
+  with_server(() => {
+    _ = play_first_round()
+    expect scenes.choose_walkovers(secretary(), 3).status() == 200
+    expect enter_result(secretary(), b_a, 1, 1).status() == 200
+    expect withdraw(a).text_at("ruling.results") == "stand"
+    expect_conflict(call_off(a_c), "walkover")
+    expect_conflict(call_off(b_a), "has_result")
+
+    expect withdraw(3).text_at("ruling.results") == "voided"
+    expect_conflict(call_off(c_b), "voided")
+    before = shown(d_c)
+    expect call_off(d_c).body == before and before.contains("cancelled")
+    expect_conflict(secretary().delete("/fixtures/{d_c}/result"), "team_has_left")
+  })
+}
+
+test "only the secretary calls a match off" {
+  with_server(() => {
+    (captain, rex) = (play_first_round()[0], add_person("Rex", "referee"))
+    booked = book(b_a, add_field("North"), rex).body
+    for person in [captain, rex] { expect call_off(b_a, by: person.client).status() == 403 }
+    expect shown(b_a) == booked and call_off(99).status() == 404
+  })
+}
+
+test "a match that kicked off and was called off holds up no withdrawal, and counts as unplayed" {
+  with_server(() => {
+    _ = play_first_round()
+    expect book(b_a, add_field("North"), add_person("Rex", "referee")).status() == 200
+    scenes.move_clock_to(hour: 20)
+    expect_conflict(withdraw(a), "result_outstanding")
+    expect call_off(b_a).body == b_a_is_off
+
+    report = withdraw(a)
+    expect report.json_at("ruling") == `{"played":1,"matches":3,"results":"voided"}`
+    expect report.json_at("released") == "[]"
+    expect report.json_at("teams.2.changes.0")
+      == `{"type":"bye","fixture_id":5,"round":3,"opponent_id":1}`
+    expect not report.contains(`"fixture_id":3`) and shown(b_a) == b_a_is_off
+  })
+}
+
+test "a joining team's called-off match isn't handed over, even if its host has the round free" {
+  with_server(() => {
+    _ = play_first_round()
+    for fixture in [b_a, d_c] { expect call_off(fixture).status() == 200 }
+    expect not change_types(merge(a, 4)).any(told => told.contains("fixture_taken_over"))
+    expect shown(b_a) == b_a_is_off and rounds()[1] == "bye:2 bye:3 bye:4"
+  })
+}
