@@ -1,8 +1,9 @@
 import keys
+import tasks
 import server/scenarios
 import ./scenes {
-  Person, add_field, add_person, book, call_off, change_types, draw_season, enter_result, merge,
-  rounds, secretary, with_server, withdraw,
+  Person, add_field, add_person, book, call_off, change_types, choose_walkovers, draw_season,
+  enter_result, merge, rounds, secretary, with_server, withdraw,
 }
 
 with scenarios
@@ -84,7 +85,7 @@ test "a match that has a result can be called off once that's removed" {
 test "a voided match or a walkover is refused, and one that a departure cancelled is returned" {
   with_server(() => {
     _ = play_first_round()
-    expect scenes.choose_walkovers(secretary(), 3).status() == 200
+    expect choose_walkovers(secretary(), 3).status() == 200
     expect enter_result(secretary(), b_a, 1, 1).status() == 200
     expect withdraw(a).text_at("ruling.results") == "stand"
     expect_conflict(call_off(a_c), "walkover")
@@ -130,5 +131,60 @@ test "a joining team's called-off match isn't handed over, even if its host has 
     for fixture in [b_a, d_c] { expect call_off(fixture).status() == 200 }
     expect not change_types(merge(a, 4)).any(told => told.contains("fixture_taken_over"))
     expect shown(b_a) == b_a_is_off and rounds()[1] == "bye:2 bye:3 bye:4"
+  })
+}
+
+// ## Seasons with walkovers
+
+test "with walkovers, no match is called off while that would leave a third team with more" {
+  with_server(() => {
+    _ = play_first_round()
+    expect choose_walkovers(secretary(), 3).status() == 200
+    booked = book(b_a, add_field("North"), add_person("Rex", "referee")).body
+    for team in [3, 4] {
+      expect_conflict(call_off(b_a), "unequal_matches")
+      expect shown(b_a) == booked and withdraw(team).status() == 200
+    }
+
+    expect call_off(b_a).body == b_a_is_off
+  })
+}
+
+test "a season can't choose walkovers while a match is called off, even with all of its round" {
+  with_server(() => {
+    _ = play_first_round()
+    for fixture in [b_a, d_c] {
+      expect call_off(fixture).status() == 200
+      expect_conflict(choose_walkovers(secretary(), 3), "unequal_matches")
+    }
+
+    expect secretary().delete("/seasons/1/walkovers").status() == 204
+    expect choose_walkovers(secretary(), 3, scenes.add_season("Fall")).status() == 200
+  })
+}
+
+test "a draw of two can choose walkovers, and its called-off match is never awarded" {
+  with_server(() => {
+    (season, ann) = (scenes.add_season("Spring"), add_person("Ann", "captain"))
+    for name in ["A", "B", "C"] { _ = scenes.enter_team(season, name, ann) }
+    expect withdraw(3).status() == 200
+    expect secretary().post("/seasons/1/rounds", `{"legs":2}`).status() == 201
+    expect enter_result(secretary(), 1, 1, 1).status() == 200 and call_off(2).status() == 200
+
+    expect choose_walkovers(secretary(), 3).status() == 200
+    expect withdraw(a).text_at("ruling.results") == "stand" and rounds() == ["1v2", "bye:2"]
+  })
+}
+
+test "if a match is called off as its season chooses walkovers, one of the two is refused" {
+  with_server(() => {
+    _ = play_first_round()
+    statuses = simulate(only: [], () => tasks.map_index(2, i => {
+      if i == 0 { call_off(b_a).status() } else { choose_walkovers(secretary(), 3).status() }
+    }))
+
+    expect statuses.sorted() == [200, 409]
+    expect (shown(b_a) == b_a_is_off) == (statuses[0] == 200)
+    expect secretary().get("/seasons").contains("walkover_goals") == (statuses[1] == 200)
   })
 }

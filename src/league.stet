@@ -141,6 +141,14 @@ pub fn League.call_off(edit self, at: Int) -> Fixture {
     fail error.conflict("That match has a result.", code: "has_result")
   }
 
+  // The last two teams would lose a match each, and so stay equal.
+  if @season.walkover_goals is not none and @teams.count(team => team.is_active()) > 2 {
+    fail error.conflict(
+      "In a season with walkovers, every team has to keep the same number of matches.",
+      code: "unequal_matches",
+    )
+  }
+
   @fixtures[at] = Fixture { ..fixture, state: :cancelled, booking: none }
   @fixtures[at]
 }

@@ -74,6 +74,7 @@ fn change_walkovers(
 ) -> Season {
   season = find(edit tx, id)
   check_rules_are_open(edit tx, id)
+  if walkover_goals is not none { check_matches_are_equal(edit tx, id) }
   changed = Season { ..copy season, walkover_goals }
   tx.save(access.writable_seasons(secretary), season, changed)
   changed
@@ -91,6 +92,26 @@ fn check_rules_are_open(edit tx: Tx, id: SeasonId) {
 
   if leaver is not none {
     fail error.conflict("A team that was in the draw has left.", code: "rules_are_fixed")
+  }
+}
+
+// Walkovers keep every team on the same number of matches, so the teams have to start out that way.
+// A match that's called off costs two of them one, which only matters if there's a third.
+fn check_matches_are_equal(edit tx: Tx, id: SeasonId) {
+  called_off = tx.one<Int>("""
+    select fixture.id from {access.fixtures()}
+    where fixture.season_id = {id} and fixture.status = 'cancelled' and exists (
+      select 1 from {access.teams()}
+      where team.season_id = {id} and team.status = 'active'
+        and team.id not in (fixture.home_id, fixture.away_id))
+    limit 1
+    """)
+
+  if called_off is not none {
+    fail error.conflict(
+      "A match has been called off, so walkovers couldn't keep the teams on equal matches.",
+      code: "unequal_matches",
+    )
   }
 }
 
