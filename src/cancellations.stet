@@ -1,4 +1,4 @@
-// The secretary calls off a match that won't be played.
+// The secretary calls off a match that won't be played, and puts it back on if a date turns up.
 import server/db { Tx }
 import server/http
 import server/verbs { Verbs }
@@ -11,6 +11,7 @@ import ./teams
 
 pub fn add_routes(edit router: http.Router<access.Bearer>) {
   router.change("PUT /fixtures/:id/cancellation", set_cancellation)
+  router.change("DELETE /fixtures/:id/cancellation", remove_cancellation)
 }
 
 fn set_cancellation(secretary: Secretary, edit tx: Tx, id: FixtureId) -> Fixture {
@@ -19,6 +20,13 @@ fn set_cancellation(secretary: Secretary, edit tx: Tx, id: FixtureId) -> Fixture
   off = league.call_off(index_in(league, fixture))
   fixture_rows.save(edit tx, access.writable_fixtures(secretary), fixture, off)
   off
+}
+
+fn remove_cancellation(secretary: Secretary, edit tx: Tx, id: FixtureId) {
+  fixture = fixture_rows.find(edit tx, id)
+  var league = load_league(edit tx, fixture)
+  back_on = league.put_back_on(index_in(league, fixture))
+  fixture_rows.save(edit tx, access.writable_fixtures(secretary), fixture, back_on)
 }
 
 fn load_league(edit tx: Tx, fixture: Fixture) -> League {

@@ -3,7 +3,7 @@ import tasks
 import server/scenarios
 import ./scenes {
   Person, add_field, add_person, book, call_off, change_types, choose_walkovers, draw_season,
-  enter_result, merge, rounds, secretary, with_server, withdraw,
+  enter_result, merge, put_back_on, rounds, secretary, with_server, withdraw,
 }
 
 with scenarios
@@ -75,6 +75,7 @@ test "a match that has a result can be called off once that's removed" {
   with_server(() => {
     _ = play_first_round()
     expect_conflict(call_off(a_d), "has_result")
+    expect put_back_on(a_d).status() == 204
     expect shown(a_d).contains(`{"type":"played","home_goals":1,"away_goals":1}`)
 
     expect secretary().delete("/fixtures/{a_d}/result").status() == 204
@@ -90,21 +91,25 @@ test "a voided match or a walkover is refused, and one that a departure cancelle
     expect withdraw(a).text_at("ruling.results") == "stand"
     expect_conflict(call_off(a_c), "walkover")
     expect_conflict(call_off(b_a), "has_result")
+    expect put_back_on(a_c).status() == 204 and shown(a_c).contains("walkover")
 
     expect withdraw(3).text_at("ruling.results") == "voided"
     expect_conflict(call_off(c_b), "voided")
+    expect put_back_on(c_b).status() == 204 and shown(c_b).contains("voided")
     before = shown(d_c)
     expect call_off(d_c).body == before and before.contains("cancelled")
     expect_conflict(secretary().delete("/fixtures/{d_c}/result"), "team_has_left")
   })
 }
 
-test "only the secretary calls a match off" {
+test "only the secretary calls a match off, or puts it back on" {
   with_server(() => {
     (captain, rex) = (play_first_round()[0], add_person("Rex", "referee"))
     booked = book(b_a, add_field("North"), rex).body
     for person in [captain, rex] { expect call_off(b_a, by: person.client).status() == 403 }
-    expect shown(b_a) == booked and call_off(99).status() == 404
+    for person in [captain, rex] { expect put_back_on(b_a, by: person.client).status() == 403 }
+    expect call_off(99).status() == 404 and put_back_on(99).status() == 404
+    expect shown(b_a) == booked
   })
 }
 
@@ -134,6 +139,59 @@ test "a joining team's called-off match isn't handed over, even if its host has 
   })
 }
 
+// ## Putting a match back on
+
+test "a match that's put back on is in its round with no booking, and can be played" {
+  with_server(() => {
+    _ = play_first_round()
+    (north, rex) = (add_field("North"), add_person("Rex", "referee"))
+    expect book(b_a, north, rex).status() == 200 and call_off(b_a).status() == 200
+    (booked, before) = (book(d_c, north, rex).body, shown_table())
+
+    for fixture in [b_a, b_a, d_c] { expect put_back_on(fixture).status() == 204 }
+    expect shown(b_a) == b_a_is_off.replace("cancelled", "scheduled") and shown(d_c) == booked
+    expect rounds()[1] == "2v1 4v3" and shown_table() == before
+    for team in [a, b] { expect secretary().get("/teams/{team}/changes").body == "[]" }
+
+    expect enter_result(secretary(), b_a, 2, 0).status() == 200
+    expect scenes.table_lines()[0] == "1 B 4"
+    expect secretary().get("/seasons/1/table").int_at("0.played") == 2
+  })
+}
+
+test "a match isn't put back on once a team has left, whoever cancelled it" {
+  with_server(() => {
+    _ = play_first_round()
+    if each(false, true) { expect call_off(b_a).status() == 200 }
+    leaver = each(a, b)
+    report = if each(false, true) { merge(leaver, 3) } else { withdraw(leaver) }
+    expect report.status() == 200
+    expect_conflict(put_back_on(b_a), "team_has_left")
+    expect shown(b_a) == b_a_is_off
+  })
+}
+
+test "a match isn't put back on while a merged side has another in its round" {
+  with_server(() => {
+    _ = play_first_round()
+    host = each(a, b)
+    expect call_off(b_a).status() == 200 and merge(4, host).status() == 200
+    expect rounds()[1] == "{host}v3 bye:{a + b - host}"
+    if each(false, true) {
+      expect enter_result(secretary(), d_c, 1, 1).status() == 200
+      expect_conflict(put_back_on(b_a), "round_taken")
+      expect secretary().delete("/fixtures/{d_c}/result").status() == 204
+    }
+
+    expect_conflict(put_back_on(b_a), "round_taken")
+    expect shown(b_a) == b_a_is_off
+
+    expect call_off(d_c).status() == 200 and put_back_on(b_a).status() == 204
+    expect_conflict(put_back_on(d_c), "round_taken")
+    expect rounds()[1] == "2v1 bye:3"
+  })
+}
+
 // ## Seasons with walkovers
 
 test "with walkovers, no match is called off while that would leave a third team with more" {
@@ -160,6 +218,8 @@ test "a season can't choose walkovers while a match is called off, even with all
 
     expect secretary().delete("/seasons/1/walkovers").status() == 204
     expect choose_walkovers(secretary(), 3, scenes.add_season("Fall")).status() == 200
+    for fixture in [b_a, d_c] { expect put_back_on(fixture).status() == 204 }
+    expect choose_walkovers(secretary(), 3).status() == 200
   })
 }
 

@@ -153,6 +153,28 @@ pub fn League.call_off(edit self, at: Int) -> Fixture {
   @fixtures[at]
 }
 
+// Returns the fixture as it then is.
+pub fn League.put_back_on(edit self, at: Int) -> Fixture {
+  fixture = @fixtures[at]
+  if fixture.state is not :cancelled { return fixture }
+  for team in @teams {
+    if fixture.involves(team.id) { team.check_is_active() }
+  }
+
+  // A merged side may have taken over a match in the round that this one left free.
+  is_round_taken = @fixtures.any(other => {
+    other.round == fixture.round
+      and (other.occupies(fixture.home_id) or other.occupies(fixture.away_id))
+  })
+
+  if is_round_taken {
+    fail error.conflict("One of its teams has another match in that round.", code: "round_taken")
+  }
+
+  @fixtures[at].state = :scheduled
+  @fixtures[at]
+}
+
 // Ids are the database's keys, so no two teams have the same one.
 spec fn changes_one_team(
   before: [Team],

@@ -26,7 +26,10 @@ fn set_up_season(name: Str) -> Customer {
 
   drawn = secretary().post("/seasons/{season}/rounds", `{"legs":1}`)
   (first, second) = (drawn.int_at("0.fixtures.1.id"), drawn.int_at("1.fixtures.0.id"))
-  expect scenes.call_off(drawn.int_at("4.fixtures.0.id")).status() == 200
+  rained_off = drawn.int_at("2.fixtures.0.id")
+  expect scenes.call_off(rained_off).status() == 200
+  expect scenes.put_back_on(rained_off).status() == 204
+  expect scenes.call_off(rained_off).status() == 200
   field = add_field(name)
   scenes.move_clock_to(hour: 14)
   _ = book(first, field, spare, hour: 10)

@@ -121,6 +121,10 @@ pub fn call_off(fixture: Int, by: TestClient = secretary()) -> Reply {
   by.put("/fixtures/{fixture}/cancellation", "")
 }
 
+pub fn put_back_on(fixture: Int, by: TestClient = secretary()) -> Reply {
+  by.delete("/fixtures/{fixture}/cancellation")
+}
+
 // Describes each line of the first season's table, as in "1 Lions 6", which ends with its points.
 pub fn table_lines() -> List<Text> {
   lines = json.parse(secretary().get("/seasons/1/table").body)
