@@ -17,6 +17,8 @@ type Step =
   | sign(Small, Pick)
   | withdraw(Pick)
   | merge(Pick, Pick)
+  | call_off(Pick)
+  | put_back_on(Pick)
 
 // A match takes two hours, so one round's bookings may overlap the next's, touch them or be apart.
 fn new_league(
@@ -70,7 +72,7 @@ fn sign(edit players: List<Player>, team_id: TeamId, shirt: shirts.Shirt, day: I
   })
 }
 
-test "the rules hold through any run of results, withdrawals and mergers" (
+test "the rules hold through any run of results, cancellations, withdrawals and mergers" (
   team_count: TeamCount,
   legs: draw.Legs,
   percent: Percent,
@@ -80,6 +82,7 @@ test "the rules hold through any run of results, withdrawals and mergers" (
 ) {
   var league = new_league(team_count, legs, percent, hours_a_round), players = List<Player>()
   if each(false, true) { league.season.walkover_goals = walkover_goals }
+  var called_off = Set<FixtureId>()
   drawn = (team_count - 1) * legs
   for step in steps {
     active = league.teams.filter(team => team.status is :active).map(team => team.id)
@@ -114,12 +117,56 @@ test "the rules hold through any run of results, withdrawals and mergers" (
         expect_fair_numbers(before.players, league.players, host)
         for player in replace(edit league.players, []) { players[player.id.value] = player }
       }
+      :call_off(pick) => if not open.is_empty() {
+        fixture = open[pick % open.size]
+        if league.season.walkover_goals is not none and active.size > 2 {
+          expect league.call_off(fixture.id.value) fails error.Error { status: 409, .. }
+        } else {
+          _ = league.call_off(fixture.id.value)
+          called_off.add(fixture.id)
+          expect_only_change(before, league, Fixture {
+            ..fixture,
+            state: :cancelled,
+            booking: none,
+          })
+        }
+      }
+      :put_back_on(pick) => {
+        off = before.fixtures.filter(fixture => fixture.state is :cancelled)
+        if off.is_empty() { continue }
+        fixture = off[pick % off.size]
+        if [fixture.home_id, fixture.away_id].all(team => is_free(before, team, fixture.round)) {
+          _ = league.put_back_on(fixture.id.value)
+          expect called_off.swap_remove(fixture.id)
+          expect_only_change(before, league, Fixture { ..fixture, state: :scheduled })
+        } else {
+          expect league.put_back_on(fixture.id.value) fails error.Error { status: 409, .. }
+        }
+      }
     }
 
-    expect_playable(league)
+    for id in called_off { expect league.fixtures[id.value].state is :cancelled }
+    expect_playable(league, called_off)
     expect_table_adds_up(league)
     expect_table_in_order(league.standings())
-    if league.season.walkover_goals is not none { expect_equal_matches(league, legs) }
+    if league.season.walkover_goals is not none { expect_equal_matches(league, legs, called_off) }
+  }
+}
+
+fn is_free(league: League, team: TeamId, round: Int) -> Bool {
+  league.teams[team.value].status is :active
+    and matches_of(league, team).all(fixture => fixture.round != round)
+}
+
+// No other match changes, nor the table, nor the ruling that any team would get.
+fn expect_only_change(before: League, after: League, changed: Fixture) {
+  var expected = copy before
+  expected.fixtures[changed.id.value] = changed
+  expect after == expected and after.standings() == before.standings()
+  share = before.season.percent_to_stand
+  for team in before.teams {
+    expect repair.rule_on(after.fixtures, team.id, share)
+      == repair.rule_on(before.fixtures, team.id, share)
   }
 }
 
@@ -154,12 +201,18 @@ test "with walkovers, three departures leave the same season in any order" (
   for ending in endings { expect ending == endings[0] }
 }
 
-// Each team that's left meets every other, in each leg, apart from those that were struck out.
-fn expect_equal_matches(league: League, legs: draw.Legs) {
+// Each team that's left meets every other, in each leg, apart from those that were struck out. Only
+// the last two can have called a match off, and it's lost anyway if one of them is struck out.
+fn expect_equal_matches(league: League, legs: draw.Legs, called_off: Set<FixtureId> = Set()) {
   lines = league.standings()
+  listed = lines.map(line => line.team_id)
+  lost = league.fixtures.count(fixture => {
+    called_off.has(fixture.id) and listed.has(fixture.home_id) and listed.has(fixture.away_id)
+  })
+
   for line in lines.filter(each_line => each_line.status is :active) {
     to_come = matches_of(league, line.team_id).count(fixture => fixture.state is :scheduled)
-    expect line.played + to_come == (lines.size - 1) * legs
+    expect line.played + to_come == (lines.size - 1) * legs - lost
   }
 }
 
@@ -180,13 +233,16 @@ fn matches_of(league: League, team: TeamId) -> List<Fixture> {
   })
 }
 
-fn expect_playable(league: League) {
+fn expect_playable(league: League, called_off: Set<FixtureId> = Set()) {
   for fixture in league.fixtures {
     sides = [league.teams[fixture.home_id.value], league.teams[fixture.away_id.value]]
     expect fixture.home_id != fixture.away_id
     match fixture.state {
       :scheduled => expect sides.all(team => team.status is :active)
-      :cancelled => expect sides.any(team => team.status is not :active) and fixture.booking is none
+      :cancelled => {
+        expect sides.any(team => team.status is not :active) or called_off.has(fixture.id)
+        expect fixture.booking is none
+      }
       :played(_) => expect sides.all(team => team.results != some(:voided))
       :voided(_) => expect sides.any(team => team.results == some(:voided))
       :walkover(score) => {

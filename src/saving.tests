@@ -21,7 +21,14 @@ with Keys, keys.KeyChecks = scenes.fake_keys()
 type Pick = Int where 0 <= it <= 4
 type Rounds = Int where 0 <= it <= 2
 type Departure = withdraws | merges(Pick) | merges_and_renames(Pick)
-data Turn { rounds_played: Rounds, goals: Pick, leaver: Pick, departure: Departure }
+
+data Turn {
+  rounds_played: Rounds,
+  goals: Pick,
+  rained_off: Pick?,
+  leaver: Pick,
+  departure: Departure,
+}
 
 // The league has every player here, and not only those of a merger.
 fn set_up(has_walkovers: Bool) -> League {
@@ -81,7 +88,9 @@ test "the server's season agrees with the one in memory through three departures
     untouched = bystanders()
     for turn in turns {
       for _ in 0..turn.rounds_played { play_round(edit model, turn.goals) }
+      off = if turn.rained_off is some(pick) { call_off(edit model, pick) } else { none }
       depart(edit model, turn)
+      if off is some(at) { play_after_all(edit model, at) }
       expect_server_shows(model)
     }
 
@@ -100,6 +109,32 @@ fn play_round(edit model: League, home_goals: Pick) {
     expect enter_result(secretary(), fixture.id.value, home_goals, away_goals).status() == 200
     fixture.state = :played(Score { home_goals, away_goals })
   }
+}
+
+// Returns where the match is, if it was called off.
+fn call_off(edit model: League, pick: Pick) -> Int? {
+  open = model.fixtures.filter(fixture => fixture.state is :scheduled)
+  if open.is_empty() { return none }
+  id = open[pick % open.size].id.value
+  reply = scenes.call_off(id)
+  off = model.call_off(id - 1) catch e {
+    expect reply.status() == e.status
+    return none
+  }
+
+  expect reply.body == json.encode(off)
+  id - 1
+}
+
+fn play_after_all(edit model: League, at: Int) {
+  reply = scenes.put_back_on(at + 1)
+  _ = model.put_back_on(at) catch e {
+    expect reply.status() == e.status
+    return
+  }
+
+  expect reply.status() == 204 and enter_result(secretary(), at + 1, 1, 0).status() == 200
+  model.fixtures[at].state = :played(Score { home_goals: 1, away_goals: 0 })
 }
 
 fn depart(edit model: League, turn: Turn) {
