@@ -69,6 +69,15 @@ def play_season(rules):
     with ThreadPoolExecutor(8) as pool:
         list(pool.map(lambda n: referee_matches(f"{rules['name']} {n}", played[n::8]), range(8)))
 
+    rained_off = next(fixture for fixture in rounds[-1]["fixtures"] if not sides(fixture) & {folded, joiner, host})
+    cancellation = f"/fixtures/{rained_off['id']}/cancellation"
+    if "walkover_goals" in rules:
+        assert call("PUT", cancellation)["code"] == "unequal_matches"
+    else:
+        assert timed("PUT", cancellation)["state"] == {"type": "cancelled"}
+        assert call("PUT", f"{season}/walkovers", {"walkover_goals": 3})["code"] == "unequal_matches"
+    timed("DELETE", cancellation)
+
     assert timed("POST", f"/teams/{folded}/withdrawal")["ruling"] == {"played": 125, "matches": 252, "results": "voided"}
     report = timed("POST", f"/teams/{joiner}/merger", {"into_team_id": host})
     assert report["ruling"] == {"played": 126, "matches": 252, "results": "stand"}
@@ -78,6 +87,7 @@ def play_season(rules):
     assert len(timed("GET", f"/teams/{host}/changes")) == 2
 
     rounds = timed("GET", f"{season}/rounds")
+    assert rained_off in rounds[-1]["fixtures"]
     for each in rounds[126:]:
         on = [fixture for fixture in each["fixtures"] if fixture["state"]["type"] != "cancelled"]
         playing = [team for fixture in on for team in holders(fixture)]

@@ -1,7 +1,7 @@
 #!/usr/bin/env python3
 """Has eight callers of the built server race for each thing that only one can have. One wins, and
 the rest are refused just as if they had come later, with no deadlock. They also race departures
-against changes of walkovers."""
+against changes of walkovers, and cancellations against all that could undo them."""
 from concurrent.futures import ThreadPoolExecutor
 
 from support.server import call, must, with_server
@@ -75,10 +75,46 @@ def race_departures_with_walkovers(name):
     assert {state["home_goals"] + state["away_goals"] for state in states if state["type"] == "walkover"} == {goals}
 
 
+def race_cancellations(name):
+    """The fixtures are A-D C-B, B-A D-C and A-C B-D."""
+    season = f"/seasons/{add('/seasons', name=name)}"
+    captain = add("/accounts", name="Ann", role="captain")
+    a, _, c, d = [add(f"{season}/teams", name=team, captain_id=captain) for team in "ABCD"]
+    drawn = must("POST", f"{season}/rounds", {"legs": 1})
+    _, c_b, b_a, d_c, _, _ = [f"/fixtures/{fixture['id']}" for each in drawn for fixture in each["fixtures"]]
+
+    def at_once(*requests):
+        with ThreadPoolExecutor(CALLERS) as pool:
+            return [reply.get("code", reply.get("refused")) for reply in pool.map(lambda sent: call(*sent), requests)]
+
+    def states(round):
+        return [fixture["state"]["type"] for fixture in must("GET", f"{season}/rounds")[round - 1]["fixtures"]]
+
+    # A result either stops the cancellation or is refused, and removing one never undoes it.
+    codes = at_once(("PUT", f"{c_b}/cancellation"), ("PUT", f"{c_b}/result", {"home_goals": 1, "away_goals": 1}))
+    assert (codes, states(1)[1]) in [([None, "cancelled"], "cancelled"), (["has_result", None], "played")], codes
+    codes = at_once(("PUT", f"{b_a}/cancellation"), ("DELETE", f"{b_a}/result"))
+    assert codes in [[None, None], [None, "cancelled"]] and states(2)[0] == "cancelled", codes
+
+    # A has round 2 free for either its own match or D's.
+    must("POST", f"/teams/{d}/merger", {"into_team_id": a})
+    must("PUT", f"{d_c}/cancellation")
+    codes = at_once(("DELETE", f"{b_a}/cancellation"), ("DELETE", f"{d_c}/cancellation"))
+    assert (codes, states(2)) in [
+        ([None, "round_taken"], ["scheduled", "cancelled"]), (["round_taken", None], ["cancelled", "scheduled"]),
+    ], codes
+
+    for fixture in [b_a, d_c]:
+        must("PUT", f"{fixture}/cancellation")
+    codes = at_once(("DELETE", f"{d_c}/cancellation"), ("POST", f"/teams/{c}/withdrawal"))
+    assert codes in [[None, None], ["team_has_left", None]] and states(2) == ["cancelled", "cancelled"], codes
+
+
 def race_many_times():
     for number in range(15):
         race_for_everything(f"Race {number}")
         race_departures_with_walkovers(f"Walkovers {number}")
+        race_cancellations(f"Cancellations {number}")
 
     # Each costs a second, while its callers hold connections that everyone shares.
     with open("server.log") as log:

@@ -18,7 +18,7 @@ def call(method, path, body=None, token=SECRETARY):
     )
     try:
         with urllib.request.urlopen(request, timeout=60) as reply:
-            return json.load(reply)
+            return {} if reply.status == 204 else json.load(reply)
     except urllib.error.HTTPError as refusal:
         return {"refused": refusal.code, **json.load(refusal)}
 
