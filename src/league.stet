@@ -134,6 +134,25 @@ pub fn League.rename(edit self, id: TeamId, name: Str) {
 
 // Returns the fixture as it then is.
 pub fn League.call_off(edit self, at: Int) -> Fixture {
+  require 0 <= at < @fixtures.size
+
+  spec was = (old @fixtures)[at]
+  claim fails == match was.state {
+    :cancelled => false
+    :scheduled => not may_be_off(was, @season, @teams)
+    :played(_) | :voided(_) | :walkover(_) => true
+  }
+
+  claim if fails or was.state is :cancelled {
+    self == old self
+  } else {
+    @fixtures[at] == Fixture { ..was, state: :cancelled, booking: none }
+  }
+
+  claim if succeeds { result == @fixtures[at] }
+  claim changes_one_match(old self, self, at)
+  claim if (old self).is_in_step() { @is_in_step() and stays_level(old self, self) }
+
   fixture = @fixtures[at]
   if fixture.state is :cancelled { return fixture }
   check_is_not_off(fixture)
@@ -142,7 +161,8 @@ pub fn League.call_off(edit self, at: Int) -> Fixture {
   }
 
   // The last two teams would lose a match each, and so stay equal.
-  if @season.walkover_goals is not none and @teams.count(team => team.is_active()) > 2 {
+  has_third_team = @teams.any(team => team.is_active() and not fixture.involves(team.id))
+  if @season.walkover_goals is not none and has_third_team {
     fail error.conflict(
       "In a season with walkovers, every team has to keep the same number of matches.",
       code: "unequal_matches",
@@ -155,6 +175,28 @@ pub fn League.call_off(edit self, at: Int) -> Fixture {
 
 // Returns the fixture as it then is.
 pub fn League.put_back_on(edit self, at: Int) -> Fixture {
+  require 0 <= at < @fixtures.size
+
+  spec was = (old @fixtures)[at]
+  claim fails
+    == (was.state is :cancelled
+      and (has_a_leaver(was, @teams) or any other in old @fixtures {
+        other.round == was.round
+          and other.state is not :cancelled
+          and (is_in(was.home_id, other) or is_in(was.away_id, other))
+      }))
+
+  claim if fails or was.state is not :cancelled {
+    self == old self
+  } else {
+    @fixtures[at] == Fixture { ..was, state: :scheduled }
+  }
+
+  claim if succeeds { result == @fixtures[at] }
+  claim changes_one_match(old self, self, at)
+  claim if is_sound(old @fixtures) { is_sound(@fixtures) }
+  claim if (old self).is_in_step() { @is_in_step() and stays_level(old self, self) }
+
   fixture = @fixtures[at]
   if fixture.state is not :cancelled { return fixture }
   for team in @teams {
@@ -173,6 +215,29 @@ pub fn League.put_back_on(edit self, at: Int) -> Fixture {
 
   @fixtures[at].state = :scheduled
   @fixtures[at]
+}
+
+// Nothing else changes, and that match only goes on or off.
+spec fn changes_one_match(before: League, after: League, at: Int) -> Bool {
+  after.season == before.season
+    and after.teams == before.teams
+    and after.players == before.players
+    and schedule.have_the_same_record(before.fixtures, after.fixtures)
+    and every i in 0..before.fixtures.size { i == at or after.fixtures[i] == before.fixtures[i] }
+}
+
+// Neither calling a match off nor putting it back on changes the table, or any team's ruling.
+pub proof fn cancelling_decides_nothing(before: League, after: League, at: Int) {
+  require changes_one_match(before, after, at)
+
+  claim after.standings() == before.standings()
+  claim every team: TeamId {
+    repair.rule_on(after.fixtures, team, after.season.percent_to_stand)
+      == repair.rule_on(before.fixtures, team, before.season.percent_to_stand)
+  }
+
+  standings.ignores_unplayed(before.season, before.teams, before.fixtures, after.fixtures)
+  repair.rules_alike(before.fixtures, after.fixtures, before.season.percent_to_stand)
 }
 
 // Ids are the database's keys, so no two teams have the same one.
@@ -272,18 +337,25 @@ spec fn League.has_active(self, id: TeamId) -> Bool {
 }
 
 // The fixtures agree with what's recorded of the teams. Nobody turns up to play a team that has
-// left or keeps points from a voided one, nothing is struck out without a departure to account for
-// it, and a match that's called off or awarded holds no field or referee.
+// left or keeps points from a voided one, nothing is struck out unless a departure or the season's
+// rules allow it, and a match that's called off or awarded holds no field or referee.
 spec fn League.is_in_step(self) -> Bool {
   is_sound(@fixtures) and @teams.all_distinct(team => team.id) and every fixture in @fixtures {
     match fixture.state {
       :scheduled => not has_a_leaver(fixture, @teams)
-      :cancelled => has_a_leaver(fixture, @teams) and fixture.booking is none
+      :cancelled => (has_a_leaver(fixture, @teams) or may_be_off(fixture, @season, @teams))
+        and fixture.booking is none
       :played(_) => not has_a_voided_team(fixture, @teams)
       :voided(_) => has_a_voided_team(fixture, @teams)
       :walkover(score) => is_rightly_held(fixture, score, @teams) and fixture.booking is none
     }
   }
+}
+
+// With walkovers, only the last two teams can have a match called off.
+spec fn may_be_off(fixture: Fixture, season: Season, entered: [Team]) -> Bool {
+  season.walkover_goals is none
+    or every team in entered { team.status is not :active or is_in(team.id, fixture) }
 }
 
 // A walkover's winner is still in the league, and its loser has left with results that stand.
@@ -352,7 +424,8 @@ proof fn keeps_level(before: League, after: League, leaver: TeamId, results: Ver
 
   if applies {
     prove every team: TeamId {
-      if after.has_active(team) {
+      if after.has_active(team)
+          and any other: TeamId { other != team and after.has_active(other) } {
         live_matches(after.fixtures, team)
           == live_matches(before.fixtures, team)
             - if results is :voided { meetings(before.fixtures, team, leaver) } else { 0 }

@@ -17,6 +17,7 @@ import ./departures
 import ./results
 import ./bookings
 import ./cancellations
+import ./fixture_rows
 import ./fixtures
 import ./rosters
 import ./teams
@@ -37,6 +38,11 @@ claim before departures.conclude(_, _, leaver, _, was, becomes) inside db.change
   any Clock.now() returned now {
     league.agrees_with_the_clock(was.fixtures, becomes.fixtures, leaver, now)
   }
+}
+
+// Only putting a cancelled match back on changes its state, whichever route saves it.
+claim before fixture_rows.save(_, _, was, becomes) inside db.change {
+  was.state is not :cancelled or becomes.state is :cancelled or League.put_back_on returned _
 }
 
 fn add_routes(edit router: http.Router<access.Bearer>) {

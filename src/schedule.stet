@@ -80,6 +80,17 @@ spec fn clash(a: Fixture, b: Fixture) -> Bool {
     and (is_in(a.home_id, b) or is_in(a.away_id, b))
 }
 
+// The two differ only in their bookings, and in which matches are cancelled or still to be played.
+pub spec fn have_the_same_record(before: [Fixture], after: [Fixture]) -> Bool {
+  after.size == before.size and every i in 0..before.size {
+    after[i].home_id == before[i].home_id
+      and after[i].away_id == before[i].away_id
+      and (after[i].state == before[i].state
+        or (before[i].state is :scheduled | :cancelled
+          and after[i].state is :scheduled | :cancelled))
+  }
+}
+
 pub spec fn are_booked_at_once(a: Fixture, b: Fixture) -> Bool {
   (some(first), some(second)) = (a.booking, b.booking) else return false
   not (first.ends_at <= second.starts_at or second.ends_at <= first.starts_at)

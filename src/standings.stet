@@ -113,6 +113,52 @@ pub proof fn positions_are_fair(
   }
 }
 
+pub proof fn ignores_unplayed(
+  season: Season,
+  entered: [Team],
+  before: [Fixture],
+  after: [Fixture],
+) {
+  require schedule.have_the_same_record(before, after)
+
+  claim of(season, entered, after) == of(season, entered, before)
+
+  prove every team: Team {
+    identical(tally(season, team, after), tally(season, team, before))
+  } by {
+    tallies_alike(season, team, before, after)
+  }
+
+  listed = entered.filter(team => team.results is not some(:voided))
+  prove identical(
+    listed.map(team => tally(season, team, after)),
+    listed.map(team => tally(season, team, before)),
+  )
+}
+
+proof fn tallies_alike(season: Season, team: Team, before: [Fixture], after: [Fixture]) {
+  require schedule.have_the_same_record(before, after)
+
+  claim identical(tally(season, team, after), tally(season, team, before))
+
+  id = team.id
+  prove every i in 0..before.size {
+    counts_for(id, after[i]) == counts_for(id, before[i])
+      and scored(id, after[i]) == scored(id, before[i])
+      and let_in(id, after[i]) == let_in(id, before[i])
+  }
+
+  if tally(season, team, before) returns was and tally(season, team, after) returns now {
+    prove now.played == was.played
+    prove now.won == was.won
+    prove now.lost == was.lost
+    prove now.goals_for == was.goals_for
+    prove now.goals_against == was.goals_against
+    prove now.walkovers == was.walkovers
+    prove now.points == was.points
+  }
+}
+
 proof fn fewer_are_ahead(lines: [Line], a: Line, b: Line) {
   claim if not is_ahead(b, a) { teams_ahead(lines, a) <= teams_ahead(lines, b) }
   claim if is_ahead(a, b) and lines.has(a) and a.status is :active {
