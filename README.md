@@ -45,11 +45,32 @@ give the season `walkover_goals`, from 1 to 99:
     call DELETE /seasons/2/walkovers                         # turns it off
 
 The last two work in midseason, but get 409 `rules_are_fixed` once a team that was in the draw has left.
+The `PUT` is also refused while a match is called off, as below.
 
 If a leaver's results stand, each match that it still had to play is then awarded to its opponent, with
 a state such as `{"type": "walkover", "home_goals": 0, "away_goals": 3}`. A merged side takes over no
 matches. The table counts a walkover as a match played, and each line has `walkovers`, the number that
 it won or lost. Entering or removing a walkover's result, or booking it, gets 409 `walkover`.
+
+## Calling a match off
+If a match is rained off and no new date can be found, the secretary calls it off:
+
+    call PUT /fixtures/5/cancellation       # cancels it, and gives up its booking
+    call DELETE /fixtures/5/cancellation    # puts it back on, with no booking
+
+It stays in its round as `cancelled`, both teams have a bye there, and a ruling counts it as unplayed.
+Entering or removing its result, or booking it, gets 409 `cancelled`. Both calls can be repeated, and
+neither adds to a team's `changes`. They're refused with 409 and one of these codes:
+
+| Call | Code | When |
+|-|-|-|
+| `PUT` | `has_result`, `voided`, `walkover` | The match has been played or awarded |
+| `PUT` | `unequal_matches` | The season has walkovers, and a third team is still in the league |
+| `DELETE` | `team_has_left` | One of the match's teams has withdrawn, or joined another |
+| `DELETE` | `round_taken` | One of them has taken over another match in that round, which has to be called off first |
+
+Walkovers keep every team on the same number of matches, which a called-off match would undo. So choosing
+them while one is off also gets `unequal_matches`, unless only two teams were drawn.
 
 ## Routes
 Every call has a bearer token. The secretary may call every route, and a `?` marks an optional field.
@@ -66,6 +87,7 @@ Every call has a bearer token. The secretary may call every route, and a `?` mar
 | `POST /seasons/:id/rounds` | | `legs`, from 1 to 4. Draws a round robin |
 | `POST /fields` | | `name` |
 | `PUT`, `DELETE /fixtures/:id/booking` | | `field_id`, `referee_id`, `starts_at`, `ends_at` |
+| `PUT`, `DELETE /fixtures/:id/cancellation` | | No body. Calls the match off and shows it, or puts it back on |
 | `POST /teams/:id/withdrawal` | | No body, or `{}` |
 | `POST /teams/:id/merger` | | `into_team_id`, and a `name`? for the merged side |
 | `POST /teams/:id/players` | Its captain | `name`, `shirt` from 1 to 99, `registered_at`? (secretary only) |
@@ -133,9 +155,19 @@ Walkovers (the same files):
 - If each walkover was held by a team that's still in the league, against one that has left and whose
   results stand, and had no booking, that's still so too. This and the last take it that the fixtures
   agreed with who had left, and that the leaver and its host hadn't. That a draw starts out so, and that
-  entering and removing results keeps it so, is only tested.
+  choosing walkovers and entering and removing results keep it so, is only tested.
 - Two teams get the same rulings and leave the same fixtures, whichever goes first. That the tables are
   then the same is only tested.
+
+Calling a match off, and putting it back on (src/league.stet and main.stet):
+- A match that's still to be played is cancelled and loses its booking, and a cancelled one becomes
+  scheduled. Each is refused exactly in the cases above, and then changes nothing. Which code it gets is
+  only tested.
+- Neither changes another match, the table or any team's ruling.
+- If the fixtures agreed with who had left, they still do. So no team is due to play twice in a round, or
+  against one that has left. With walkovers, teams that had equal matches still have, as for a departure.
+- No route saves a fixture that it loaded as cancelled in any other state, unless it has put a match back
+  on. No departure changes a cancelled match at all.
 
 Shirts (src/shirts.stet):
 - A merger keeps every player, and leaves no number worn twice. A player's number changes exactly when
@@ -167,12 +199,13 @@ score, and no player is left in a team that has merged. A walkover holds no book
 in the league, and its loser has left with results that stand.
 
 **Only tested:** loading and saving a season, putting the report in the reply and keeping it for
-captains, the other refusals (among them a departure's stray body or query, a result or a booking for
-a walkover, and a change of walkovers once the rules are fixed), the draw (at every size),
-each round's byes, who may do what, that no captain can pass on a player's seniority, that a
-replaced token can't write, retries, and requests that race each other. src/league.tests checks the
-rules on generated seasons, and src/saving.tests checks that the server agrees with the proved code
-through generated departures. test/largest-season.py runs the largest season through the built server,
-where a departure takes about a fifth of a second. All three run with and without walkovers.
-test/races.py has its callers race for names, shirts, fields and referees, and change walkovers as teams
-leave.
+captains, the other refusals (among them a departure's stray body or query, a result or a booking for a
+walkover, and a change of walkovers once the rules are fixed or while a match is called off), the draw
+(at every size), that a cancellation adds nothing to a team's changes, each round's byes, who may do
+what, that no captain can pass on a player's seniority, that a replaced token can't write, retries, and
+requests that race each other. src/league.tests checks the rules on generated seasons, and
+src/saving.tests checks that the server agrees with the proved code through generated departures and
+cancellations. test/largest-season.py runs the largest season through the built server, where a
+departure takes about a fifth of a second. All three run with and without walkovers. test/races.py has
+its callers race for names, shirts, fields and referees, change walkovers as teams leave, and call
+matches off or put them back on as results and departures arrive.
