@@ -121,41 +121,51 @@ A withdrawal or a merger replies with:
 **Proved,** of the code that works on a season once it's loaded. The proofs take it that no two teams
 or players have the same id, and say nothing of a call that panics, which saves nothing.
 
+A season that's *in order* stays so through a departure, and when a match is called off or put back on
+(src/league.stet). Being in order means that:
+- No team plays itself or twice in a round, or is due to play a team that has left.
+- A result is void exactly when one of its teams' results are.
+- Each walkover is held by a team that's still in the league, against one that has left and whose
+  results stand.
+- No cancelled match or walkover has a booking.
+- With walkovers, no match is cancelled unless one of its teams has left, or they're the last two.
+
+It's only tested that a draw starts out in order, that the other routes keep it so, and that a team that
+has left can't leave again or be joined.
+
 Departures (src/league.stet and repair.stet):
 - If no team was scheduled against itself or twice in a round, none is after a withdrawal or a merger.
 - A leaving team's results stand exactly when it has played at least one match, and the season's share
   of its `matches`. They then all stay as they were, and otherwise they're all voided, with their scores
   kept. That's of one departure. A match against a team whose results are voided, earlier or later, is
   void even if this team's stand (NOTES.md, rule 2).
-- No departure changes any team's `played`, `matches` or verdict, so it doesn't matter who left first.
-  For a merger, this takes it that the two teams were drawn against each other, or that there's no draw
-  yet. That `matches` starts as the number that the draw gave is only tested, at every size of draw.
-- Without walkovers, each match that it still had to play is taken over by the merged side, if that has
-  the round free, or else is cancelled and loses its field and referee.
+- No departure changes any team's `played`, `matches` or verdict, so a ruling doesn't depend on who left
+  first. (Without walkovers, the order of mergers can still change who plays whom.) It's only tested that
+  the draw pairs every two teams, which a merger relies on here, and that `matches` is the number that
+  the draw gave.
+- Without walkovers, each match that a leaver still had to play is taken over by the merged side, if that
+  has the round free, or else is cancelled and loses its field and referee.
 - No match between two other teams changes.
-- A match that's taken over loses its booking exactly when that overlaps one that the host's own matches
-  keep. So the host is never due at both at once. No other match that's still on loses its booking.
+- A match that's taken over loses its booking exactly when that overlaps one kept by the host, the team
+  that continues. No other match that's still on loses its booking. The host can still be due in two
+  places at once, if two matches that it takes over overlap each other, or by a booking made by hand.
 - The team is marked as withdrawn, or as merged into its host, with the verdict that was ruled. No
   other team changes, and giving the merged side a name changes only that name.
-- If nobody was due to play a team that has left, and nobody had a result standing against a voided
-  one, that's still so afterward. This takes it that the leaver and its host were still in the league.
-  Refusing those that weren't is only tested.
-- Every route that records a departure first checks the team's results against the clock. That check
-  refuses exactly when one of its own booked matches has kicked off with no result, or has a result
-  before kickoff. So the team keeps no booking that's still to come, and no match that has kicked off
-  is called off or handed over. Refusing such a booking afterward is only tested.
+- Every route that records a departure first checks the team's booked matches against the clock. That
+  check refuses exactly when one has kicked off with no result, or has a result before kickoff. A match
+  with no booking isn't checked, so enter its result before the team leaves.
+- A departure cancels, awards or hands over no booked match that has kicked off, and the leaver keeps no
+  booking that has yet to start. Refusing such a booking afterward is only tested.
 
 Walkovers (the same files):
 - Each match that a leaver still had to play is awarded to its opponent by the season's score if its
   results stand, and is otherwise cancelled. Either way it loses its field and referee. A walkover that
   the leaver held is cancelled. A merger leaves just the fixtures that a withdrawal would.
 - A walkover never counts as `played` in a ruling.
-- If the teams that are still in the league had the same number of matches that count or are to come,
-  and each pair met equally often, that's still so after a departure.
-- If each walkover was held by a team that's still in the league, against one that has left and whose
-  results stand, and had no booking, that's still so too. This and the last take it that the fixtures
-  agreed with who had left, and that the leaver and its host hadn't. That a draw starts out so, and that
-  choosing walkovers and entering and removing results keep it so, is only tested.
+- Teams that are still in the league stay on the same number of matches that count or are to come,
+  through a departure and when a match is called off or put back on. This takes it that the season was in
+  order, with equal matches and each pair meeting equally often. That a draw starts out so, and that the
+  other routes keep it so, is only tested.
 - Two teams get the same rulings and leave the same fixtures, whichever goes first. That the tables are
   then the same is only tested.
 
@@ -164,10 +174,9 @@ Calling a match off, and putting it back on (src/league.stet and main.stet):
   scheduled. Each is refused exactly in the cases above, and then changes nothing. Which code it gets is
   only tested.
 - Neither changes another match, the table or any team's ruling.
-- If the fixtures agreed with who had left, they still do. So no team is due to play twice in a round, or
-  against one that has left. With walkovers, teams that had equal matches still have, as for a departure.
-- No route saves a fixture that it loaded as cancelled in any other state, unless it has put a match back
-  on. No departure changes a cancelled match at all.
+- A cancelled match stays off until it's put back on. That's proved of the one function by which today's
+  routes change a match, and wouldn't cover a route that wrote its own SQL.
+- No departure changes a cancelled match at all.
 
 Shirts (src/shirts.stet):
 - A merger keeps every player, and leaves no number worn twice. A player's number changes exactly when
