@@ -36,6 +36,27 @@ test "a secretary who is locked out can't get back in by a request that was alre
   })
 }
 
+test "a withdrawal that's being carried out is over by the time its token has been replaced" {
+  with_server(() => {
+    _ = scenes.draw_season(["A", "B", "C", "D"])
+    sam = add_person("Sam", "secretary")
+    (_, withdrawal, shown) = tasks.all(
+      () => scenes.hold_for_a_second(["select id from season for update"]),
+      () => {
+        wait(100ms)
+        sam.client.post("/teams/1/withdrawal", "")
+      },
+      () => {
+        wait(200ms)
+        expect secretary().post("/accounts/{sam.id}/token", "").status() == 201
+        secretary().get("/seasons/1/teams")
+      },
+    )
+
+    expect (withdrawal.status(), shown.text_at("0.status")) == (200, "withdrawn")
+  })
+}
+
 test "the first secretary's token is a setting, so no route replaces it" {
   with_server(() => {
     for client in [secretary(), add_person("Sam", "secretary").client] {

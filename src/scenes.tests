@@ -25,6 +25,18 @@ pub fn with_upgraded_server(migrated: Size, inserts: [Sql], scene: fn()) {
   test_db.run(main.main, database.Migrations.steps[..migrated], inserts: inserts, scene)
 }
 
+// Runs the statements in a transaction of the test's own, and undoes them a second later. A scene
+// never pauses a request by itself, so this is how to keep one waiting partway through.
+pub fn hold_for_a_second(statements: [sql.Statement]) {
+  with db.Pool = db.new_pool(), db.Db = test_db.of_scene() {
+    db.transaction_no_retry(tx => {
+      for statement in statements { _ = tx.execute_and_count(statement) }
+      scenarios.wait(1s)
+      tx.rollback()
+    })
+  }
+}
+
 fn with_token(name: Str, token: Str) -> TestClient {
   as_user(name).with_header("authorization", "Bearer {token}")
 }
