@@ -1,7 +1,8 @@
 #!/usr/bin/env python3
 """Has eight callers of the built server race for each thing that only one can have. One wins, and
 the rest are refused just as if they had come later, with no deadlock. They also race departures
-against changes of walkovers, and cancellations against all that could undo them."""
+against changes of walkovers, cancellations against all that could undo them, and writes against the
+replacement of their tokens."""
 from concurrent.futures import ThreadPoolExecutor
 
 from support.server import call, must, with_server
@@ -13,6 +14,15 @@ def race(code, send):
     with ThreadPoolExecutor(CALLERS) as pool:
         replies = list(pool.map(send, range(CALLERS)))
     assert [reply.get("code") for reply in replies if "refused" in reply] == [code] * (CALLERS - 1), replies
+
+
+def send_together(*requests):
+    with ThreadPoolExecutor(CALLERS) as pool:
+        return list(pool.map(lambda sent: call(*sent), requests))
+
+
+def at_once(*requests):
+    return [reply.get("code", reply.get("refused")) for reply in send_together(*requests)]
 
 
 def add(path, **body):
@@ -83,10 +93,6 @@ def race_cancellations(name):
     drawn = must("POST", f"{season}/rounds", {"legs": 1})
     _, c_b, b_a, d_c, _, _ = [f"/fixtures/{fixture['id']}" for each in drawn for fixture in each["fixtures"]]
 
-    def at_once(*requests):
-        with ThreadPoolExecutor(CALLERS) as pool:
-            return [reply.get("code", reply.get("refused")) for reply in pool.map(lambda sent: call(*sent), requests)]
-
     def states(round):
         return [fixture["state"]["type"] for fixture in must("GET", f"{season}/rounds")[round - 1]["fixtures"]]
 
@@ -110,11 +116,46 @@ def race_cancellations(name):
     assert codes in [[None, None], ["team_has_left", None]] and states(2) == ["cancelled", "cancelled"], codes
 
 
+def new_token(account):
+    return must("POST", f"/accounts/{account}/token")["token"]
+
+
+def race_a_replacement(account, shown, *request):
+    """The request changes what the path `shown` has, by the time its token is replaced or never."""
+    before, token = must("GET", shown), new_token(account)
+    with ThreadPoolExecutor(1) as pool:
+        sent = pool.submit(call, *request, token=token)
+        new_token(account)
+        when_replaced = must("GET", shown)
+    assert must("GET", shown) == when_replaced, request
+    assert sent.result().get("refused") == (401 if when_replaced == before else None), sent.result()
+
+
+def race_tokens(name):
+    season = f"/seasons/{add('/seasons', name=name)}"
+    ann, rex, sam, tom = [add("/accounts", name=name, role=role) for role in ["captain", "referee", "secretary", "secretary"]]
+    a, b, c, d = [add(f"{season}/teams", name=team, captain_id=ann) for team in "ABCD"]
+    a_d = must("POST", f"{season}/rounds", {"legs": 1})[0]["fixtures"][0]["id"]
+    book(a_d, add("/fields", name=name), rex, day=1)
+
+    race_a_replacement(ann, f"/teams/{a}/players", "POST", f"/teams/{a}/players", {"name": "Kim", "shirt": 9})
+    race_a_replacement(rex, f"{season}/table", "PUT", f"/fixtures/{a_d}/result", {"home_goals": 1, "away_goals": 0})
+    race_a_replacement(sam, f"{season}/teams", "POST", f"/teams/{b}/withdrawal")
+    race_a_replacement(sam, f"{season}/teams", "POST", f"/teams/{c}/merger", {"into_team_id": d})
+
+    # Two secretaries replace each other's tokens, and then one replaces their own twice.
+    for pairs in [[(sam, tom), (tom, sam)], [(sam, sam), (sam, sam)]]:
+        tokens = {account: new_token(account) for account in [sam, tom]}
+        replies = send_together(*[("POST", f"/accounts/{whose}/token", None, tokens[by]) for by, whose in pairs])
+        assert {reply.get("refused") for reply in replies} == {None, 401}, replies
+
+
 def race_many_times():
     for number in range(15):
         race_for_everything(f"Race {number}")
         race_departures_with_walkovers(f"Walkovers {number}")
         race_cancellations(f"Cancellations {number}")
+        race_tokens(f"Tokens {number}")
 
     # Each costs a second, while its callers hold connections that everyone shares.
     with open("server.log") as log:

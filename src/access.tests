@@ -1,0 +1,124 @@
+// Once a token's replacement has been answered, nothing that was sent with it takes effect.
+import keys
+import tasks
+import server/scenarios { StoredRow, wait }
+import server/test_db
+import ./scenes { Person, add_person, secretary, with_server }
+
+with scenarios
+with Keys, keys.KeyChecks = scenes.fake_keys()
+
+// Returns someone with this role. The captain has the first team, and the referee the first match.
+fn set_up(role: Role) -> Person {
+  captain = scenes.draw_season(["A", "B", "C", "D"])[0]
+  (rex, fall) = (add_person("Rex", "referee"), scenes.add_season("Fall"))
+  for name in ["E", "F"] { _ = scenes.enter_team(fall, name, captain) }
+  _ = scenes.register(secretary(), 1, "Kim", 9)
+  _ = scenes.choose_walkovers(secretary(), 3, fall)
+  _ = scenes.book(1, scenes.add_field("North"), rex)
+  _ = scenes.enter_result(secretary(), 1, 1, 1)
+  _ = scenes.call_off(3)
+  match role {
+    :captain => captain
+    :referee => rex
+    :secretary => add_person("Sam", "secretary")
+  }
+}
+
+// A request to each route that writes: who sends it, the route, its id and its body.
+const writes: [(Role, Str, Int, Str)] = [
+  (:secretary, "POST /accounts", 0, `{"name":"Spare","role":"secretary"}`),
+  (:secretary, "POST /accounts/:id/token", 2, ""),
+  (:secretary, "POST /seasons", 0, `{"name":"Winter"}`),
+  (:secretary, "PUT /seasons/:id/walkovers", 2, `{"walkover_goals":2}`),
+  (:secretary, "DELETE /seasons/:id/walkovers", 2, ""),
+  (:secretary, "POST /seasons/:id/teams", 2, `{"name":"G","captain_id":3}`),
+  (:secretary, "PUT /teams/:id/captain", 1, `{"captain_id":3}`),
+  (:secretary, "POST /seasons/:id/rounds", 2, `{"legs":1}`),
+  (:secretary, "POST /fields", 0, `{"name":"South"}`),
+  (
+    :secretary,
+    "PUT /fixtures/:id/booking",
+    2,
+    `{"field_id":1,"referee_id":6,"starts_at":"2027-03-07T10:00:00Z","ends_at":"2027-03-07T12:00:00Z"}`,
+  ),
+  (:secretary, "DELETE /fixtures/:id/booking", 1, ""),
+  (:secretary, "PUT /fixtures/:id/cancellation", 2, ""),
+  (:secretary, "DELETE /fixtures/:id/cancellation", 3, ""),
+  (:secretary, "POST /teams/:id/withdrawal", 2, ""),
+  (:secretary, "POST /teams/:id/merger", 2, `{"into_team_id":3}`),
+  (:captain, "POST /teams/:id/players", 1, `{"name":"Lee","shirt":4}`),
+  (:captain, "PATCH /players/:id", 1, `{"shirt":4}`),
+  (:captain, "DELETE /players/:id", 1, ""),
+  (:referee, "PUT /fixtures/:id/result", 1, `{"home_goals":0,"away_goals":9}`),
+  (:referee, "DELETE /fixtures/:id/result", 1, ""),
+]
+
+test "every route that writes has a request in the list" {
+  with_server(() => {
+    served = scenarios.served_routes().filter(((method, _)) => method != "GET")
+    expect served.map(((method, pattern)) => "{method} {pattern}").sorted()
+      == writes.map(((_, route, _, _)) => "{route}").sorted()
+  })
+}
+
+// Each of those requests can read, but has to wait to save. Any token but the second account's can
+// be replaced meanwhile, and that one can too unless `role` is a secretary's.
+fn hold_up_writes(role: Role) {
+  scenes.hold_for_a_second([
+    "lock table season, team, player, fixture, field, notice in exclusive mode",
+    "insert into account (id, name, role) select max(id) + 1, 'Next', 'captain' from account",
+    "select id from account where id = 2 and {role == :secretary} for update",
+  ])
+}
+
+fn without(person: Person, rows: [StoredRow]) -> List<StoredRow> {
+  rows.filter(row => row.table != "account" or row.key != "({person.id})")
+}
+
+test "no write takes effect after its token's replacement has been answered" {
+  (role, route, id, body) = writes[each(0..writes.size)]
+  with_server(() => {
+    sender = set_up(role)
+    words = route.words().list()
+    before = test_db.read_rows()
+    (_, reply, when_replaced) = tasks.all(
+      () => hold_up_writes(role),
+      () => {
+        wait(100ms)
+        sender.client.call(words[0], words[1].replace(":id", "{id}"), body)
+      },
+      () => {
+        wait(200ms)
+        expect secretary().post("/accounts/{sender.id}/token", "").status() == 201
+        test_db.read_rows()
+      },
+    )
+
+    expect test_db.read_rows() == when_replaced
+    if without(sender, when_replaced) == without(sender, before) {
+      expect reply.status() == 401
+    } else {
+      expect reply.status() is 200 | 201 | 204
+    }
+  })
+}
+
+test "a caller can't put off their token's replacement by sending more writes" {
+  with_server(() => {
+    sam = set_up(:secretary)
+    (_, statuses, _) = tasks.all(
+      () => hold_up_writes(:secretary),
+      () => tasks.map_index(3, i => {
+        wait(100ms + 200ms * i)
+        sam.client.post("/fields", "\{\"name\":\"Field {i}\"\}").status()
+      }),
+      () => {
+        wait(200ms)
+        expect secretary().post("/accounts/{sam.id}/token", "").status() == 201
+      },
+    )
+
+    expect statuses == [201, 401, 401]
+  })
+}
