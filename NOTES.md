@@ -22,7 +22,8 @@
 7. Only a team's captain changes its roster, only a match's referee enters its result, and only the
    secretary records a departure, calls a match off or puts it back on. The secretary may stand in for
    either of the others.
-8. A token that has been replaced changes nothing, even by a request that was already on its way.
+8. Once a token's replacement has been answered, nothing that was sent with it takes effect. A write
+   has either been saved by then, or gets 401 and changes nothing.
 9. A team's verdict depends only on how much it played, the draw and the season's share, and never on
    who left before it.
 10. A merger never hands a side a booking that overlaps one of its own, and every booking that's given

@@ -103,6 +103,8 @@ reply's `next` as `?after=`. A refusal is `{"error": …}`, often with a `code` 
 To retry a write safely, send an `Idempotency-Key` header. `GET /healthz` needs no token.
 
 To dismiss a secretary, replace their token. The tokens that they issued work until each is replaced.
+A replacement waits for any write that's being carried out with the old token, but not for a caller who
+is still sending. Once it has replied, that token can change nothing more.
 
 A departure is final and has no dry run. So one that has any query parameter gets 400
 `unexpected_query`, and a withdrawal with any other body gets 400 `unexpected_body`.

@@ -24,24 +24,73 @@ pub type Bearer { account: AccountId, token_hash: [u8; 32]? }
 
 fn Bearer.account_id(self) -> Text { "{@account.value}" }
 
-// A caller is signed in when their headers arrive, and their token may be replaced before the rest
-// does. So a route that writes takes a Secretary or a Caller, which look again in its transaction.
+// A caller is signed in when their headers arrive, and their token may be replaced at any time
+// after that. So a write looks again in its transaction, which begins once its body is in, and then
+// holds the token until it ends.
+fn Bearer.hold_token(self, edit tx: Tx) {
+  hash = @token_hash else return
+  share_token_lock(edit tx, @account)
+
+  // The transaction's snapshot may be older than a replacement. The hash is a unique key, so `for
+  // key share` then makes it run again.
+  held = tx.one<Int>("select id from {Accounts.rows()} where token_hash = {hash} for key share")
+  if held is none { fail token_replaced() }
+}
+
 fn Bearer.check_is_current(self, edit tx: Tx) {
   hash = @token_hash else return
   if tx.one<Int>("select id from {Accounts.rows()} where token_hash = {hash}") is none {
-    fail error.new(401, "That token has been replaced.", code: "token_replaced")
+    fail token_replaced()
   }
 }
 
+fn token_replaced() -> error.Error {
+  error.new(401, "That token has been replaced.", code: "token_replaced")
+}
+
 pub type Reader = SignedIn<Bearer>
+
+// A read can't lock rows, so this doesn't hold its token.
+pub check ReadingSecretary {}
+
+pub ReadingSecretary is verbs.Caller<Bearer> {
+  checks = ["current_token"]
+  may_write = false
+  fn admit(take by: Staff<Bearer>, _: (), edit tx: Tx) -> ReadingSecretary {
+    by.id.check_is_current(edit tx)
+    ReadingSecretary {}
+  }
+}
 
 pub check Secretary {}
 
 pub Secretary is verbs.Caller<Bearer> {
   checks = ["current_token"]
   fn admit(take by: Staff<Bearer>, _: (), edit tx: Tx) -> Secretary {
-    by.id.check_is_current(edit tx)
+    by.id.hold_token(edit tx)
     Secretary {}
+  }
+}
+
+// A secretary who is replacing the token of the account in the path. Every write that held that
+// token has ended, and no other can begin until this transaction has.
+pub check TokenIssuer { account: AccountId }
+
+data InPath { id: AccountId }
+
+pub TokenIssuer is verbs.Caller<Bearer> {
+  checks = ["current_token"]
+  fn admit(take by: Staff<Bearer>, given: InPath, edit tx: Tx) -> TokenIssuer {
+    // The lower id goes first, so that replacements that cross can't deadlock.
+    if given.id.value <= by.id.account.value {
+      lock_token(edit tx, given.id)
+      by.id.hold_token(edit tx)
+    } else {
+      by.id.hold_token(edit tx)
+      lock_token(edit tx, given.id)
+    }
+
+    TokenIssuer { account: given.id }
   }
 }
 
@@ -51,7 +100,7 @@ pub check Caller { account: AccountId, is_secretary: Bool }
 pub Caller is verbs.Caller<Bearer> {
   checks = ["current_token"]
   fn admit(take by: MaybeStaff<Bearer>, _: (), edit tx: Tx) -> Caller {
-    by.caller.id.check_is_current(edit tx)
+    by.caller.id.hold_token(edit tx)
     Caller { account: by.caller.id.account, is_secretary: by.staff is not none }
   }
 }
@@ -104,6 +153,11 @@ pub Accounts is row_ids.Table {
 }
 
 pub fn accounts(_: Secretary) -> sql.Writable<Accounts, sql.Everyone> { Accounts.rows() }
+pub fn listed_accounts(_: ReadingSecretary) -> sql.Rows<Accounts> { Accounts.rows().read_only() }
+
+pub fn token_owner(issuer: TokenIssuer) -> sql.Writable<Accounts, sql.Everyone> {
+  Accounts.rows().where("id = {issuer.account}")
+}
 
 // ## Seasons
 
@@ -245,4 +299,18 @@ pub fn lock_team(edit tx: Tx, id: TeamId) {
 pub fn lock_field_and_referee(edit tx: Tx, field: FieldId, referee: AccountId) {
   _ = tx.one<Int>("select id from {Fields.rows()} where id = {field} for no key update")
   _ = tx.one<Int>("select id from {Accounts.rows()} where id = {referee} for no key update")
+}
+
+// Writes share their token's lock, and its replacement has it alone. It's an advisory lock because
+// those are granted in turn. With a row's, a stream of writes could keep a replacement waiting.
+const token_locks: Sql = "current_schema() || ' tokens'"
+
+fn share_token_lock(edit tx: Tx, id: AccountId) {
+  _ = tx.one<Int>(
+    "select 1 from pg_advisory_xact_lock_shared(hashtextextended({token_locks}, {id}))"
+  )
+}
+
+fn lock_token(edit tx: Tx, id: AccountId) {
+  _ = tx.one<Int>("select 1 from pg_advisory_xact_lock(hashtextextended({token_locks}, {id}))")
 }

@@ -96,11 +96,8 @@ test "no write takes effect after its token's replacement has been answered" {
     )
 
     expect test_db.read_rows() == when_replaced
-    if without(sender, when_replaced) == without(sender, before) {
-      expect reply.status() == 401
-    } else {
-      expect reply.status() is 200 | 201 | 204
-    }
+    expect reply.status() is 200 | 201 | 204
+    expect without(sender, when_replaced) != without(sender, before)
   })
 }
 

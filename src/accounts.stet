@@ -8,7 +8,7 @@ import server/http { Created }
 import server/owned
 import server/row
 import server/verbs { Verbs }
-import ./access { AccountId, Role, Secretary }
+import ./access { AccountId, ReadingSecretary, Role, Secretary, TokenIssuer }
 import ./names { Name }
 
 pub fn add_routes(edit router: http.Router<access.Bearer>) {
@@ -29,12 +29,16 @@ fn add_account(secretary: Secretary, edit tx: Tx, new: NewAccount) -> Created<Ac
     """)))
 }
 
-fn list_accounts(secretary: Secretary, edit tx: Tx, paging: owned.Wanted<100>) -> Page<Account> {
-  tx.page<Account>(access.accounts(secretary), "id", paging.page())
+fn list_accounts(
+  secretary: ReadingSecretary,
+  edit tx: Tx,
+  paging: owned.Wanted<100>,
+) -> Page<Account> {
+  tx.page<Account>(access.listed_accounts(secretary), "id", paging.page())
 }
 
 // The token that was last handed out for the account stops working.
-fn replace_token(secretary: Secretary, edit tx: Tx, id: AccountId) -> http.Response {
+fn replace_token(issuer: TokenIssuer, edit tx: Tx, id: AccountId) -> http.Response {
   if id == access.first_secretary {
     fail error.conflict(
       "The first secretary's token is replaced by changing SECRETARY_TOKEN.",
@@ -44,7 +48,7 @@ fn replace_token(secretary: Secretary, edit tx: Tx, id: AccountId) -> http.Respo
 
   token = auth.new_token()
   tx.must_change(
-    "update {access.accounts(secretary)} set token_hash = {token.hash} where id = {id}"
+    "update {access.token_owner(issuer)} set token_hash = {token.hash} where id = {id}"
   )
   http.json_with_token(201, "token", token)
 }

@@ -57,6 +57,24 @@ test "a withdrawal that's being carried out is over by the time its token has be
   })
 }
 
+test "a secretary replaces their own token, but only one of two replaces the other's" {
+  with_server(() => {
+    (sam, tom) = (add_person("Sam", "secretary"), add_person("Tom", "secretary"))
+    statuses = simulate(
+      only: [],
+      () => tasks.all(
+        () => sam.client.post("/accounts/{tom.id}/token", "").status(),
+        () => tom.client.post("/accounts/{sam.id}/token", "").status(),
+      ),
+    )
+
+    expect statuses is (201, 401) | (401, 201)
+    winner = if statuses.0 == 201 { sam } else { tom }
+    expect winner.client.post("/accounts/{winner.id}/token", "").status() == 201
+    expect [sam, tom].all(person => person.client.get("/accounts").status() == 401)
+  })
+}
+
 test "the first secretary's token is a setting, so no route replaces it" {
   with_server(() => {
     for client in [secretary(), add_person("Sam", "secretary").client] {

@@ -16,6 +16,24 @@ def timed(method, path, body=None):
     return reply
 
 
+def while_dismissed(method, path, body, shown):
+    """A second secretary sends this, and their token is replaced 20 ms later. What the path `shown`
+    has by then is final. If they were too late, the first secretary sends it instead."""
+    sam = must("POST", "/accounts", {"name": "Sam", "role": "secretary"})["id"]
+    before, token = must("GET", shown), must("POST", f"/accounts/{sam}/token")["token"]
+    with ThreadPoolExecutor(1) as pool:
+        sent = pool.submit(call, method, path, body, token)
+        time.sleep(0.02)
+        timed("POST", f"/accounts/{sam}/token")
+        when_replaced = must("GET", shown)
+    assert must("GET", shown) == when_replaced
+    assert ("refused" in sent.result()) == (when_replaced == before)
+    if when_replaced != before:
+        return sent.result()
+    assert sent.result()["refused"] == 401
+    return timed(method, path, body)
+
+
 def long_name(number):
     return f"{number:03}" + "\N{SOCCER BALL}" * 97
 
@@ -58,7 +76,7 @@ def play_season(rules):
     for n in range(99):
         must("POST", f"/teams/{[joiner, host][n % 2]}/players", {"name": long_name(n), "shirt": n // 2 + 1})
 
-    rounds = timed("POST", f"{season}/rounds", {"legs": 4})
+    rounds = while_dismissed("POST", f"{season}/rounds", {"legs": 4}, shown=f"{season}/rounds")
     assert len(rounds) == 252 and all(len(each["fixtures"]) == 32 for each in rounds)
 
     # The team that folds is one match short of half, and the one that merges has played just half.
@@ -78,7 +96,8 @@ def play_season(rules):
         assert call("PUT", f"{season}/walkovers", {"walkover_goals": 3})["code"] == "unequal_matches"
     timed("DELETE", cancellation)
 
-    assert timed("POST", f"/teams/{folded}/withdrawal")["ruling"] == {"played": 125, "matches": 252, "results": "voided"}
+    report = while_dismissed("POST", f"/teams/{folded}/withdrawal", None, shown=f"{season}/teams")
+    assert report["ruling"] == {"played": 125, "matches": 252, "results": "voided"}
     report = timed("POST", f"/teams/{joiner}/merger", {"into_team_id": host})
     assert report["ruling"] == {"played": 126, "matches": 252, "results": "stand"}
     assert len(report["teams"]) == 64 and len(report["standings"]) == 63
