@@ -1,8 +1,8 @@
 import keys
 import tasks
-import server/scenarios
+import server/scenarios { Reply }
 import server/test_db
-import ./scenes { add_person, book, draw_season, secretary, with_server }
+import ./scenes { Person, add_person, book, draw_season, secretary, with_server }
 
 with scenarios
 with Keys, keys.KeyChecks = scenes.fake_keys()
@@ -68,4 +68,61 @@ fn slowly_extend_first_booking() {
       scenarios.wait(500ms)
     })
   }
+}
+
+// The fixtures of a season of A, B, C and D.
+const b_a = 3
+const d_c = 4
+const a_c = 5
+const b_d = 6
+
+// Draws that season, and gives each fixture the field with its own id. Returns a referee for each.
+fn draw_with_fields() -> List<Person> {
+  _ = draw_season(["A", "B", "C", "D"])
+  List.filled_by(6, i => {
+    _ = scenes.add_field("Field {i}")
+    add_person("Referee {i}", "referee")
+  })
+}
+
+fn book_apart(referees: [Person], fixture: Int, hour: Int) -> Reply {
+  book(fixture, fixture, referees[fixture - 1], hour)
+}
+
+fn outcome(reply: Reply) -> Text {
+  if reply.status() == 200 { "200" } else { "{reply.status()} {reply.text_at("code")}" }
+}
+
+test "a team has one match at a time" {
+  with_server(() => {
+    referees = draw_with_fields()
+    expect outcome(book_apart(referees, b_a, hour: 14)) == "200"
+    for fixture in [a_c, b_d] {
+      expect outcome(book_apart(referees, fixture, hour: 15)) == "409 team_busy"
+    }
+
+    // Every other refusal comes first.
+    expect outcome(book(a_c, b_a, referees[a_c - 1], hour: 15)) == "409 field_taken"
+    expect outcome(book(a_c, a_c, referees[b_a - 1], hour: 15)) == "409 referee_taken"
+    expect outcome(book(a_c, 99, referees[a_c - 1], hour: 15)) == "400 not_a_field"
+
+    expect outcome(book_apart(referees, d_c, hour: 14)) == "200"
+    expect outcome(book_apart(referees, a_c, hour: 16)) == "200"
+    moved = book_apart(referees, b_a, hour: 13)
+    expect outcome(moved) == "200"
+    expect outcome(book_apart(referees, b_a, hour: 15)) == "409 team_busy"
+    expect secretary().get("/bookings?field_id={b_a}").json_at("items.0") == moved.body
+  })
+}
+
+test "when two of a team's matches are booked for one time at once, only one gets it" {
+  with_server(() => {
+    referees = draw_with_fields()
+    outcomes = simulate(
+      only: [],
+      () => tasks.map([b_a, a_c], fixture => outcome(book_apart(referees, fixture, hour: 14))),
+    )
+
+    expect outcomes.sorted() == ["200", "409 team_busy"]
+  })
 }
