@@ -126,3 +126,93 @@ test "when two of a team's matches are booked for one time at once, only one get
     expect outcomes.sorted() == ["200", "409 team_busy"]
   })
 }
+
+type FixtureNumber = Int where 1 <= it <= 6
+type TeamNumber = Int where 1 <= it <= 4
+type Hour = Int where 10 <= it <= 14
+
+// Some matches are booked, and then something else happens.
+data Turn { bookings: [(FixtureNumber, Hour); 5], event: Event }
+
+type Event =
+  | release(FixtureNumber)
+  | play_booked_matches
+  | withdraw(TeamNumber)
+  | merge(TeamNumber, TeamNumber)
+
+data Round is Json { fixtures: List<Fixture> }
+
+fn shown_fixtures() -> List<Fixture> {
+  rounds = json.decode<List<Round>>(secretary().get("/seasons/1/rounds").body)
+  rounds.flat_map(round => round.fixtures)
+}
+
+// Each team that the match keeps busy for two hours from this one, with each of those hours.
+fn busy_hours(fixture: Fixture, hour: Int) -> List<(access.TeamId, Int)> {
+  [fixture.home_id, fixture.away_id].flat_map(team => [(team, hour), (team, hour + 1)])
+}
+
+fn expect_booked_if_free(referees: [Person], number: FixtureNumber, hour: Hour) {
+  before = shown_fixtures()
+  fixture = before[number - 1]
+  if fixture.state is :voided(_) | :cancelled { return }
+
+  var busy = List<(access.TeamId, Int)>()
+  for other in before {
+    if other.id != fixture.id and other.booking is some(booking) {
+      busy.append(busy_hours(other, booking.starts_at.seconds() / 3600 % 24))
+    }
+  }
+
+  reply = book_apart(referees, number, hour)
+  if busy_hours(fixture, hour).any(wanted => busy.has(wanted)) {
+    expect outcome(reply) == "409 team_busy" and shown_fixtures() == before
+  } else {
+    expect outcome(reply) == "200"
+  }
+}
+
+test "a booking is taken exactly when both teams are free, whatever has happened" (
+  turns: [Turn; 4],
+) {
+  set_time_limit(120s)
+  with_server(() => {
+    referees = draw_with_fields()
+    scenes.move_clock_to(hour: 20)
+    for turn in turns {
+      for (number, hour) in turn.bookings { expect_booked_if_free(referees, number, hour) }
+      match turn.event {
+        :release(number) => _ = secretary().delete("/fixtures/{number}/booking")
+        :play_booked_matches => play_booked_matches()
+        :withdraw(team) => {
+          play_booked_matches()
+          _ = scenes.withdraw(team)
+        }
+        :merge(joiner, host) => {
+          play_booked_matches()
+          _ = scenes.merge(joiner, host)
+        }
+      }
+    }
+  })
+}
+
+fn play_booked_matches() {
+  for fixture in shown_fixtures() {
+    if fixture.booking is not none and fixture.state is :scheduled {
+      expect scenes.enter_result(secretary(), fixture.id.value, 1, 0).status() == 200
+    }
+  }
+}
+
+test "a match that was played or voided still keeps its teams busy" {
+  with_server(() => {
+    referees = draw_with_fields()
+    expect outcome(book_apart(referees, b_a, hour: 14)) == "200"
+    scenes.move_clock_to(hour: 20)
+    play_booked_matches()
+    expect outcome(book_apart(referees, b_d, hour: 15)) == "409 team_busy"
+    expect scenes.withdraw(1).text_at("ruling.results") == "voided"
+    expect outcome(book_apart(referees, b_d, hour: 15)) == "409 team_busy"
+  })
+}
