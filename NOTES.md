@@ -39,6 +39,7 @@
     team's ruling.
 16. A match that the secretary calls off stays off until the secretary puts it back on, by deleting its
     cancellation.
+17. No new booking puts a team in two places at once, even when two are sent together.
 
 ## Other rules
 **Departures**
@@ -116,8 +117,8 @@
 **Fixtures and the table**
 - A season is drawn once, among the teams that haven't left, and then takes no more teams.
 - A field or a referee has one match at a time, across all seasons. One booking may start as another ends.
-- A booking that's made by hand isn't compared with the order of the rounds, or with the team's other
-  matches.
+- A booking isn't compared with the order of the rounds.
+- A merged side is kept busy by the matches that it took over, but not by those that the joiner played.
 - The table goes by points, goal difference and goals scored, and teams level on all three share a position.
 - A team that has left is listed last, with no position, if its results stand. Otherwise it isn't listed.
 - The names of seasons, of fields and of one season's teams have to differ by more than case, or the

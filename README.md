@@ -102,6 +102,10 @@ Times are in RFC 3339. The lists of accounts, seasons, fields and bookings come 
 reply's `next` as `?after=`. A refusal is `{"error": …}`, often with a `code` such as `shirt_taken`.
 To retry a write safely, send an `Idempotency-Key` header. `GET /healthz` needs no token.
 
+A booking gets 409 `field_taken` or `referee_taken` if either has another match then. It gets 409
+`team_busy` if either team has, whether that match is scheduled, played or voided, but every other refusal
+comes first. Bookings that only touch don't overlap.
+
 To dismiss a secretary, replace their token. The tokens that they issued work until each is replaced.
 A replacement waits for any write that's being carried out with the old token, but not for a caller who
 is still sending. Once it has replied, that token can change nothing more.
@@ -150,7 +154,7 @@ Departures (src/league.stet and repair.stet):
 - No match between two other teams changes.
 - A match that's taken over loses its booking exactly when that overlaps one kept by the host, the team
   that continues. No other match that's still on loses its booking. The host can still be due in two
-  places at once, if two matches that it takes over overlap each other, or by a booking made by hand.
+  places at once, by bookings that overlapped each other before the merger.
 - The team is marked as withdrawn, or as merged into its host, with the verdict that was ruled. No
   other team changes, and giving the merged side a name changes only that name.
 - Every route that records a departure first checks the team's booked matches against the clock. That

@@ -56,7 +56,25 @@ fn set_booking(secretary: Secretary, edit tx: Tx, id: FixtureId, booking: Bookin
     fail explain_clash(e)
   }
 
+  // This follows the save so that every other refusal comes first. Failing undoes the save.
+  check_teams_are_free(edit tx, fixture, booking)
   booked
+}
+
+// A match that's off has no booking, so any other counts, whatever its state.
+fn check_teams_are_free(edit tx: Tx, fixture: Fixture, booking: Booking) {
+  teams = [fixture.home_id, fixture.away_id]
+
+  // With `limit 1`, Postgres would expect an early clash, and scan the whole table for it.
+  clashes = tx.all<Int>("""
+    select id from {access.fixtures()}
+    where id <> {fixture.id} and (home_id in ({teams}) or away_id in ({teams}))
+      and starts_at < {booking.ends_at} and {booking.starts_at} < ends_at
+    """)
+
+  if not clashes.is_empty() {
+    fail error.conflict("One of the teams has another match then.", code: "team_busy")
+  }
 }
 
 fn explain_clash(take refusal: error.Error) -> error.Error {

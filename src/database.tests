@@ -32,13 +32,13 @@ test "the database refuses a write that would break a rule" {
     for shirt in [1, 2] { _ = register(secretary(), 1, "Kim", shirt) }
     (north, south) = (add_field("North"), add_field("South"))
     _ = book(3, north, add_person("Rex", "referee"))
-    _ = book(5, south, add_person("Sue", "referee"))
+    _ = book(4, south, add_person("Sue", "referee"))
 
     expect_refused_by("not_against_itself", "update fixture set away_id = home_id where id = 2")
     expect_refused_by("once_in_a_round", "update fixture set away_id = 1 where id = 2")
     expect_refused_by("shirt_is_unique", "update player set shirt = 1")
-    expect_refused_by("field_is_booked_once", "update fixture set field_id = 1 where id = 5")
-    expect_refused_by("referee_is_booked_once", "update fixture set referee_id = 6 where id = 5")
+    expect_refused_by("field_is_booked_once", "update fixture set field_id = 1 where id = 4")
+    expect_refused_by("referee_is_booked_once", "update fixture set referee_id = 6 where id = 4")
     expect_refused_by(
       "cancelled_holds_nothing",
       "update fixture set status = 'cancelled' where id = 3",

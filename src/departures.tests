@@ -464,6 +464,18 @@ fn book_apart(fixture: Int, hour: Int) -> Text {
   book(fixture, field, referee, hour).json_at("booking")
 }
 
+// Likewise, at just the time of another of a team's matches, which an earlier version allowed.
+fn store_overlap(fixture: Int, with_fixture: Int) -> Text {
+  field = json.parse(book_apart(fixture, hour: 20)).at("field_id").int()
+  scenes.store("""
+    update fixture
+    set (starts_at, ends_at) = (select starts_at, ends_at from fixture where id = {with_fixture})
+    where id = {fixture}
+    """)
+
+  secretary().get("/bookings?field_id={field}").json_at("items.0.booking")
+}
+
 // The Lions have taken over the Seals' match against the Owls, and all three are told of that.
 fn expect_told_of_takeover(report: Reply, released: Text?) {
   ending = released.map(booking => `,"released":` + booking) else ""
@@ -494,8 +506,9 @@ test "a match that's taken over loses a booking that overlaps one of the merged 
     expect report.json_at("released.0.booking") == overlapping
     expect_told_of_takeover(report, released: overlapping)
 
-    // The field and the referee are free, and the secretary may even put the overlap back.
-    expect secretary().put("/fixtures/{each(2, 1)}/booking", overlapping).status() == 200
+    // The field and the referee are free, but the overlap can't be put back.
+    expect secretary().put("/fixtures/1/booking", overlapping).text_at("code") == "team_busy"
+    expect secretary().put("/fixtures/10/booking", overlapping).status() == 200
   })
 }
 
@@ -504,7 +517,8 @@ test "a match that's taken over keeps a booking that only touches those the merg
     draw_five_teams()
     _ = book_apart(5, hour: 10)
     hour = each(12, 8)
-    (touching, called_off) = (book_apart(1, hour), book_apart(9, hour))
+    touching = book_apart(1, hour)
+    called_off = store_overlap(9, with_fixture: 1)
 
     report = merge(seals, lions)
     expect rounds()[0] == "1v2 4v3" and rounds()[4] == "2v4 bye:1 bye:3"

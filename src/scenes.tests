@@ -25,6 +25,11 @@ pub fn with_upgraded_server(migrated: Size, inserts: [Sql], scene: fn()) {
   test_db.run(main.main, database.Migrations.steps[..migrated], inserts: inserts, scene)
 }
 
+// Saves what no route would today, but an earlier version may have.
+pub fn store(statement: sql.Statement) {
+  with db.Pool = db.new_pool(), db.Db = test_db.of_scene() { _ = db.must_change(statement) }
+}
+
 // Runs the statements in a transaction of the test's own, and undoes them a second later. A scene
 // never pauses a request by itself, so this is how to keep one waiting partway through.
 pub fn hold_for_a_second(statements: [sql.Statement]) {

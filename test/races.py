@@ -51,11 +51,14 @@ def race_for_everything(name):
     race("shirt_taken", lambda n: call("PATCH", f"/players/{players[n]}", {"shirt": 99}))
 
     race("already_drawn", lambda _: call("POST", f"{season}/rounds", {"legs": 1}))
-    fixtures = [fixture["id"] for each in must("GET", f"{season}/rounds") for fixture in each["fixtures"]]
+    drawn = [fixture for each in must("GET", f"{season}/rounds") for fixture in each["fixtures"]]
+    fixtures = [fixture["id"] for fixture in drawn]
     fields = [add("/fields", name=f"{name} field {n}") for n in range(CALLERS)]
     referees = [add("/accounts", name="Rex", role="referee") for _ in range(CALLERS)]
     race("field_taken", lambda n: book(fixtures[n], fields[0], referees[n], day=1))
     race("referee_taken", lambda n: book(fixtures[n], fields[n], referees[0], day=2))
+    own = [fixture["id"] for fixture in drawn if teams[0] in [fixture["home_id"], fixture["away_id"]]]
+    race("team_busy", lambda n: book(own[n], fields[n], referees[n], day=3))
 
     race("name_taken", lambda n: call("POST", f"/teams/{teams[n]}/merger", {"into_team_id": teams[-1 - n], "name": "United"}))
     race("team_has_left", lambda _: call("POST", f"/teams/{teams[-1]}/withdrawal"))
