@@ -127,6 +127,30 @@ test "when two of a team's matches are booked for one time at once, only one get
   })
 }
 
+test "a booking lasts 24 hours at most" {
+  with_server(() => {
+    referee = draw_with_fields()[0]
+    for (field, ends_at, expected) in [
+      (1, "2026-12-06T14:00:00Z", "200"),
+      (1, "2026-12-06T15:00:00+01:00", "200"),
+      (1, "2027-12-05T16:00:00Z", "400 too_long"),
+      (1, "2026-12-06T14:00:01Z", "400 too_long"),
+      (1, "2026-12-06T14:00:00.001Z", "400 too_long"),
+      (99, "9999-12-31T00:00:00Z", "400 too_long"),
+    ] {
+      body = json.object()
+        .put("field_id", field)
+        .put("referee_id", referee.id)
+        .put("starts_at", "2026-12-05T14:00:00Z")
+        .put("ends_at", ends_at)
+
+      expect outcome(secretary().put("/fixtures/1/booking", body.finish())) == expected
+      expect secretary().get("/bookings").text_at("items.0.booking.ends_at")
+        == "2026-12-06T14:00:00.000Z"
+    }
+  })
+}
+
 type FixtureNumber = Int where 1 <= it <= 6
 type TeamNumber = Int where 1 <= it <= 4
 type Hour = Int where 10 <= it <= 14
