@@ -45,6 +45,13 @@ claim before fixture_rows.save(_, _, was, becomes) inside db.change {
   was.state is not :cancelled or becomes.state is :cancelled or League.put_back_on returned _
 }
 
+// No route gives a match a booking that would hold its field and referee for more than a day.
+claim before fixture_rows.save(_, _, was, becomes) inside db.change {
+  if becomes.booking is some(booking) and becomes.booking != was.booking {
+    booking.ends_at <= booking.starts_at + 24h
+  }
+}
+
 fn add_routes(edit router: http.Router<access.Bearer>) {
   accounts.add_routes(edit router)
   seasons.add_routes(edit router)
