@@ -117,6 +117,8 @@
 **Fixtures and the table**
 - A season is drawn once, among the teams that haven't left, and then takes no more teams.
 - A field or a referee has one match at a time, across all seasons. One booking may start as another ends.
+- A stored booking stays even if it's too long, or overlaps another of a team's matches. It still keeps
+  its field, referee and teams busy, and sending it again is refused as a new one would be.
 - A booking isn't compared with the order of the rounds.
 - A merged side is kept busy by the matches that it took over, but not by those that the joiner played.
 - The table goes by points, goal difference and goals scored, and teams level on all three share a position.

@@ -102,9 +102,10 @@ Times are in RFC 3339. The lists of accounts, seasons, fields and bookings come 
 reply's `next` as `?after=`. A refusal is `{"error": …}`, often with a `code` such as `shirt_taken`.
 To retry a write safely, send an `Idempotency-Key` header. `GET /healthz` needs no token.
 
-A booking gets 409 `field_taken` or `referee_taken` if either has another match then. It gets 409
-`team_busy` if either team has, whether that match is scheduled, played or voided, but every other refusal
-comes first. Bookings that only touch don't overlap.
+A booking lasts 24 hours at most, and a longer one gets 400 `too_long`. It gets 409 `field_taken` or
+`referee_taken` if either has another match then. It gets 409 `team_busy` if either team has, whether
+that match is scheduled, played or voided, but every other refusal comes first. Bookings that only touch
+don't overlap.
 
 To dismiss a secretary, replace their token. The tokens that they issued work until each is replaced.
 A replacement waits for any write that's being carried out with the old token, but not for a caller who

@@ -37,11 +37,15 @@ fn list_fields(_: Reader, paging: owned.Wanted<100>) -> Page<Field> {
   db.page<Field>(access.fields(), "id", paging.page())
 }
 
+const longest_booking = 24h
+
 fn set_booking(secretary: Secretary, edit tx: Tx, id: FixtureId, booking: Booking) -> Fixture {
   fixture = fixture_rows.find(edit tx, id)
   fixtures.check_is_not_off(fixture)
   if booking.starts_at > Clock.now() { fixtures.check_both_teams_are_active(edit tx, fixture) }
   error.check(booking.starts_at < booking.ends_at, "A booking has to end after it starts.")
+  length = booking.ends_at - booking.starts_at
+  error.check(length <= longest_booking, "A booking can't last over 24 hours.", code: "too_long")
   is_field = tx.find<Field>(access.fields(), booking.field_id) is not none
   error.check(is_field, "There's no such field.", code: "not_a_field")
   is_referee = accounts.has_role(secretary, edit tx, booking.referee_id, :referee)

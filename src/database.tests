@@ -136,6 +136,46 @@ test "a season that was stored before there were walkovers has none, and keeps i
   })
 }
 
+test "bookings that were stored stay, even if they overlap or last a year" {
+  stored: [Sql] = [
+    """
+      insert into season (name, name_key, percent_to_stand, win_points, draw_points)
+      values ('Spring', 'spring', 100, 3, 1)
+      """,
+    """
+      insert into team (season_id, name, name_key, captain_id)
+      select 1, name, name, 1 from unnest(array['a', 'b', 'c']) name
+      """,
+    "insert into field (name, name_key) select name, name from team",
+    "insert into account (name, role) select name, 'referee' from team",
+    """
+      insert into fixture (season_id, round, home_id, away_id, field_id, referee_id, starts_at, ends_at)
+      values
+        (1, 1, 1, 2, 1, 2, '2026-12-05T14:00Z', '2027-12-05T16:00Z'),
+        (1, 2, 3, 1, 2, 3, '2027-03-06T10:00Z', '2028-03-06T12:00Z'),
+        (1, 3, 2, 3, 3, 4, '2027-03-06T10:00Z', '2027-03-06T12:00Z')
+      """,
+  ]
+
+  scenes.with_upgraded_server(24, stored, () => {
+    before = secretary().get("/bookings")
+    expect List.filled_by(3, i => before.text_at("items.{i}.booking.ends_at"))
+      == ["2027-12-05T16:00:00.000Z", "2028-03-06T12:00:00.000Z", "2027-03-06T12:00:00.000Z"]
+    expect enter_result(secretary(), 1, 1, 0).status() == 200
+
+    // The first match is voided and keeps its booking, and the second is cancelled.
+    report = withdraw(1)
+    expect report.text_at("ruling.results") == "voided" and report.int_at("released.size") == 1
+    released = before.json_at("items.1.booking")
+    expect report.json_at("released.0.booking") == released
+    expect secretary().get("/teams/3/changes").body.contains(released)
+
+    after = secretary().get("/bookings")
+    expect after.json_at("items.0.booking") == before.json_at("items.0.booking")
+    expect after.json_at("items.1") == before.json_at("items.2")
+  })
+}
+
 test "the first secretary has no stored token, even if one was once handed out" {
   scenes.with_upgraded_server(17, ["update account set token_hash = sha256('old')"], () => {
     expect test_db.rows("select id from account where token_hash is not null").is_empty()
