@@ -206,3 +206,17 @@ test "a name that was stored with an unusual space is still taken, and its twins
     }
   })
 }
+
+fn health() -> Int { scenarios.anonymous().get("/healthz").status() }
+
+test "the health check fails while the database is down" {
+  with_server(() => {
+    expect health() == 200
+    scenarios.set_peer("sql", :down)
+    scenarios.wait(5s)
+    expect health() == 503
+    scenarios.set_peer("sql", :ok)
+    scenarios.wait(10s)
+    expect health() == 200
+  })
+}
