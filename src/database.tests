@@ -3,6 +3,7 @@ import error
 import json
 import keys
 import sql
+import tasks
 import server/scenarios
 import server/test_db
 import ./scenes {
@@ -207,7 +208,10 @@ test "a name that was stored with an unusual space is still taken, and its twins
   })
 }
 
-fn health() -> Int { scenarios.anonymous().get("/healthz").status() }
+// A monitor has no token, and only waits a few seconds.
+fn health() -> Int {
+  scenarios.anonymous().with_timeout(3s).get("/healthz").status()
+}
 
 test "the health check fails while the database is down" {
   with_server(() => {
@@ -218,5 +222,24 @@ test "the health check fails while the database is down" {
     scenarios.set_peer("sql", :ok)
     scenarios.wait(10s)
     expect health() == 200
+  })
+}
+
+test "the health check follows the database, however it's lost and for however long" {
+  fault: scenarios.PeerResponse = each(:down, :stall, :drop, :slow(1m))
+  with_server(() => {
+    for checks in [1, 12] {
+      // Several connections are open when it's lost.
+      expect tasks.map_index(8, _ => secretary().get("/accounts").status()).all(got => got == 200)
+      scenarios.set_peer("sql", fault)
+      for _ in 0..checks {
+        scenarios.wait(5s)
+        expect health() == 503
+      }
+
+      scenarios.set_peer("sql", :ok)
+      scenarios.wait(10s)
+      expect health() == 200 and secretary().get("/seasons").status() == 200
+    }
   })
 }
