@@ -100,7 +100,11 @@ Every call has a bearer token. The secretary may call every route, and a `?` mar
 
 Times are in RFC 3339. The lists of accounts, seasons, fields and bookings come in pages, so pass a
 reply's `next` as `?after=`. A refusal is `{"error": …}`, often with a `code` such as `shirt_taken`.
-To retry a write safely, send an `Idempotency-Key` header. `GET /healthz` needs no token.
+To retry a write safely, send an `Idempotency-Key` header.
+
+`GET /healthz` needs no token. It gets 200 while the database answers, and otherwise 503, after three
+seconds at most. If an outage leaves the server's connections open but dead, the first check or two after
+it may still fail, while they're replaced.
 
 A booking lasts 24 hours at most, and a longer one gets 400 `too_long`. It gets 409 `field_taken` or
 `referee_taken` if either has another match then. It gets 409 `team_busy` if either team has, whether

@@ -1,7 +1,16 @@
 // The tables, and the rules that the database keeps whichever route writes to it.
+import tasks
 import server/db
 import server/db_rules
 import server/idempotency_sql
+
+// A database that's cut off may just go silent, and its connections may stay so once it's back. The
+// pool only replaces those after a call has waited on one for about 2 s, so this has to wait
+// longer.
+pub fn is_reachable() -> Bool {
+  _ = tasks.limit_waits(3s, () => db.one<Int>("select 1")) catch _ { return false }
+  true
+}
 
 pub type Migrations {}
 

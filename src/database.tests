@@ -210,7 +210,7 @@ test "a name that was stored with an unusual space is still taken, and its twins
 
 // A monitor has no token, and only waits a few seconds.
 fn health() -> Int {
-  scenarios.anonymous().with_timeout(3s).get("/healthz").status()
+  scenarios.anonymous().with_timeout(4s).get("/healthz").status()
 }
 
 test "the health check fails while the database is down" {

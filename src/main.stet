@@ -63,7 +63,7 @@ fn add_routes(edit router: http.Router<access.Bearer>) {
   results.add_routes(edit router)
   departures.add_routes(edit router)
   notices.add_routes(edit router)
-  router.health("/healthz", () => true)
+  router.health("/healthz", database.is_reachable)
 }
 
 // HOSTS lists the names that the server answers to, and DATABASE_URL names the database.
