@@ -57,3 +57,64 @@ test "a character that can't be seen is kept, but doesn't make a name differ" {
     expect scenes.merge(2, 1, name: "O\u{2060}wls").text_at("code") == "name_taken"
   })
 }
+
+fn is_control(code: Int) -> Bool { code is 0..=0x1f | 0x7f..=0x9f }
+
+test "each character is refused, counts for nothing or is seen" {
+  for code in 0..=0x10ffff {
+    c = Char.of(u32(code)) else continue
+    is_unseen = unicode.is_default_ignorable(c)
+    expect (Name.of("A{c}B") is none) == is_control(code)
+    expect (Name.of(" {c}{c}") is none) == (is_control(code) or is_unseen or c.is_space())
+    expect (key("A{c}B") == key("AB")) == is_unseen
+  }
+}
+
+fn find_unseen() -> List<Char> {
+  var found = List<Char>()
+  for code in 0..=0x10ffff {
+    if Char.of(u32(code)) is some(c) and unicode.is_default_ignorable(c) { found.push(c) }
+  }
+
+  found
+}
+
+const unseen: List<Char> = find_unseen()
+
+// Names that all look different. Some have letters that are typed in parts.
+const looks: [Str; 4] = ["Red Sox", " RedSox ", "Re\u{301}d  Sox", "\u{1112}\u{1161}\u{11ab}"]
+
+type Look = Int where 0 <= it <= 3
+
+// One of those names, with unseen characters put in it.
+data Disguise { look: Look, is_upper: Bool, additions: List<(u8, u8)> }
+
+fn Disguise.name(self) -> Text {
+  var chars = looks[@look].char_list()
+  for (at, pick) in @additions.first_items(9) { chars.insert(at % (chars.size + 1), unseen[pick]) }
+
+  name = chars.map(c => "{c}").join("")
+  if @is_upper { unicode.upper(name) } else { name }
+}
+
+test "a name is taken exactly when one that looks the same is" (disguises: [Disguise; 8]) {
+  set_time_limit(120s)
+  with_server(() => {
+    (season, ann) = (add_season("Spring"), add_person("Ann", "captain"))
+    var seen = Set<Int>()
+    for disguise in disguises {
+      (name, is_new) = (disguise.name(), seen.add(disguise.look))
+      for reply in [
+        secretary().post("/seasons", named(name)),
+        secretary().post("/fields", named(name)),
+        enter_team(season, name, ann),
+      ] {
+        if is_new {
+          expect reply.text_at("name") == name
+        } else {
+          expect reply.text_at("code") == "name_taken"
+        }
+      }
+    }
+  })
+}
