@@ -40,6 +40,7 @@
 16. A match that the secretary calls off stays off until the secretary puts it back on, by deleting its
     cancellation.
 17. No new booking puts a team in two places at once, even when two are sent together.
+18. An upgrade loses and changes no stored name or booking.
 
 ## Other rules
 **Departures**
@@ -124,4 +125,4 @@
 - The table goes by points, goal difference and goals scored, and teams level on all three share a position.
 - A team that has left is listed last, with no position, if its results stand. Otherwise it isn't listed.
 - The names of seasons, of fields and of one season's teams have to differ by more than case, or the
-  kind and number of spaces between their words. A character that can't be seen counts as a difference.
+  kind and number of spaces between their words.

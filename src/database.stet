@@ -277,5 +277,29 @@ pub Migrations is db.Schema {
           end)
         """,
     ),
+    // Takes the characters that can't be seen out of each key, as `names.key` does, and joins the
+    // spaces or accents that they kept apart. Twins and teams are treated as in respace_name_keys.
+    db.step(
+      "drop_unseen_from_name_keys",
+      """
+        create function key_as_seen(key text) returns text language sql as $$
+          select btrim(regexp_replace(normalize(regexp_replace(
+            key,
+            '[\\u00ad\\u034f\\u061c\\u115f\\u1160\\u17b4\\u17b5\\u180b-\\u180f\\u200b-\\u200f\\u202a-\\u202e'
+              || '\\u2060-\\u206f\\u3164\\ufe00-\\ufe0f\\ufeff\\uffa0\\ufff0-\\ufff8'
+              || '\\U0001bca0-\\U0001bca3\\U0001d173-\\U0001d17a\\U000e0000-\\U000e0fff]',
+            '', 'g')), ' +', ' ', 'g'))
+        $$;
+        update season set name_key = seen.key from (
+          select distinct on (key) id, key from season, key_as_seen(name_key) key
+          order by key, name_key <> key, id) seen
+        where season.id = seen.id and name_key <> seen.key;
+        update field set name_key = seen.key from (
+          select distinct on (key) id, key from field, key_as_seen(name_key) key
+          order by key, name_key <> key, id) seen
+        where field.id = seen.id and name_key <> seen.key;
+        drop function key_as_seen
+        """,
+    ),
   ]
 }

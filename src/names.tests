@@ -118,3 +118,63 @@ test "a name is taken exactly when one that looks the same is" (disguises: [Disg
     }
   })
 }
+
+// The last version in which an unseen character made a difference had this many migrations.
+const older_version = 24
+
+fn older_key(name: Str) -> Text { unicode.words(unicode.name_key(name)).join(" ") }
+
+fn store_seasons_and_fields(names: [Text]) {
+  for name in names {
+    scenes.store("insert into field (name, name_key) values ({name}, {older_key(name)})")
+  }
+
+  scenes.store("""
+    insert into season (name, name_key, percent_to_stand, win_points, draw_points)
+    select name, name_key, 50, 3, 1 from field order by id
+    """)
+}
+
+fn names_in(list: Str) -> List<Text> {
+  parsed = json.parse(list)
+  parsed.root().items().map(item => item.at("name").text())
+}
+
+fn expect_kept_and_taken(stored: [Text], taken: [Text]) {
+  scenes.with_server_after(
+    older_version,
+    () => store_seasons_and_fields(stored),
+    () => {
+      for path in ["/seasons", "/fields"] {
+        for name in taken {
+          expect secretary().post(path, named(name)).text_at("code") == "name_taken"
+        }
+
+        expect names_in(secretary().get(path).json_at("items")) == stored
+        expect secretary().post(path, named("Owls")).status() == 201
+      }
+    },
+  )
+}
+
+test "stored names that look alike are all kept, and a new one can't look like them" (
+  disguises: [Disguise; 6],
+) {
+  set_time_limit(120s)
+  var stored = disguises.map(disguise => disguise.name()).sorted_by(name => older_key(name))
+  stored.dedup_by(name => older_key(name))  // Even that version refused these.
+  expect_kept_and_taken(stored, stored + disguises.map(disguise => "{looks[disguise.look]}"))
+}
+
+test "no unseen character in a stored name makes it differ from a new one" {
+  (stored, taken) =
+    (List.filled_by(50, i => "{i} {every_fiftieth_unseen(i)}"), List.filled_by(50, i => "{i}"))
+
+  expect_kept_and_taken(stored + ["\u{200b}", "\u{200c}"], taken)
+}
+
+fn every_fiftieth_unseen(first: Int) -> Text {
+  var text = ""
+  for i in first..unseen.size by 50 { text.push_char(unseen[i]) }
+  text
+}

@@ -25,6 +25,16 @@ pub fn with_upgraded_server(migrated: Size, inserts: [Sql], scene: fn()) {
   test_db.run(main.main, database.Migrations.steps[..migrated], inserts: inserts, scene)
 }
 
+// Likewise, for rows that the test works out, and saves with `store`.
+pub fn with_server_after(migrated: Size, fill: fn(), scene: fn()) {
+  test_db.run(main.main, database.Migrations.steps[..migrated], autostart: false, () => {
+    fill()
+    scenarios.start([])
+    expect scenarios.becomes_true(10s, () => secretary().get("/healthz").end is :status(200))
+    scene()
+  })
+}
+
 // Saves what no route would today, but an earlier version may have.
 pub fn store(statement: sql.Statement) {
   with db.Pool = db.new_pool(), db.Db = test_db.of_scene() { _ = db.must_change(statement) }
