@@ -124,5 +124,12 @@
 - A merged side is kept busy by the matches that it took over, but not by those that the joiner played.
 - The table goes by points, goal difference and goals scored, and teams level on all three share a position.
 - A team that has left is listed last, with no position, if its results stand. Otherwise it isn't listed.
+
+**Names**
 - The names of seasons, of fields and of one season's teams have to differ by more than case, or the
   kind and number of spaces between their words.
+- A character that can't be seen still counts toward a name's 100.
+- A stored name stays, and whatever has it still works, even if it would be refused today. A new name is
+  compared with it by today's rule.
+- A player's edit may send back exactly their stored name, whatever that is. A name that's given for a
+  merged side is always judged as a new one, so leave it out to keep the host's.

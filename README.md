@@ -111,6 +111,10 @@ A booking lasts 24 hours at most, and a longer one gets 400 `too_long`. It gets 
 that match is scheduled, played or voided, but every other refusal comes first. Bookings that only touch
 don't overlap.
 
+A name has up to 100 characters, and is stored as it's typed. One that's blank, or has a control character
+(U+0000 to U+001F, or U+007F to U+009F), gets 400 with `field` `name`. Characters that can't be seen,
+Unicode's default ignorable ones, count for nothing in deciding whether it's blank or taken.
+
 To dismiss a secretary, replace their token. The tokens that they issued work until each is replaced.
 A replacement waits for any write that's being carried out with the old token, but not for a caller who
 is still sending. Once it has replied, that token can change nothing more.

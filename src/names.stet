@@ -1,9 +1,22 @@
 // The names that people give to seasons, teams, players, fields and accounts.
+import error
 import unicode
 
+// A name that may be given today. A stored one is plain Text, since it may be from before the rule.
 pub type Name = Text
-  where it.char_count() <= 100 and not unicode.trim(it).is_empty(),
-    "must have 1 to 100 characters, and can't be blank"
+  where it.char_count() <= 100
+      and not unicode.trim(as_seen(it)).is_empty()
+      and not it.chars.any(c => c is '\u{0}'..='\u{1f}' | '\u{7f}'..='\u{9f}'),
+    "must have 1 to 100 characters, and can't be blank or have a control character"
+
+// Refuses it just as a body's `name: Name` would be.
+pub fn checked(name: Str) -> Name {
+  error.check_field(
+    "name",
+    Name.of(name),
+    "must have 1 to 100 characters, and can't be blank or have a control character",
+  )
+}
 
 // Two names with the same key would be mistaken for each other, so a unique index is on this. A
 // change to it needs a migration for the keys of seasons and fields.

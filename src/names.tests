@@ -1,5 +1,6 @@
 import json
 import keys
+import sql
 import server/scenarios { Reply }
 import ./scenes { Person, add_person, add_season, enter_team, secretary, with_server }
 
@@ -26,13 +27,16 @@ fn give_everywhere(name: Str, captain: Person) -> List<Reply> {
     scenes.register(captain.client, 1, name, 4),
     secretary().patch("/players/1", named(name)),
     captain.client.patch("/players/1", named(name)),
+    captain.client.patch("/players/99", named(name)),
     scenes.merge(2, 1, name),
   ]
 }
 
 fn expect_refused_everywhere(name: Str, captain: Person) {
-  for reply in give_everywhere(name, captain) {
+  replies = give_everywhere(name, captain)
+  for reply in replies {
     expect reply.status() == 400 and reply.text_at("field") == "name"
+    expect reply.body == replies[0].body
   }
 }
 
@@ -177,4 +181,38 @@ fn every_fiftieth_unseen(first: Int) -> Text {
   var text = ""
   for i in first..unseen.size by 50 { text.push_char(unseen[i]) }
   text
+}
+
+test "teams and players whose stored names would now be refused still work" {
+  stored: [Sql] = [
+    """
+      insert into season (name, name_key, percent_to_stand, win_points, draw_points)
+      values ('\u{200b}', '\u{200b}', 50, 3, 1)
+      """,
+    "insert into account (name, role) values ('A\tB', 'captain')",
+    """
+      insert into team (season_id, name, name_key, captain_id) select 1, name, lower(name), 2
+      from unnest(array['Lions', 'Lions\u{200b}', 'Rams\u{200b}', '\u{200b}']) name
+      """,
+    "insert into player (team_id, name, shirt, registered_at) values (4, 'A\nB', 9, now())",
+  ]
+
+  scenes.with_upgraded_server(older_version, stored, () => {
+    expect secretary().get("/accounts").text_at("items.1.name") == "A\tB"
+    ann = add_person("Ann", "captain")
+    expect enter_team(1, "Rams", ann).text_at("code") == "name_taken"
+    expect secretary().put("/teams/4/captain", "\{\"captain_id\":{ann.id}\}").status() == 200
+
+    for body in [`{"shirt":8}`, `{"name":"A\nB","shirt":7}`] {
+      expect ann.client.patch("/players/1", body).status() == 200
+    }
+
+    expect secretary().patch("/players/1", named("A\nC")).text_at("field") == "name"
+    expect secretary().post("/seasons/1/rounds", `{"legs":1}`).status() == 201
+    expect scenes.choose_walkovers(secretary(), 3).text_at("name") == "\u{200b}"
+    expect scenes.merge(4, 2).status() == 200 and scenes.withdraw(3).status() == 200
+    expect scenes.roster(2) == ["7 A\nB"] and ann.client.get("/teams/2/changes").int_at("size") == 2
+    expect names_in(secretary().get("/seasons/1/teams").body)
+      == ["Lions", "Lions\u{200b}", "Rams\u{200b}", "\u{200b}"]
+  })
 }

@@ -66,14 +66,23 @@ fn add_player(caller: Caller, edit tx: Tx, id: TeamId, new: NewPlayer) -> Create
     """)))
 }
 
-data PlayerEdit { name: Name? = none, shirt: Shirt? = none, registered_at: Moment? = none }
+data PlayerEdit { name: Text? = none, shirt: Shirt? = none, registered_at: Moment? = none }
 PlayerEdit is Json { null_is_none = false }
 
+// An edit may send back the name that's stored, even one that would be refused today.
+fn PlayerEdit.new_name(self, stored: Player?) -> Name? {
+  name = try @name
+  if stored is some(player) and player.name == name { return none }
+  names.checked(name)
+}
+
 fn edit_player(caller: Caller, edit tx: Tx, id: PlayerId, wanted: PlayerEdit) -> Player {
-  player = error.found(tx.find<Player>(access.players(), id))
+  stored = tx.find<Player>(access.players(), id)
+  new_name = wanted.new_name(stored)
+  player = error.found(stored)
   roster = writable_roster(caller, edit tx, player.team_id)
   var edited = copy player
-  if wanted.name is some(name) and name != player.name {
+  if new_name is some(name) {
     access.check_may_rename(caller)
     edited.name = name
   }
