@@ -1,11 +1,7 @@
 # Notes
 
 ## Open questions about the spec
-1. **Should a match be called off in a season with walkovers?** The ticket lets any match that's still
-   to be played be called off, but its two teams would then end on fewer matches than the rest. That
-   breaks rule 12, which the ticket doesn't name, so the rule is kept and the request is refused. For the
-   same reason, a season can't choose walkovers while a match is called off. To allow both, rule 12
-   needs an exception for such matches.
+None.
 
 ## Rules that must always hold
 1. No team is ever scheduled against itself, or twice in one round.
@@ -63,6 +59,7 @@
   can't be changed.
 - A voided match was played, so it keeps its booking. No match of a team that has left can be booked
   for a time that's still to come.
+- A referee isn't told that a match is off. It just drops out of their bookings.
 - Only a departure refuses a query or a body that it doesn't read. Other writes ignore them, so
   `?dry_run=true` doesn't stop a draw or a player's removal.
 
@@ -114,9 +111,11 @@
 - Only the secretary changes a player's name, which keeps their registration date. A captain's edit is
   refused whole if its name differs at all from the stored one, even by case or spacing.
 - Outside a merger, a number that's in use is refused, however senior the player who asks for it.
+- After a merger, the merged side's captain may change any number, even one that the merger settled.
 
 **Fixtures and the table**
 - A season is drawn once, among the teams that haven't left, and then takes no more teams.
+- A referee may correct a result however long afterward. Nobody is told, and the old score isn't kept.
 - A field or a referee has one match at a time, across all seasons. One booking may start as another ends.
 - A stored booking stays even if it's too long, or overlaps another of a team's matches. It still keeps
   its field, referee and teams busy, and sending it again is refused as a new one would be.

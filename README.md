@@ -4,8 +4,7 @@ An HTTP service, on Postgres, for an amateur league whose teams fold or merge in
 keep rosters, referees enter results, and the secretary records withdrawals and mergers. Each
 departure keeps or voids the team's results, turns surplus fixtures into byes or walkovers, releases
 their fields and referees, and settles contested shirt numbers. It replies with the revised table and a
-list of changes for each team. NOTES.md has the league's rules, and the questions that the spec leaves
-open.
+list of changes for each team. NOTES.md has the league's rules.
 
 ## Running it
 It needs Postgres 14 or later. This builds the server, and runs it on a development database in data/:
@@ -13,6 +12,9 @@ It needs Postgres 14 or later. This builds the server, and runs it on a developm
     stet build
     export SECRETARY_TOKEN=choose-a-long-secret
     sh kit/bin/with-database tmp/main
+
+`SECRETARY_TOKEN` won't work with a space or a newline at either end. The server starts, but the secretary
+gets 401.
 
 To use your own database, set `DATABASE_URL` and run the program directly. It creates its tables at
 startup, and listens on `HOST` and `PORT`, which default to 127.0.0.1 and 8080.
@@ -59,8 +61,9 @@ If a match is rained off and no new date can be found, the secretary calls it of
     call DELETE /fixtures/5/cancellation    # puts it back on, with no booking
 
 It stays in its round as `cancelled`, both teams have a bye there, and a ruling counts it as unplayed.
-Entering or removing its result, or booking it, gets 409 `cancelled`. Both calls can be repeated, and
-neither adds to a team's `changes`. They're refused with 409 and one of these codes:
+Entering or removing its result, or booking it, gets 409 `cancelled`. But once one of its teams has left,
+removing its result gets `team_has_left`. Both calls can be repeated, and neither adds to a team's
+`changes`. They're refused with 409 and one of these codes:
 
 | Call | Code | When |
 |-|-|-|
@@ -193,6 +196,10 @@ Calling a match off, and putting it back on (src/league.stet and main.stet):
   routes change a match, and wouldn't cover a route that wrote its own SQL.
 - No departure changes a cancelled match at all.
 
+Bookings (src/main.stet):
+- No match is given a new booking of over 24 hours. That too is proved of the function by which today's
+  routes change a match. It's only tested that a shorter one is taken.
+
 Shirts (src/shirts.stet):
 - A merger keeps every player, and leaves no number worn twice. A player's number changes exactly when
   someone senior to them had it too.
@@ -226,10 +233,13 @@ in the league, and its loser has left with results that stand.
 captains, the other refusals (among them a departure's stray body or query, a result or a booking for a
 walkover, and a change of walkovers once the rules are fixed or while a match is called off), the draw
 (at every size), that a cancellation adds nothing to a team's changes, each round's byes, who may do
-what, that no captain can pass on a player's seniority, that a replaced token can't write, retries, and
-requests that race each other. src/league.tests checks the rules on generated seasons, and
-src/saving.tests checks that the server agrees with the proved code through generated departures and
-cancellations. test/largest-season.py runs the largest season through the built server, where a
-departure takes about a fifth of a second. All three run with and without walkovers. test/races.py has
-its callers race for names, shirts, fields and referees, change walkovers as teams leave, and call
-matches off or put them back on as results and departures arrive.
+what, that no captain can pass on a player's seniority, that a replaced token can't write by any route,
+that no new booking puts a team in two places at once, the rules for names, that an upgrade keeps stored
+names and bookings, the health check, retries, and requests that race each other.
+
+src/league.tests checks the rules on generated seasons, and src/saving.tests checks that the server
+agrees with the proved code through generated departures and cancellations. test/largest-season.py runs
+the largest season through the built server, where a departure takes about a fifth of a second. All three
+run with and without walkovers. test/races.py has its callers race for names, shirts, fields, referees
+and a team's time, change walkovers as teams leave, call matches off or put them back on as results and
+departures arrive, and replace tokens as they're used.

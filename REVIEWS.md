@@ -1,4 +1,6 @@
 # Reviews
+The bug below has been fixed, and the owner has settled every question. NOTES.md and README.md say what
+holds today.
 
 ## 2027-01-08, of 5b66bce
 **No bug found.**
