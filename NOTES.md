@@ -1,8 +1,5 @@
 # Notes
 
-## Open questions about the spec
-None.
-
 ## Rules that must always hold
 1. No team is ever scheduled against itself, or twice in one round.
 2. A team that leaves has all its results stand or all of them voided, by how much it played.
@@ -10,44 +7,44 @@ None.
    whichever left first, even for a team whose results stand.
 3. No two players of a team wear the same number, and in a merger the longer-registered player keeps
    a contested one.
-4. Nobody turns up to play a team that has left, and no field or referee is held for a match that's
-   off.
+4. Nobody turns up to play a team that has left, and no field or referee is held for a cancelled match
+   or a walkover. A walkover is only ever held by a team that's still in the league, against one that
+   has left and whose results stand.
 5. A departure loses no player and no result's score, and doesn't touch a match between two other teams.
 6. Every team is told of each change that a departure makes to its fixtures, results, shirts and place
-   in the table.
+   in the table, and every booking that's given up is reported.
 7. Only a team's captain changes its roster, only a match's referee enters its result, and only the
    secretary records a departure, calls a match off or puts it back on. The secretary may stand in for
    either of the others.
 8. Once a token's replacement has been answered, nothing that was sent with it takes effect. A write
    has either been saved by then, or gets 401 and changes nothing.
 9. A team's verdict depends only on how much it played, the draw and the season's share, and never on
-   who left before it.
-10. A merger never hands a side a booking that overlaps one of its own, and every booking that's given
-    up is reported.
+   who left before it. In a season with walkovers, the order of the same departures, with no results
+   entered between them, also changes no fixture and no line of the table, apart from a name that two
+   mergers both change.
+10. A merger never hands a side a booking that overlaps one that its own matches keep, played or not.
+    The match is then taken over with no booking. Every other keeps its booking, even if that overlaps
+    another that's taken over.
 11. No captain can give one player another's seniority.
 12. In a season with walkovers, every team that's still in the league has the same number of matches
     that count in the table or are still to be played.
-13. In such a season, the order of the same departures, with no results entered between them, changes
-    no verdict, no fixture and no line of the table, apart from a name that two mergers both change.
-14. A walkover is only ever held by a team that's still in the league, against one that has left and
-    whose results stand. It holds no field or referee.
-15. Calling a match off, or putting it back on, changes no other match, no line of the table and no
+13. Calling a match off, or putting it back on, changes no other match, no line of the table and no
     team's ruling.
-16. A match that the secretary calls off stays off until the secretary puts it back on, by deleting its
+14. A match that the secretary calls off stays off until the secretary puts it back on, by deleting its
     cancellation.
-17. No new booking puts a team in two places at once, even when two are sent together.
-18. An upgrade loses and changes no stored name or booking.
+15. No new booking puts a team in two places at once, even when two are sent together.
+16. An upgrade loses and changes no stored name or booking.
 
 ## Other rules
 **Departures**
-- A departure is final. Afterward the team's roster is frozen, and its name stays taken in that season.
+- A departure and its verdict are final. Afterward the team's roster is frozen, and its name stays taken
+  in that season.
 - Each season sets a share, 50% by default. A leaving team's results stand if it has played at least
   that share of its matches.
 - A team's matches are the number that the draw gave it, or 0 if it wasn't drawn. So one that it lost
   to another team's departure counts as unplayed.
 - A match that was voided still counts as played, and so does one that a merged side took over and
   played. So a merged side can have played more than its matches.
-- A verdict that has been recorded is never worked out again.
 - A team that has played nothing is treated as voided, even if the season's share is 0%.
 - A team can't leave while one of its booked matches has kicked off and has no result. The secretary
   first enters the result, or releases the booking if the match wasn't played.
@@ -59,9 +56,6 @@ None.
   can't be changed.
 - A voided match was played, so it keeps its booking. No match of a team that has left can be booked
   for a time that's still to come.
-- A referee isn't told that a match is off. It just drops out of their bookings.
-- Only a departure refuses a query or a body that it doesn't read. Other writes ignore them, so
-  `?dry_run=true` doesn't stop a draw or a player's removal.
 
 **Mergers**
 - Both teams have to be in the same season, and still in the league.
@@ -72,9 +66,6 @@ None.
 - Without walkovers, the only surplus fixtures are those that the merged side can't play: the one against
   itself, and any in a round where it has a match already. It takes over the rest, so it can meet an
   opponent more often than the draw said.
-- A match that it takes over keeps its booking, unless that overlaps one that the continuing team's own
-  matches keep, played or not. It's then still to be played, with no booking. Bookings that only touch
-  don't overlap. Two matches that it takes over keep bookings that overlap only each other.
 - Players keep their registration times. Of two with the same time, the one entered first is senior.
 - Those who lose a number take the lowest ones that nobody in either team wore, the most senior first.
 - A merger is refused if the two rosters have more than 99 players between them.
@@ -111,15 +102,12 @@ None.
 - Only the secretary changes a player's name, which keeps their registration date. A captain's edit is
   refused whole if its name differs at all from the stored one, even by case or spacing.
 - Outside a merger, a number that's in use is refused, however senior the player who asks for it.
-- After a merger, the merged side's captain may change any number, even one that the merger settled.
 
 **Fixtures and the table**
 - A season is drawn once, among the teams that haven't left, and then takes no more teams.
-- A referee may correct a result however long afterward. Nobody is told, and the old score isn't kept.
 - A field or a referee has one match at a time, across all seasons. One booking may start as another ends.
 - A stored booking stays even if it's too long, or overlaps another of a team's matches. It still keeps
   its field, referee and teams busy, and sending it again is refused as a new one would be.
-- A booking isn't compared with the order of the rounds.
 - A merged side is kept busy by the matches that it took over, but not by those that the joiner played.
 - The table goes by points, goal difference and goals scored, and teams level on all three share a position.
 - A team that has left is listed last, with no position, if its results stand. Otherwise it isn't listed.
