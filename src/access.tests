@@ -3,6 +3,7 @@ import keys
 import tasks
 import server/scenarios { StoredRow, wait }
 import server/test_db
+import ./samples { a_to_d }
 import ./scenes { Person, add_person, secretary, with_server }
 
 with scenarios
@@ -10,7 +11,7 @@ with Keys, keys.KeyChecks = scenes.fake_keys()
 
 // Returns someone with this role. The captain has the first team, and the referee the first match.
 fn set_up(role: Role) -> Person {
-  captain = scenes.draw_season(["A", "B", "C", "D"])[0]
+  captain = scenes.draw_season(a_to_d)[0]
   (rex, fall) = (add_person("Rex", "referee"), scenes.add_season("Fall"))
   for name in ["E", "F"] { _ = scenes.enter_team(fall, name, captain) }
   _ = scenes.register(secretary(), 1, "Kim", 9)

@@ -1,6 +1,7 @@
 import keys
 import tasks
 import server/scenarios { anonymous, wait }
+import ./samples { a_to_d }
 import ./scenes { add_person, secretary, with_server }
 
 with scenarios
@@ -38,7 +39,7 @@ test "a secretary who is locked out can't get back in by a request that was alre
 
 test "a withdrawal that's being carried out is over by the time its token has been replaced" {
   with_server(() => {
-    _ = scenes.draw_season(["A", "B", "C", "D"])
+    _ = scenes.draw_season(a_to_d)
     sam = add_person("Sam", "secretary")
     (_, withdrawal, shown) = tasks.all(
       () => scenes.hold_for_a_second(["select id from season for update"]),

@@ -2,6 +2,7 @@ import keys
 import tasks
 import server/scenarios { Reply }
 import server/test_db
+import ./samples { a_c, a_to_d, b_a, b_d, d_c, four_teams }
 import ./scenes { Person, add_person, book, draw_season, secretary, with_server }
 
 with scenarios
@@ -9,7 +10,7 @@ with Keys, keys.KeyChecks = scenes.fake_keys()
 
 test "a field or a referee has one match at a time" {
   with_server(() => {
-    captains = draw_season(["Lions", "Owls", "Pumas", "Rams"])
+    captains = draw_season(four_teams)
     (north, south) = (scenes.add_field("North"), scenes.add_field("South"))
     (rex, sue) = (add_person("Rex", "referee"), add_person("Sue", "referee"))
     expect book(1, north, rex, hour: 10).int_at("booking.referee_id") == rex.id
@@ -33,7 +34,7 @@ test "a field or a referee has one match at a time" {
 
 test "when two matches are booked on a field at once, only one gets it" {
   with_server(() => {
-    _ = draw_season(["Lions", "Owls", "Pumas", "Rams"])
+    _ = draw_season(four_teams)
     north = scenes.add_field("North")
     referees = [add_person("Rex", "referee"), add_person("Sue", "referee")]
     statuses = tasks.map_index(2, i => book(i + 1, north, referees[i]).status())
@@ -45,7 +46,7 @@ test "when two matches are booked on a field at once, only one gets it" {
 test "a booking that loses a race is told what was taken" {
   (field, referee, code) = each((0, 1, "field_taken"), (1, 0, "referee_taken"))
   with_server(() => {
-    _ = draw_season(["Lions", "Owls", "Pumas", "Rams"])
+    _ = draw_season(four_teams)
     fields = [scenes.add_field("North"), scenes.add_field("South")]
     referees = [add_person("Rex", "referee"), add_person("Sue", "referee")]
     expect book(1, fields[0], referees[0], hour: 8).status() == 200
@@ -70,15 +71,9 @@ fn slowly_extend_first_booking() {
   }
 }
 
-// The fixtures of a season of A, B, C and D.
-const b_a = 3
-const d_c = 4
-const a_c = 5
-const b_d = 6
-
-// Draws that season, and gives each fixture the field with its own id. Returns a referee for each.
+// Draws A to D, and gives each fixture the field with its own id. Returns a referee for each.
 fn draw_with_fields() -> List<Person> {
-  _ = draw_season(["A", "B", "C", "D"])
+  _ = draw_season(a_to_d)
   List.filled_by(6, i => {
     _ = scenes.add_field("Field {i}")
     add_person("Referee {i}", "referee")

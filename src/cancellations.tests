@@ -1,29 +1,22 @@
 import keys
 import tasks
 import server/scenarios
+import ./samples { a, a_c, a_d, a_to_d, b, b_a, c, c_b, d, d_c }
 import ./scenes {
   Person, add_field, add_person, book, call_off, change_types, choose_walkovers, draw_season,
-  enter_result, merge, put_back_on, rounds, secretary, with_server, withdraw,
+  enter_result, make_draw, merge, open_season, put_back_on, rounds, secretary, with_server,
+  withdraw,
 }
 
 with scenarios
 with Keys, keys.KeyChecks = scenes.fake_keys()
 
-const a = 1
-const b = 2
-
-const a_d = 1
-const c_b = 2
-const b_a = 3
-const d_c = 4
-const a_c = 5
-
 const b_a_is_off: Str =
   `{"id":3,"season_id":1,"round":2,"home_id":2,"away_id":1,"state":{"type":"cancelled"}}`
 
-// The fixtures are A-D C-B, B-A D-C and A-C B-D. Returns each team's captain.
+// Returns each team's captain.
 fn play_first_round() -> List<Person> {
-  captains = draw_season(["A", "B", "C", "D"])
+  captains = draw_season(a_to_d)
   for fixture in [a_d, c_b] {
     expect enter_result(secretary(), fixture, 1, 1).status() == 200
   }
@@ -93,7 +86,7 @@ test "a voided match or a walkover is refused, and one that a departure cancelle
     expect_conflict(call_off(b_a), "has_result")
     expect put_back_on(a_c).status() == 204 and shown(a_c).contains("walkover")
 
-    expect withdraw(3).text_at("ruling.results") == "voided"
+    expect withdraw(c).text_at("ruling.results") == "voided"
     expect_conflict(call_off(c_b), "voided")
     expect put_back_on(c_b).status() == 204 and shown(c_b).contains("voided")
     before = shown(d_c)
@@ -134,7 +127,7 @@ test "a joining team's called-off match isn't handed over, even if its host has 
   with_server(() => {
     _ = play_first_round()
     for fixture in [b_a, d_c] { expect call_off(fixture).status() == 200 }
-    expect not change_types(merge(a, 4)).any(told => told.contains("fixture_taken_over"))
+    expect not change_types(merge(a, d)).any(told => told.contains("fixture_taken_over"))
     expect shown(b_a) == b_a_is_off and rounds()[1] == "bye:2 bye:3 bye:4"
   })
 }
@@ -164,7 +157,7 @@ test "a match isn't put back on once a team has left, whoever cancelled it" {
     _ = play_first_round()
     if each(false, true) { expect call_off(b_a).status() == 200 }
     leaver = each(a, b)
-    report = if each(false, true) { merge(leaver, 3) } else { withdraw(leaver) }
+    report = if each(false, true) { merge(leaver, c) } else { withdraw(leaver) }
     expect report.status() == 200
     expect_conflict(put_back_on(b_a), "team_has_left")
     expect shown(b_a) == b_a_is_off
@@ -175,7 +168,7 @@ test "a match isn't put back on while a merged side has another in its round" {
   with_server(() => {
     _ = play_first_round()
     host = each(a, b)
-    expect call_off(b_a).status() == 200 and merge(4, host).status() == 200
+    expect call_off(b_a).status() == 200 and merge(d, host).status() == 200
     expect rounds()[1] == "{host}v3 bye:{a + b - host}"
     if each(false, true) {
       expect enter_result(secretary(), d_c, 1, 1).status() == 200
@@ -199,7 +192,7 @@ test "with walkovers, no match is called off while that would leave a third team
     _ = play_first_round()
     expect choose_walkovers(secretary(), 3).status() == 200
     booked = book(b_a, add_field("North"), add_person("Rex", "referee")).body
-    for team in [3, 4] {
+    for team in [c, d] {
       expect_conflict(call_off(b_a), "unequal_matches")
       expect shown(b_a) == booked and withdraw(team).status() == 200
     }
@@ -225,10 +218,9 @@ test "a season can't choose walkovers while a match is called off, even with all
 
 test "a draw of two can choose walkovers, and its called-off match is never awarded" {
   with_server(() => {
-    (season, ann) = (scenes.add_season("Spring"), add_person("Ann", "captain"))
-    for name in ["A", "B", "C"] { _ = scenes.enter_team(season, name, ann) }
-    expect withdraw(3).status() == 200
-    expect secretary().post("/seasons/1/rounds", `{"legs":2}`).status() == 201
+    _ = open_season(["A", "B", "C"])
+    expect withdraw(c).status() == 200
+    expect make_draw(legs: 2).status() == 201
     expect enter_result(secretary(), 1, 1, 1).status() == 200 and call_off(2).status() == 200
 
     expect choose_walkovers(secretary(), 3).status() == 200

@@ -6,9 +6,10 @@ import sql
 import tasks
 import server/scenarios
 import server/test_db
+import ./samples { four_teams }
 import ./scenes {
-  add_field, add_person, book, draw_season, enter_result, register, secretary, with_server,
-  withdraw,
+  add_field, add_person, book, draw_season, enter_result, make_draw, open_season, register,
+  secretary, with_server, withdraw,
 }
 
 with scenarios
@@ -28,7 +29,7 @@ fn expect_refused_by(rule: Str, statement: sql.Statement) {
 test "the database refuses a write that would break a rule" {
   with_server(() => {
     // The fixtures are 1v4 3v2, 2v1 4v3 and 1v3 2v4.
-    _ = draw_season(["Lions", "Owls", "Pumas", "Rams"])
+    _ = draw_season(four_teams)
     _ = enter_result(secretary(), 1, 2, 0)
     for shirt in [1, 2] { _ = register(secretary(), 1, "Kim", shirt) }
     (north, south) = (add_field("North"), add_field("South"))
@@ -59,9 +60,8 @@ test "the database refuses a write that would break a rule" {
 
 test "the database refuses to rewrite a departure, or to let one lose a score or a player" {
   with_server(() => {
-    (season, ann) = (scenes.add_season("Spring"), add_person("Ann", "captain"))
-    for name in ["Lions", "Owls", "Pumas", "Rams"] { _ = scenes.enter_team(season, name, ann) }
-    _ = register(ann.client, 2, "Kim", 9)
+    captains = open_season(four_teams)
+    _ = register(captains[1].client, 2, "Kim", 9)
 
     // Nothing has been drawn, so no rule about fixtures stands in the way of these.
     expect_refused_by(
@@ -77,7 +77,7 @@ test "the database refuses to rewrite a departure, or to let one lose a score or
       "update team set status = 'active', results = null, merged_into_id = null where id = 2",
     )
 
-    _ = secretary().post("/seasons/{season}/rounds", `{"legs":2}`)
+    _ = make_draw(legs: 2)
     expect scenes.rounds()[0] == "4v3 bye:1"
     _ = enter_result(secretary(), 1, 2, 0)
     expect withdraw(4).text_at("ruling.results") == "voided"
@@ -88,7 +88,7 @@ test "the database refuses to rewrite a departure, or to let one lose a score or
 test "the database refuses a walkover that's wrongly held, or that holds a booking" {
   with_server(() => {
     // The fixtures are 1v4 3v2, 2v1 4v3 and 1v3 2v4. The Pumas are awarded the fifth.
-    _ = draw_season(["Lions", "Owls", "Pumas", "Rams"])
+    _ = draw_season(four_teams)
     _ = scenes.choose_walkovers(secretary(), 3)
     for fixture in 1..=4 { _ = enter_result(secretary(), fixture, 1, 1) }
     expect withdraw(1).contains("walkover_awarded") and add_field("North") == 1

@@ -3,24 +3,19 @@ import keys
 import tasks
 import server/scenarios { Reply, day, kill, start, wait }
 import server/test_db
+import ./samples { five_teams, four_teams, lions, owls, pumas, rams, seals }
 import ./scenes {
-  Person, add_field, add_person, add_season, book, draw_season, enter_result, enter_team, merge,
-  register, roster, rounds, secretary, table_lines, with_server, withdraw,
+  Person, Rules, add_field, add_person, add_season, book, draw_season, enter_result, enter_team,
+  make_draw, merge, open_season, register, roster, rounds, secretary, table_lines, with_server,
+  withdraw,
 }
 
 with scenarios
 with Keys, keys.KeyChecks = scenes.fake_keys()
 
-const lions = 1
-const owls = 2
-const pumas = 3
-const rams = 4
-const seals = 5
-
 // Four teams, of which the Lions have beaten the Rams and the Pumas have beaten the Owls.
 fn play_first_round() -> List<Person> {
-  captains = draw_season(["Lions", "Owls", "Pumas", "Rams"])
-  expect rounds() == ["1v4 3v2", "2v1 4v3", "1v3 2v4"]
+  captains = draw_season(four_teams)
   _ = enter_result(secretary(), 1, 2, 0)
   _ = enter_result(secretary(), 2, 1, 0)
   captains
@@ -63,10 +58,7 @@ test "two teams that fold get the same rulings, whichever is recorded first" {
 
 test "a match that's lost to another team's departure counts as unplayed" {
   with_server(() => {
-    season = secretary().post("/seasons", `{"name":"Spring","percent_to_stand":100}`).int_at("id")
-    ann = add_person("Ann", "captain")
-    for name in ["Lions", "Owls", "Pumas", "Rams"] { _ = enter_team(season, name, ann) }
-    _ = secretary().post("/seasons/{season}/rounds", `{"legs":1}`)
+    _ = draw_season(four_teams, Rules { percent_to_stand: 100 })
     for fixture in 1..=4 { _ = enter_result(secretary(), fixture, 1, 0) }
 
     expect withdraw(lions).status() == 200 and rounds()[2] == "2v4 bye:3"
@@ -74,15 +66,9 @@ test "a match that's lost to another team's departure counts as unplayed" {
   })
 }
 
-fn draw_five_teams() {
-  _ = draw_season(["Lions", "Owls", "Pumas", "Rams", "Seals"])
-  expect rounds()
-    == ["5v2 4v3 bye:1", "2v1 3v5 bye:4", "1v3 5v4 bye:2", "4v1 3v2 bye:5", "1v5 2v4 bye:3"]
-}
-
 test "a match that's taken over counts as played, and doesn't raise the merged side's bar" {
   with_server(() => {
-    draw_five_teams()
+    _ = draw_season(five_teams)
     _ = enter_result(secretary(), 9, 1, 0)
     expect merge(seals, lions).json_at("ruling") == `{"played":1,"matches":4,"results":"voided"}`
     for fixture in [1, 3, 5, 7] { _ = enter_result(secretary(), fixture, 1, 0) }
@@ -92,11 +78,10 @@ test "a match that's taken over counts as played, and doesn't raise the merged s
 
 test "a team that left before the draw has no matches, and adds none to the others'" {
   with_server(() => {
-    (season, ann) = (add_season("Spring"), add_person("Ann", "captain"))
-    for name in ["Lions", "Owls", "Pumas", "Rams", "Seals"] { _ = enter_team(season, name, ann) }
+    _ = open_season(five_teams)
     expect withdraw(seals).json_at("ruling") == `{"played":0,"matches":0,"results":"voided"}`
 
-    _ = secretary().post("/seasons/{season}/rounds", `{"legs":2}`)
+    _ = make_draw(legs: 2)
     for fixture in 1..=6 { _ = enter_result(secretary(), fixture, 1, 0) }
     for team in [lions, owls] {
       expect withdraw(team).json_at("ruling") == `{"played":3,"matches":6,"results":"stand"}`
@@ -131,7 +116,7 @@ fn bookings_in(list_json: Str, id_field: Str) -> List<Text> {
 
 test "a departure releases the bookings of all that it calls off, and keeps every other" {
   with_server(() => {
-    draw_five_teams()
+    _ = draw_season(five_teams)
     fields = [add_field("North"), add_field("South")]
     referees = [add_person("Rex", "referee"), add_person("Sue", "referee")]
     for i in 0..9 {  // The last fixture has no booking.
@@ -290,10 +275,9 @@ test "a match that was played early counts once its booking is released, and get
 
 test "a team that withdraws before the draw is left out of it" {
   with_server(() => {
-    (season, ann) = (add_season("Spring"), add_person("Ann", "captain"))
-    for name in ["Lions", "Owls", "Pumas"] { _ = enter_team(season, name, ann) }
+    _ = open_season(["Lions", "Owls", "Pumas"])
     expect withdraw(owls).int_at("standings.size") == 2
-    _ = secretary().post("/seasons/{season}/rounds", `{"legs":1}`)
+    _ = make_draw()
     expect rounds() == ["1v3"]
   })
 }
@@ -494,7 +478,7 @@ fn expect_told_of_takeover(report: Reply, released: Text?) {
 
 test "a match that's taken over loses a booking that overlaps one of the merged side's own" {
   with_server(() => {
-    draw_five_teams()
+    _ = draw_season(five_teams)
     (own, overlapping) = (book_apart(5, hour: 10), book_apart(1, hour: each(11, 10, 9)))
 
     report = merge(seals, lions)
@@ -514,7 +498,7 @@ test "a match that's taken over loses a booking that overlaps one of the merged 
 
 test "a match that's taken over keeps a booking that only touches those the merged side keeps" {
   with_server(() => {
-    draw_five_teams()
+    _ = draw_season(five_teams)
     _ = book_apart(5, hour: 10)
     hour = each(12, 8)
     touching = book_apart(1, hour)

@@ -1,7 +1,7 @@
 import keys
 import tasks
 import server/scenarios
-import ./scenes { add_person, add_season, draw_season, enter_team, rounds, secretary, with_server }
+import ./scenes { add_person, add_season, draw_season, enter_team, make_draw, rounds, with_server }
 
 with scenarios
 with Keys, keys.KeyChecks = scenes.fake_keys()
@@ -16,13 +16,12 @@ test "an odd number of teams take turns to have a bye" {
 test "a season is drawn once, when it has two teams, and then takes no more" {
   with_server(() => {
     (season, ann) = (add_season("Spring"), add_person("Ann", "captain"))
-    path = "/seasons/{season}/rounds"
     _ = enter_team(season, "Lions", ann)
-    expect secretary().post(path, `{"legs":2}`).text_at("code") == "too_few_teams"
+    expect make_draw(legs: 2).text_at("code") == "too_few_teams"
     _ = enter_team(season, "Owls", ann)
-    expect ann.client.post(path, `{"legs":2}`).status() == 403
+    expect make_draw(legs: 2, by: ann.client).status() == 403
 
-    statuses = tasks.map_index(2, _ => secretary().post(path, `{"legs":2}`).status())
+    statuses = tasks.map_index(2, _ => make_draw(legs: 2).status())
     expect statuses.sorted() == [201, 409]
     expect rounds() == ["1v2", "2v1"]
     expect enter_team(season, "Pumas", ann).text_at("code") == "already_drawn"

@@ -5,8 +5,8 @@ import server/request_search
 import server/scenarios
 import server/test_db
 import ./scenes {
-  add_field, add_person, add_season, book, enter_result, enter_team, merge, register, secretary,
-  with_server, withdraw,
+  add_field, add_person, add_season, book, enter_result, enter_team, make_draw, merge, register,
+  secretary, with_server, withdraw,
 }
 
 with scenarios
@@ -24,7 +24,7 @@ fn set_up_season(name: Str) -> Customer {
   _ = register(captain.client, own, "{name} kim", 9)
   for team in others[..2] { _ = register(rival.client, team, "{name} lee", 9) }
 
-  drawn = secretary().post("/seasons/{season}/rounds", `{"legs":1}`)
+  drawn = make_draw(season)
   (first, second) = (drawn.int_at("0.fixtures.1.id"), drawn.int_at("1.fixtures.0.id"))
   rained_off = drawn.int_at("2.fixtures.0.id")
   expect scenes.call_off(rained_off).status() == 200

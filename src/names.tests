@@ -7,12 +7,11 @@ import ./scenes { Person, add_person, add_season, enter_team, secretary, with_se
 with scenarios
 with Keys, keys.KeyChecks = scenes.fake_keys()
 
-// An undrawn season of two teams, the first of which has a player. Returns their captain.
+// An undrawn season of two teams, the first of which has a player. Returns that one's captain.
 fn set_up() -> Person {
-  (season, ann) = (add_season("Spring"), add_person("Ann", "captain"))
-  for name in ["Lions", "Red Sox"] { expect enter_team(season, name, ann).status() == 201 }
-  expect scenes.register(ann.client, 1, "Kim", 9).status() == 201
-  ann
+  captain = scenes.open_season(["Lions", "Red Sox"])[0]
+  expect scenes.register(captain.client, 1, "Kim", 9).status() == 201
+  captain
 }
 
 fn named(name: Str) -> Text { json.object().put("name", name).finish() }
@@ -208,7 +207,7 @@ test "teams and players whose stored names would now be refused still work" {
     }
 
     expect secretary().patch("/players/1", named("A\nC")).text_at("field") == "name"
-    expect secretary().post("/seasons/1/rounds", `{"legs":1}`).status() == 201
+    expect scenes.make_draw().status() == 201
     expect scenes.choose_walkovers(secretary(), 3).text_at("name") == "\u{200b}"
     expect scenes.merge(4, 2).status() == 200 and scenes.withdraw(3).status() == 200
     expect scenes.roster(2) == ["7 A\nB"] and ann.client.get("/teams/2/changes").int_at("size") == 2

@@ -1,5 +1,6 @@
 import keys
 import server/scenarios
+import ./samples { four_teams }
 import ./scenes {
   add_person, book, draw_season, enter_result, rounds, secretary, table_lines, with_server,
 }
@@ -43,7 +44,7 @@ test "a match's result follows its booking, which no referee can make" {
 
 test "the table goes by points, then goal difference, then goals scored" {
   with_server(() => {
-    _ = draw_season(["Lions", "Owls", "Pumas", "Rams"])
+    _ = draw_season(four_teams)
     expect rounds()[0] == "1v4 3v2"
     _ = enter_result(secretary(), 1, 1, 0)
     _ = enter_result(secretary(), 2, 1, 0)

@@ -7,9 +7,10 @@ import ./access { TeamId }
 import ./changes
 import ./league { League }
 import ./schedule { Fixture, Score }
+import ./samples { five_teams }
 import ./scenes {
-  add_field, add_person, add_season, book, draw_season, enter_result, enter_team, merge, register,
-  secretary, with_server, withdraw,
+  add_field, add_person, add_season, book, draw_season, enter_result, enter_team, make_draw, merge,
+  register, secretary, with_server, withdraw,
 }
 import ./seasons { Season }
 import ./shirts { Player }
@@ -32,7 +33,7 @@ data Turn {
 
 // The league has every player here, and not only those of a merger.
 fn set_up(has_walkovers: Bool) -> League {
-  _ = draw_season(["Lions", "Owls", "Pumas", "Rams", "Seals"])
+  _ = draw_season(five_teams)
   if has_walkovers {
     expect scenes.choose_walkovers(secretary(), 7).status() == 200
   }
@@ -64,7 +65,7 @@ fn add_bystanders() {
     expect register(captain.client, team, "Lee", 9).status() == 201
   }
 
-  expect secretary().post("/seasons/{fall}/rounds", `{"legs":1}`).status() == 201
+  expect make_draw(fall).status() == 201
 }
 
 fn bystanders() -> List<Text> {

@@ -67,8 +67,15 @@ pub fn add_person(name: Str, role: Str) -> Person {
   Person { id, client: with_token(name, token) }
 }
 
-pub fn add_season(name: Str) -> Int {
-  secretary().post("/seasons", json.object().put("name", name).finish()).int_at("id")
+pub data Rules { percent_to_stand: Int? = none, walkover_goals: Int? = none }
+
+pub fn add_season(name: Str, rules: Rules = Rules {}) -> Int {
+  var body = json.object().put("name", name)
+  if rules.percent_to_stand is some(percent) { body = body.put("percent_to_stand", percent) }
+  if rules.walkover_goals is some(goals) { body = body.put("walkover_goals", goals) }
+  season = secretary().post("/seasons", body.finish())
+  expect season.status() == 201
+  season.int_at("id")
 }
 
 pub fn choose_walkovers(by: TestClient, goals: Int, season: Int = 1) -> Reply {
@@ -84,18 +91,25 @@ pub fn register(by: TestClient, team: Int, name: Str, shirt: Int) -> Reply {
   by.post("/teams/{team}/players", json.object().put("name", name).put("shirt", shirt).finish())
 }
 
-// A new server's first season, drawn for one leg. Its id is 1, its teams' ids count from 1, and so
-// do its fixtures'. Returns each team's captain.
-pub fn draw_season(team_names: [Str]) -> List<Person> {
-  season = add_season("Spring")
-  var captains = List<Person>()
-  for name in team_names {
+// A new server's first season, with the default for each rule that isn't given. Its id is 1, and
+// its teams' ids count from 1. Returns each team's captain.
+pub fn open_season(team_names: [Str], rules: Rules = Rules {}) -> List<Person> {
+  season = add_season("Spring", rules)
+  team_names.map(name => {
     captain = add_person("Captain of {name}", "captain")
     expect enter_team(season, name, captain).status() == 201
-    captains.push(captain)
-  }
+    captain
+  })
+}
 
-  expect secretary().post("/seasons/{season}/rounds", `{"legs":1}`).status() == 201
+pub fn make_draw(season: Int = 1, legs: Int = 1, by: TestClient = secretary()) -> Reply {
+  by.post("/seasons/{season}/rounds", json.object().put("legs", legs).finish())
+}
+
+// Opens that season, and draws it for one leg. Its fixtures' ids count from 1.
+pub fn draw_season(team_names: [Str], rules: Rules = Rules {}) -> List<Person> {
+  captains = open_season(team_names, rules)
+  expect make_draw().status() == 201
   captains
 }
 

@@ -3,45 +3,17 @@ import json
 import keys
 import tasks
 import server/scenarios { Reply }
+import ./samples { a, a_to_d, a_to_e, b, c, e }
 import ./scenes {
-  Person, add_field, add_person, book, change_types, choose_walkovers, enter_result, enter_team,
-  merge, rounds, secretary, with_server, withdraw,
+  Rules, add_field, add_person, book, change_types, choose_walkovers, draw_season, enter_result,
+  make_draw, merge, open_season, rounds, secretary, with_server, withdraw,
 }
 import ./standings { Line }
 
 with scenarios
 with Keys, keys.KeyChecks = scenes.fake_keys()
 
-const a = 1
-const b = 2
-const c = 3
-const e = 5
-
-const with_walkovers: Str = `{"name":"Spring","walkover_goals":3}`
-
-fn open_season(season: Str, team_names: [Str]) -> Person {
-  expect secretary().post("/seasons", season).status() == 201
-  captain = add_person("Ann", "captain")
-  for name in team_names { expect enter_team(1, name, captain).status() == 201 }
-  captain
-}
-
-fn draw() {
-  expect secretary().post("/seasons/1/rounds", `{"legs":1}`).status() == 201
-}
-
-// The fixtures are A-D C-B, B-A D-C and A-C B-D. Returns the captain of every team.
-fn draw_four(season: Str = with_walkovers) -> Person {
-  captain = open_season(season, ["A", "B", "C", "D"])
-  draw()
-  captain
-}
-
-// The fixtures are E-B D-C, B-A C-E, A-C E-D, D-A C-B and A-E B-D.
-fn draw_five() {
-  _ = open_season(with_walkovers, ["A", "B", "C", "D", "E"])
-  draw()
-}
+const with_walkovers = Rules { walkover_goals: 3 }
 
 fn play(fixtures: [Int]) {
   for fixture in fixtures {
@@ -83,7 +55,7 @@ fn expect_told(report: Reply, team: Int, change: Str) {
 
 test "a match that's left by a team whose results stand is awarded, and gives up its booking" {
   with_server(() => {
-    _ = draw_four()
+    _ = draw_season(a_to_d, with_walkovers)
     play([1, 2, 3, 4])
     booking = book(5, add_field("North"), add_person("Rex", "referee")).json_at("booking")
 
@@ -118,7 +90,7 @@ test "a match that's left by a team whose results stand is awarded, and gives up
 
 test "a walkover takes no result or booking, and its field and referee are free" {
   with_server(() => {
-    captain = draw_four()
+    captains = draw_season(a_to_d, with_walkovers)
     play([1, 2, 3, 4])
     (north, rex) = (add_field("North"), add_person("Rex", "referee"))
     expect book(5, north, rex).status() == 200 and withdraw(a).status() == 200
@@ -133,7 +105,7 @@ test "a walkover takes no result or booking, and its field and referee are free"
       expect refusal.status() == 409 and refusal.text_at("code") == "walkover"
     }
 
-    for client in [rex.client, captain.client] {
+    for client in [rex.client, captains[a - 1].client, captains[c - 1].client] {
       expect enter_result(client, 5, 1, 1).status() == 403
       expect client.delete("/fixtures/5/result").status() == 403
     }
@@ -146,7 +118,7 @@ test "a walkover takes no result or booking, and its field and referee are free"
 
 test "a walkover doesn't lift its winner over the bar, and is cancelled when that leaves" {
   with_server(() => {
-    draw_five()
+    _ = draw_season(a_to_e, with_walkovers)
     play([2, 3, 4])
     expect withdraw(c).text_at("ruling.results") == "stand"
     expect states([5, 8]) == ["walkover 3-0", "walkover 0-3"]
@@ -167,7 +139,7 @@ test "a walkover doesn't lift its winner over the bar, and is cancelled when tha
 
 test "a match between two teams that withdraw is cancelled, whichever is recorded first" {
   with_server(() => {
-    _ = draw_four()
+    _ = draw_season(a_to_d, with_walkovers)
     play([1, 2, 3, 4])
     for team in each([a, c], [c, a]) {
       expect withdraw(team).json_at("ruling") == `{"played":2,"matches":3,"results":"stand"}`
@@ -181,7 +153,7 @@ test "a match between two teams that withdraw is cancelled, whichever is recorde
 
 test "walkovers that are chosen in midseason are awarded, and then can't be changed" {
   with_server(() => {
-    captain = draw_four(`{"name":"Spring"}`)
+    captain = draw_season(a_to_d)[0]
     play([1, 2, 3, 4])
     expect choose_walkovers(captain.client, 2).status() == 403
     expect [0, 100, 2].map(goals => choose_walkovers(secretary(), goals).status())
@@ -196,9 +168,9 @@ test "walkovers that are chosen in midseason are awarded, and then can't be chan
 
 test "walkovers can be turned off after a team has left before the draw" {
   with_server(() => {
-    _ = open_season(with_walkovers, ["A", "B", "C", "D", "E"])
+    _ = open_season(a_to_e, with_walkovers)
     expect withdraw(e).status() == 200
-    draw()
+    expect make_draw().status() == 201
     for _ in 0..2 {
       expect secretary().delete("/seasons/1/walkovers").status() == 204
     }
@@ -217,7 +189,7 @@ test "walkovers can be turned off after a team has left before the draw" {
 
 test "a change of walkovers that races a withdrawal either applies to it or is refused" {
   with_server(() => {
-    _ = draw_four()
+    _ = draw_season(a_to_d, with_walkovers)
     play([1, 2, 3, 4])
     turns_off = each(false, true)
     statuses = simulate(only: [], () => tasks.map_index(2, i => match i {
@@ -237,7 +209,7 @@ test "a change of walkovers that races a withdrawal either applies to it or is r
 
 test "a merged side takes over no match, and is awarded its own against the joiner" {
   with_server(() => {
-    draw_five()
+    _ = draw_season(a_to_e, with_walkovers)
     play([1, 2, 3, 4])
     _ = scenes.register(secretary(), c, "Kim", 9)
     expect merge(c, b).json_at("ruling") == `{"played":2,"matches":4,"results":"stand"}`
@@ -258,7 +230,7 @@ test "a merged side takes over no match, and is awarded its own against the join
 
 test "nobody gains a match or a walkover from a joiner whose results are voided" {
   with_server(() => {
-    draw_five()
+    _ = draw_season(a_to_e, with_walkovers)
     play([1, 2])
     expect merge(c, b).json_at("ruling") == `{"played":1,"matches":4,"results":"voided"}`
     expect states([2, 4, 5, 8]) == ["voided 1-1", "cancelled", "cancelled", "cancelled"]
@@ -273,7 +245,7 @@ test "nobody gains a match or a walkover from a joiner whose results are voided"
 
 test "a walkover's winner keeps it if it's joined, and loses it if it joins another team" {
   with_server(() => {
-    draw_five()
+    _ = draw_season(a_to_e, with_walkovers)
     play([1, 2, 3, 4, 7])
     expect withdraw(c).status() == 200 and states([5, 8]) == ["walkover 3-0", "walkover 0-3"]
 
