@@ -2,7 +2,7 @@ import keys
 import tasks
 import server/scenarios { anonymous, wait }
 import ./samples { a_to_d }
-import ./scenes { add_person, secretary, with_server }
+import ./scenes { add_person, outcome, secretary, with_server }
 
 with scenarios
 with Keys, keys.KeyChecks = scenes.fake_keys()
@@ -80,7 +80,7 @@ test "the first secretary's token is a setting, so no route replaces it" {
   with_server(() => {
     for client in [secretary(), add_person("Sam", "secretary").client] {
       refusal = client.post("/accounts/1/token", "")
-      expect refusal.status() == 409 and refusal.text_at("code") == "token_is_a_setting"
+      expect outcome(refusal) == "409 token_is_a_setting"
     }
 
     expect secretary().get("/accounts").status() == 200

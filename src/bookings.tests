@@ -3,7 +3,9 @@ import tasks
 import server/scenarios { Reply }
 import server/test_db
 import ./samples { a_c, a_to_d, b_a, b_d, d_c, four_teams }
-import ./scenes { Person, add_person, book, draw_season, secretary, with_server }
+import ./scenes {
+  Person, add_person, book, draw_season, outcome, secretary, shown_fixtures, with_server,
+}
 
 with scenarios
 with Keys, keys.KeyChecks = scenes.fake_keys()
@@ -58,7 +60,7 @@ test "a booking that loses a race is told what was taken" {
       },
     )
 
-    expect loser.status() == 409 and loser.text_at("code") == code
+    expect outcome(loser) == "409 {code}"
   })
 }
 
@@ -82,10 +84,6 @@ fn draw_with_fields() -> List<Person> {
 
 fn book_apart(referees: [Person], fixture: Int, hour: Int) -> Reply {
   book(fixture, fixture, referees[fixture - 1], hour)
-}
-
-fn outcome(reply: Reply) -> Text {
-  if reply.status() == 200 { "200" } else { "{reply.status()} {reply.text_at("code")}" }
 }
 
 test "a team has one match at a time" {
@@ -158,13 +156,6 @@ type Event =
   | play_booked_matches
   | withdraw(TeamNumber)
   | merge(TeamNumber, TeamNumber)
-
-data Round is Json { fixtures: List<Fixture> }
-
-fn shown_fixtures() -> List<Fixture> {
-  rounds = json.decode<List<Round>>(secretary().get("/seasons/1/rounds").body)
-  rounds.flat_map(round => round.fixtures)
-}
 
 // Each team that the match keeps busy for two hours from this one, with each of those hours.
 fn busy_hours(fixture: Fixture, hour: Int) -> List<(access.TeamId, Int)> {

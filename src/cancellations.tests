@@ -4,8 +4,8 @@ import server/scenarios
 import ./samples { a, a_c, a_d, a_to_d, b, b_a, c, c_b, d, d_c }
 import ./scenes {
   Person, add_field, add_person, book, call_off, change_types, choose_walkovers, draw_season,
-  enter_result, make_draw, merge, open_season, put_back_on, rounds, secretary, with_server,
-  withdraw,
+  enter_result, fixture_json, make_draw, merge, open_season, outcome, put_back_on, rounds,
+  secretary, with_server, withdraw,
 }
 
 with scenarios
@@ -24,15 +24,7 @@ fn play_first_round() -> List<Person> {
   captains
 }
 
-fn shown(fixture: Int) -> Text {
-  secretary().get("/seasons/1/rounds").json_at("{(fixture - 1) / 2}.fixtures.{(fixture - 1) % 2}")
-}
-
 fn shown_table() -> Text { secretary().get("/seasons/1/table").body }
-
-fn expect_conflict(reply: scenarios.Reply, code: Str) {
-  expect reply.status() == 409 and reply.text_at("code") == code
-}
 
 test "a match that's called off gives up its booking, and leaves both teams a bye" {
   with_server(() => {
@@ -56,20 +48,20 @@ test "a called-off match takes no result or booking, and removing either doesn't
   with_server(() => {
     _ = play_first_round()
     expect call_off(b_a).status() == 200
-    expect_conflict(enter_result(secretary(), b_a, 2, 0), "cancelled")
-    expect_conflict(book(b_a, add_field("North"), add_person("Rex", "referee")), "cancelled")
-    expect_conflict(secretary().delete("/fixtures/{b_a}/result"), "cancelled")
+    expect outcome(enter_result(secretary(), b_a, 2, 0)) == "409 cancelled"
+    expect outcome(book(b_a, add_field("North"), add_person("Rex", "referee"))) == "409 cancelled"
+    expect outcome(secretary().delete("/fixtures/{b_a}/result")) == "409 cancelled"
     expect secretary().delete("/fixtures/{b_a}/booking").status() == 204
-    expect shown(b_a) == b_a_is_off
+    expect fixture_json(b_a) == b_a_is_off
   })
 }
 
 test "a match that has a result can be called off once that's removed" {
   with_server(() => {
     _ = play_first_round()
-    expect_conflict(call_off(a_d), "has_result")
+    expect outcome(call_off(a_d)) == "409 has_result"
     expect put_back_on(a_d).status() == 204
-    expect shown(a_d).contains(`{"type":"played","home_goals":1,"away_goals":1}`)
+    expect fixture_json(a_d).contains(`{"type":"played","home_goals":1,"away_goals":1}`)
 
     expect secretary().delete("/fixtures/{a_d}/result").status() == 204
     expect call_off(a_d).status() == 200 and rounds()[0] == "3v2 bye:1 bye:4"
@@ -82,16 +74,16 @@ test "a voided match or a walkover is refused, and one that a departure cancelle
     expect choose_walkovers(secretary(), 3).status() == 200
     expect enter_result(secretary(), b_a, 1, 1).status() == 200
     expect withdraw(a).text_at("ruling.results") == "stand"
-    expect_conflict(call_off(a_c), "walkover")
-    expect_conflict(call_off(b_a), "has_result")
-    expect put_back_on(a_c).status() == 204 and shown(a_c).contains("walkover")
+    expect outcome(call_off(a_c)) == "409 walkover"
+    expect outcome(call_off(b_a)) == "409 has_result"
+    expect put_back_on(a_c).status() == 204 and fixture_json(a_c).contains("walkover")
 
     expect withdraw(c).text_at("ruling.results") == "voided"
-    expect_conflict(call_off(c_b), "voided")
-    expect put_back_on(c_b).status() == 204 and shown(c_b).contains("voided")
-    before = shown(d_c)
+    expect outcome(call_off(c_b)) == "409 voided"
+    expect put_back_on(c_b).status() == 204 and fixture_json(c_b).contains("voided")
+    before = fixture_json(d_c)
     expect call_off(d_c).body == before and before.contains("cancelled")
-    expect_conflict(secretary().delete("/fixtures/{d_c}/result"), "team_has_left")
+    expect outcome(secretary().delete("/fixtures/{d_c}/result")) == "409 team_has_left"
   })
 }
 
@@ -102,7 +94,7 @@ test "only the secretary calls a match off, or puts it back on" {
     for person in [captain, rex] { expect call_off(b_a, by: person.client).status() == 403 }
     for person in [captain, rex] { expect put_back_on(b_a, by: person.client).status() == 403 }
     expect call_off(99).status() == 404 and put_back_on(99).status() == 404
-    expect shown(b_a) == booked
+    expect fixture_json(b_a) == booked
   })
 }
 
@@ -111,7 +103,7 @@ test "a match that kicked off and was called off holds up no withdrawal, and cou
     _ = play_first_round()
     expect book(b_a, add_field("North"), add_person("Rex", "referee")).status() == 200
     scenes.move_clock_to(hour: 20)
-    expect_conflict(withdraw(a), "result_outstanding")
+    expect outcome(withdraw(a)) == "409 result_outstanding"
     expect call_off(b_a).body == b_a_is_off
 
     report = withdraw(a)
@@ -119,7 +111,7 @@ test "a match that kicked off and was called off holds up no withdrawal, and cou
     expect report.json_at("released") == "[]"
     expect report.json_at("teams.2.changes.0")
       == `{"type":"bye","fixture_id":5,"round":3,"opponent_id":1}`
-    expect not report.contains(`"fixture_id":3`) and shown(b_a) == b_a_is_off
+    expect not report.contains(`"fixture_id":3`) and fixture_json(b_a) == b_a_is_off
   })
 }
 
@@ -128,7 +120,7 @@ test "a joining team's called-off match isn't handed over, even if its host has 
     _ = play_first_round()
     for fixture in [b_a, d_c] { expect call_off(fixture).status() == 200 }
     expect not change_types(merge(a, d)).any(told => told.contains("fixture_taken_over"))
-    expect shown(b_a) == b_a_is_off and rounds()[1] == "bye:2 bye:3 bye:4"
+    expect fixture_json(b_a) == b_a_is_off and rounds()[1] == "bye:2 bye:3 bye:4"
   })
 }
 
@@ -142,7 +134,8 @@ test "a match that's put back on is in its round with no booking, and can be pla
     (booked, before) = (book(d_c, north, rex).body, shown_table())
 
     for fixture in [b_a, b_a, d_c] { expect put_back_on(fixture).status() == 204 }
-    expect shown(b_a) == b_a_is_off.replace("cancelled", "scheduled") and shown(d_c) == booked
+    expect fixture_json(b_a) == b_a_is_off.replace("cancelled", "scheduled")
+      and fixture_json(d_c) == booked
     expect rounds()[1] == "2v1 4v3" and shown_table() == before
     for team in [a, b] { expect secretary().get("/teams/{team}/changes").body == "[]" }
 
@@ -159,8 +152,8 @@ test "a match isn't put back on once a team has left, whoever cancelled it" {
     leaver = each(a, b)
     report = if each(false, true) { merge(leaver, c) } else { withdraw(leaver) }
     expect report.status() == 200
-    expect_conflict(put_back_on(b_a), "team_has_left")
-    expect shown(b_a) == b_a_is_off
+    expect outcome(put_back_on(b_a)) == "409 team_has_left"
+    expect fixture_json(b_a) == b_a_is_off
   })
 }
 
@@ -172,15 +165,15 @@ test "a match isn't put back on while a merged side has another in its round" {
     expect rounds()[1] == "{host}v3 bye:{a + b - host}"
     if each(false, true) {
       expect enter_result(secretary(), d_c, 1, 1).status() == 200
-      expect_conflict(put_back_on(b_a), "round_taken")
+      expect outcome(put_back_on(b_a)) == "409 round_taken"
       expect secretary().delete("/fixtures/{d_c}/result").status() == 204
     }
 
-    expect_conflict(put_back_on(b_a), "round_taken")
-    expect shown(b_a) == b_a_is_off
+    expect outcome(put_back_on(b_a)) == "409 round_taken"
+    expect fixture_json(b_a) == b_a_is_off
 
     expect call_off(d_c).status() == 200 and put_back_on(b_a).status() == 204
-    expect_conflict(put_back_on(d_c), "round_taken")
+    expect outcome(put_back_on(d_c)) == "409 round_taken"
     expect rounds()[1] == "2v1 bye:3"
   })
 }
@@ -193,8 +186,8 @@ test "with walkovers, no match is called off while that would leave a third team
     expect choose_walkovers(secretary(), 3).status() == 200
     booked = book(b_a, add_field("North"), add_person("Rex", "referee")).body
     for team in [c, d] {
-      expect_conflict(call_off(b_a), "unequal_matches")
-      expect shown(b_a) == booked and withdraw(team).status() == 200
+      expect outcome(call_off(b_a)) == "409 unequal_matches"
+      expect fixture_json(b_a) == booked and withdraw(team).status() == 200
     }
 
     expect call_off(b_a).body == b_a_is_off
@@ -206,7 +199,7 @@ test "a season can't choose walkovers while a match is called off, even with all
     _ = play_first_round()
     for fixture in [b_a, d_c] {
       expect call_off(fixture).status() == 200
-      expect_conflict(choose_walkovers(secretary(), 3), "unequal_matches")
+      expect outcome(choose_walkovers(secretary(), 3)) == "409 unequal_matches"
     }
 
     expect secretary().delete("/seasons/1/walkovers").status() == 204
@@ -236,7 +229,7 @@ test "if a match is called off as its season chooses walkovers, one of the two i
     }))
 
     expect statuses.sorted() == [200, 409]
-    expect (shown(b_a) == b_a_is_off) == (statuses[0] == 200)
+    expect (fixture_json(b_a) == b_a_is_off) == (statuses[0] == 200)
     expect secretary().get("/seasons").contains("walkover_goals") == (statuses[1] == 200)
   })
 }

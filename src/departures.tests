@@ -6,8 +6,8 @@ import server/test_db
 import ./samples { five_teams, four_teams, lions, owls, pumas, rams, seals }
 import ./scenes {
   Person, Rules, add_field, add_person, add_season, book, draw_season, enter_result, enter_team,
-  make_draw, merge, open_season, register, roster, rounds, secretary, table_lines, with_server,
-  withdraw,
+  make_draw, merge, open_season, outcome, register, roster, rounds, secretary, table_lines,
+  with_server, withdraw,
 }
 
 with scenarios
@@ -205,7 +205,7 @@ test "a merger waits for the joining team's result, and the refusal changes noth
     rex = leave_a_result_outstanding()
     before = server_rows()
     for refusal in [merge(rams, lions), merge(pumas, lions), merge(rams, pumas), withdraw(pumas)] {
-      expect refusal.status() == 409 and refusal.text_at("code") == "result_outstanding"
+      expect outcome(refusal) == "409 result_outstanding"
     }
 
     expect server_rows() == before
@@ -243,7 +243,7 @@ test "a result for a match that's still to come doesn't decide a departure" {
 
     before = server_rows()
     for refusal in [withdraw(rams), merge(rams, lions), withdraw(pumas)] {
-      expect refusal.status() == 409 and refusal.text_at("code") == "result_before_kickoff"
+      expect outcome(refusal) == "409 result_before_kickoff"
     }
 
     expect server_rows() == before

@@ -1,6 +1,6 @@
 // The proofs are about a season in memory. This takes the same steps there and on the server, so
 // that a slip in loading it, saving it or reporting on it shows as a difference.
-import json { Json }
+import json
 import keys
 import server/scenarios { Reply }
 import ./access { TeamId }
@@ -10,7 +10,7 @@ import ./schedule { Fixture, Score }
 import ./samples { five_teams }
 import ./scenes {
   add_field, add_person, add_season, book, draw_season, enter_result, enter_team, make_draw, merge,
-  register, secretary, with_server, withdraw,
+  register, secretary, shown_fixtures, shown_rounds, with_server, withdraw,
 }
 import ./seasons { Season }
 import ./shirts { Player }
@@ -52,7 +52,7 @@ fn set_up(has_walkovers: Bool) -> League {
   League {
     season: json.decode<Season>(secretary().get("/seasons").json_at("items.0")),
     teams: json.decode<List<Team>>(secretary().get("/seasons/1/teams").body),
-    fixtures: shown_rounds().flat_map(round => round.fixtures),
+    fixtures: shown_fixtures(),
     players,
   }
 }
@@ -71,12 +71,6 @@ fn add_bystanders() {
 fn bystanders() -> List<Text> {
   paths = ["/seasons/2/teams", "/seasons/2/rounds", "/teams/6/players", "/teams/6/changes"]
   paths.map(path => secretary().get(path).body)
-}
-
-data Round is Json { fixtures: List<Fixture>, byes: List<TeamId> }
-
-fn shown_rounds() -> List<Round> {
-  json.decode<List<Round>>(secretary().get("/seasons/1/rounds").body)
 }
 
 test "the server's season agrees with the one in memory through three departures" (

@@ -1,14 +1,18 @@
 // Helpers for tests that run the real server beside an empty database, on a simulated network and
 // clock.
-import json
+import json { Json }
 import keys { FakeKeys }
 import sql
 import time
 import server/db { Schema }
 import server/scenarios { Reply, TestClient, as_user }
 import server/test_db
+import ./access { TeamId }
 import ./database
 import ./main
+import ./schedule { Fixture }
+
+// ## The server and its database
 
 const secretary_token: Str = "the secretary's token for tests"
 
@@ -51,6 +55,8 @@ pub fn hold_for_a_second(statements: [sql.Statement]) {
     })
   }
 }
+
+// ## Making requests
 
 fn with_token(name: Str, token: Str) -> TestClient {
   as_user(name).with_header("authorization", "Bearer {token}")
@@ -113,23 +119,6 @@ pub fn draw_season(team_names: [Str], rules: Rules = Rules {}) -> List<Person> {
   captains
 }
 
-// Describes each round of the first season, as in "1v4 3v2 bye:5", without what's cancelled.
-pub fn rounds() -> List<Text> {
-  var lines = List<Text>()
-  for round in json.parse(secretary().get("/seasons/1/rounds").body).root().items() {
-    var words = List<Text>()
-    for fixture in round.at("fixtures").items() {
-      if fixture.at("state").at("type").text() == "cancelled" { continue }
-      words.push("{fixture.at("home_id").int()}v{fixture.at("away_id").int()}")
-    }
-
-    for team in round.at("byes").items() { words.push("bye:{team.int()}") }
-    lines.push(words.join(" "))
-  }
-
-  lines
-}
-
 pub fn add_field(name: Str) -> Int {
   secretary().post("/fields", json.object().put("name", name).finish()).int_at("id")
 }
@@ -166,6 +155,58 @@ pub fn put_back_on(fixture: Int, by: TestClient = secretary()) -> Reply {
   by.delete("/fixtures/{fixture}/cancellation")
 }
 
+pub fn withdraw(team: Int) -> Reply { secretary().post("/teams/{team}/withdrawal", "") }
+
+pub fn merge(joiner: Int, host: Int, name: Str? = none) -> Reply {
+  var body = json.object().put("into_team_id", host)
+  if name is some(text) { body = body.put("name", text) }
+  secretary().post("/teams/{joiner}/merger", body.finish())
+}
+
+// ## Reading what the server says
+
+// Describes a reply's status and any refusal's code, as in "200" or "409 team_busy".
+pub fn outcome(reply: Reply) -> Text {
+  if reply.status() < 400 { return "{reply.status()}" }
+  "{reply.status()} {reply.text_at("code")}"
+}
+
+pub data Round is Json { fixtures: List<Fixture>, byes: List<TeamId> }
+
+pub fn shown_rounds() -> List<Round> {
+  json.decode<List<Round>>(secretary().get("/seasons/1/rounds").body)
+}
+
+pub fn shown_fixtures() -> List<Fixture> { shown_rounds().flat_map(round => round.fixtures) }
+
+// Returns the JSON that the first season's rounds have for this fixture.
+pub fn fixture_json(id: Int) -> Text {
+  for round in json.parse(secretary().get("/seasons/1/rounds").body).root().items() {
+    for fixture in round.at("fixtures").items() {
+      if fixture.at("id").int() == id { return fixture.json() }
+    }
+  }
+
+  panic("the first season has that fixture")
+}
+
+// Describes each round of the first season, as in "1v4 3v2 bye:5", without what's cancelled.
+pub fn rounds() -> List<Text> {
+  var lines = List<Text>()
+  for round in json.parse(secretary().get("/seasons/1/rounds").body).root().items() {
+    var words = List<Text>()
+    for fixture in round.at("fixtures").items() {
+      if fixture.at("state").at("type").text() == "cancelled" { continue }
+      words.push("{fixture.at("home_id").int()}v{fixture.at("away_id").int()}")
+    }
+
+    for team in round.at("byes").items() { words.push("bye:{team.int()}") }
+    lines.push(words.join(" "))
+  }
+
+  lines
+}
+
 // Describes each line of the first season's table, as in "1 Lions 6", which ends with its points.
 pub fn table_lines() -> List<Text> {
   lines = json.parse(secretary().get("/seasons/1/table").body)
@@ -175,8 +216,6 @@ pub fn table_lines() -> List<Text> {
   })
 }
 
-pub fn withdraw(team: Int) -> Reply { secretary().post("/teams/{team}/withdrawal", "") }
-
 // Describes each team's changes in a departure's report, as in "Owls: bye standing_changed".
 pub fn change_types(report: Reply) -> List<Text> {
   parsed = json.parse(report.body)
@@ -184,12 +223,6 @@ pub fn change_types(report: Reply) -> List<Text> {
     types = team.at("changes").items().map(change => " {change.at("type").text()}")
     "{team.at("name").text()}:{types.join("")}"
   })
-}
-
-pub fn merge(joiner: Int, host: Int, name: Str? = none) -> Reply {
-  var body = json.object().put("into_team_id", host)
-  if name is some(text) { body = body.put("name", text) }
-  secretary().post("/teams/{joiner}/merger", body.finish())
 }
 
 // Describes each of a team's players, as in "9 Kim".

@@ -1,7 +1,7 @@
 import keys
 import server/scenarios { anonymous }
 import ./scenes {
-  add_person, choose_walkovers, draw_season, merge, secretary, with_server, withdraw,
+  add_person, choose_walkovers, draw_season, merge, outcome, secretary, with_server, withdraw,
 }
 
 with scenarios
@@ -93,7 +93,7 @@ test "a season's choice of walkovers is fixed once a team that was in its draw h
 
     before = secretary().get("/seasons").body
     for refusal in [choose_walkovers(secretary(), 2), secretary().delete("/seasons/1/walkovers")] {
-      expect refusal.status() == 409 and refusal.text_at("code") == "rules_are_fixed"
+      expect outcome(refusal) == "409 rules_are_fixed"
     }
 
     expect secretary().get("/seasons").body == before

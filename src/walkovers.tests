@@ -6,7 +6,7 @@ import server/scenarios { Reply }
 import ./samples { a, a_to_d, a_to_e, b, c, e }
 import ./scenes {
   Rules, add_field, add_person, book, change_types, choose_walkovers, draw_season, enter_result,
-  make_draw, merge, open_season, rounds, secretary, with_server, withdraw,
+  fixture_json, make_draw, merge, open_season, outcome, rounds, secretary, with_server, withdraw,
 }
 import ./standings { Line }
 
@@ -21,22 +21,19 @@ fn play(fixtures: [Int]) {
   }
 }
 
-// Each round has two fixtures.
-fn path_to(fixture: Int) -> Text { "{(fixture - 1) / 2}.fixtures.{(fixture - 1) % 2}" }
-
 // Describes each fixture's state, as in "walkover 0-3" or "cancelled".
 fn states(fixtures: [Int]) -> List<Text> {
-  shown = secretary().get("/seasons/1/rounds")
   fixtures.map(fixture => {
-    state = json.parse(shown.json_at("{path_to(fixture)}.state"))
+    shown = json.parse(fixture_json(fixture))
+    state = shown.at("state")
     home = state.at("home_goals").opt_int() else return "{state.at("type").text()}"
     "{state.at("type").text()} {home}-{state.at("away_goals").int()}"
   })
 }
 
-// Describes each line of the table, as in "1 C: played 3 (1-2-0), goals 5-2, points 5, walkovers
-// 1".
-fn table_lines() -> List<Text> {
+// Describes each line of the table in full, as in
+// "1 C: played 3 (1-2-0), goals 5-2, points 5, walkovers 1".
+fn table_records() -> List<Text> {
   json.decode<List<Line>>(secretary().get("/seasons/1/table").body).map(line => {
     position = line.position.map(number => "{number}") else "-"
     walkovers = line.walkovers else panic("every line has its walkovers")
@@ -61,7 +58,7 @@ test "a match that's left by a team whose results stand is awarded, and gives up
 
     report = withdraw(a)
     expect report.json_at("ruling") == `{"played":2,"matches":3,"results":"stand"}`
-    expect secretary().get("/seasons/1/rounds").json_at(path_to(5))
+    expect fixture_json(5)
       == `{"id":5,"season_id":1,"round":3,"home_id":1,"away_id":3,`
         + `"state":{"type":"walkover","home_goals":0,"away_goals":3}}`
     expect rounds()[2] == "1v3 2v4"
@@ -72,7 +69,7 @@ test "a match that's left by a team whose results stand is awarded, and gives up
     }
 
     expect report.json_at("standings") == secretary().get("/seasons/1/table").body
-    expect table_lines() == [
+    expect table_records() == [
       "1 C: played 3 (1-2-0), goals 5-2, points 5, walkovers 1",
       "2 B: played 2 (0-2-0), goals 2-2, points 2, walkovers 0",
       "2 D: played 2 (0-2-0), goals 2-2, points 2, walkovers 0",
@@ -102,7 +99,7 @@ test "a walkover takes no result or booking, and its field and referee are free"
       book(5, north, rex, hour: 2),
       book(5, north, rex, hour: 10),
     ] {
-      expect refusal.status() == 409 and refusal.text_at("code") == "walkover"
+      expect outcome(refusal) == "409 walkover"
     }
 
     for client in [rex.client, captains[a - 1].client, captains[c - 1].client] {
@@ -128,7 +125,7 @@ test "a walkover doesn't lift its winner over the bar, and is cancelled when tha
     expect states([5, 7, 8, 9]) == ["cancelled", "cancelled", "walkover 0-3", "cancelled"]
     expect_told(report, a, `{"type":"fixture_cancelled","fixture_id":5,"round":3,"opponent_id":3}`)
     expect_told(report, c, `{"type":"fixture_cancelled","fixture_id":5,"round":3,"opponent_id":1}`)
-    expect table_lines() == [
+    expect table_records() == [
       "1 B: played 1 (1-0-0), goals 3-0, points 3, walkovers 1",
       "2 D: played 1 (0-1-0), goals 1-1, points 1, walkovers 0",
       "2 E: played 1 (0-1-0), goals 1-1, points 1, walkovers 0",
@@ -147,7 +144,7 @@ test "a match between two teams that withdraw is cancelled, whichever is recorde
 
     expect states([5]) == ["cancelled"]
     record = "played 2 (0-2-0), goals 2-2, points 2, walkovers 0"
-    expect table_lines() == ["1 B", "1 D", "- A", "- C"].map(team => "{team}: {record}")
+    expect table_records() == ["1 B", "1 D", "- A", "- C"].map(team => "{team}: {record}")
   })
 }
 
@@ -218,7 +215,7 @@ test "a merged side takes over no match, and is awarded its own against the join
     expect scenes.roster(b) == ["9 Kim"]
 
     play([6, 7, 9, 10])
-    expect table_lines() == [
+    expect table_records() == [
       "1 A: played 4 (1-3-0), goals 6-3, points 6, walkovers 1",
       "1 B: played 4 (1-3-0), goals 6-3, points 6, walkovers 1",
       "3 D: played 4 (0-4-0), goals 4-4, points 4, walkovers 0",
@@ -235,11 +232,11 @@ test "nobody gains a match or a walkover from a joiner whose results are voided"
     expect merge(c, b).json_at("ruling") == `{"played":1,"matches":4,"results":"voided"}`
     expect states([2, 4, 5, 8]) == ["voided 1-1", "cancelled", "cancelled", "cancelled"]
     expect rounds()[2] == "5v4 bye:1 bye:2"
-    expect table_lines().all(line => line.ends_with("walkovers 0"))
+    expect table_records().all(line => line.ends_with("walkovers 0"))
 
     play([3, 6, 7, 9, 10])
     record = "played 3 (0-3-0), goals 3-3, points 3, walkovers 0"
-    expect table_lines() == ["A", "B", "D", "E"].map(team => "1 {team}: {record}")
+    expect table_records() == ["A", "B", "D", "E"].map(team => "1 {team}: {record}")
   })
 }
 
