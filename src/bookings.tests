@@ -4,7 +4,8 @@ import server/scenarios { Reply }
 import server/test_db
 import ./samples { a_c, a_to_d, b_a, b_d, d_c, four_teams }
 import ./scenes {
-  Person, add_person, book, draw_season, outcome, secretary, shown_fixtures, with_server,
+  Person, add_fields_and_referees, add_person, book, book_apart, book_between, draw_season, outcome,
+  secretary, shown_fixtures, with_server,
 }
 
 with scenarios
@@ -73,22 +74,10 @@ fn slowly_extend_first_booking() {
   }
 }
 
-// Draws A to D, and gives each fixture the field with its own id. Returns a referee for each.
-fn draw_with_fields() -> List<Person> {
-  _ = draw_season(a_to_d)
-  List.filled_by(6, i => {
-    _ = scenes.add_field("Field {i}")
-    add_person("Referee {i}", "referee")
-  })
-}
-
-fn book_apart(referees: [Person], fixture: Int, hour: Int) -> Reply {
-  book(fixture, fixture, referees[fixture - 1], hour)
-}
-
 test "a team has one match at a time" {
   with_server(() => {
-    referees = draw_with_fields()
+    _ = draw_season(a_to_d)
+    referees = add_fields_and_referees(6)
     expect outcome(book_apart(referees, b_a, hour: 14)) == "200"
     for fixture in [a_c, b_d] {
       expect outcome(book_apart(referees, fixture, hour: 15)) == "409 team_busy"
@@ -110,7 +99,8 @@ test "a team has one match at a time" {
 
 test "when two of a team's matches are booked for one time at once, only one gets it" {
   with_server(() => {
-    referees = draw_with_fields()
+    _ = draw_season(a_to_d)
+    referees = add_fields_and_referees(6)
     outcomes = simulate(
       only: [],
       () => tasks.map([b_a, a_c], fixture => outcome(book_apart(referees, fixture, hour: 14))),
@@ -122,7 +112,8 @@ test "when two of a team's matches are booked for one time at once, only one get
 
 test "a booking lasts 24 hours at most" {
   with_server(() => {
-    referee = draw_with_fields()[0]
+    _ = draw_season(a_to_d)
+    referee = add_fields_and_referees(1)[0]
     for (field, ends_at, expected) in [
       (1, "2026-12-06T14:00:00Z", "200"),
       (1, "2026-12-06T15:00:00+01:00", "200"),
@@ -131,13 +122,7 @@ test "a booking lasts 24 hours at most" {
       (1, "2026-12-06T14:00:00.001Z", "400 too_long"),
       (99, "9999-12-31T00:00:00Z", "400 too_long"),
     ] {
-      body = json.object()
-        .put("field_id", field)
-        .put("referee_id", referee.id)
-        .put("starts_at", "2026-12-05T14:00:00Z")
-        .put("ends_at", ends_at)
-
-      expect outcome(secretary().put("/fixtures/1/booking", body.finish())) == expected
+      expect outcome(book_between(1, field, referee, "2026-12-05T14:00:00Z", ends_at)) == expected
       expect secretary().get("/bookings").text_at("items.0.booking.ends_at")
         == "2026-12-06T14:00:00.000Z"
     }
@@ -187,7 +172,8 @@ test "a booking is taken exactly when both teams are free, whatever has happened
 ) {
   set_time_limit(120s)
   with_server(() => {
-    referees = draw_with_fields()
+    _ = draw_season(a_to_d)
+    referees = add_fields_and_referees(6)
     scenes.move_clock_to(hour: 20)
     for turn in turns {
       for (number, hour) in turn.bookings { expect_booked_if_free(referees, number, hour) }
@@ -217,7 +203,8 @@ fn play_booked_matches() {
 
 test "a match that was played or voided still keeps its teams busy" {
   with_server(() => {
-    referees = draw_with_fields()
+    _ = draw_season(a_to_d)
+    referees = add_fields_and_referees(6)
     expect outcome(book_apart(referees, b_a, hour: 14)) == "200"
     scenes.move_clock_to(hour: 20)
     play_booked_matches()

@@ -1,11 +1,10 @@
 import keys
 import tasks
 import server/scenarios
-import ./samples { a, a_c, a_d, a_to_d, b, b_a, c, c_b, d, d_c }
+import ./samples { a, a_c, a_d, b, b_a, c, c_b, d, d_c, tie_first_round }
 import ./scenes {
-  Person, add_field, add_person, book, call_off, change_types, choose_walkovers, draw_season,
-  enter_result, fixture_json, make_draw, merge, open_season, outcome, put_back_on, rounds,
-  secretary, with_server, withdraw,
+  add_field, add_person, book, call_off, change_types, choose_walkovers, enter_result, fixture_json,
+  make_draw, merge, open_season, outcome, put_back_on, rounds, secretary, with_server, withdraw,
 }
 
 with scenarios
@@ -14,21 +13,11 @@ with Keys, keys.KeyChecks = scenes.fake_keys()
 const b_a_is_off: Str =
   `{"id":3,"season_id":1,"round":2,"home_id":2,"away_id":1,"state":{"type":"cancelled"}}`
 
-// Returns each team's captain.
-fn play_first_round() -> List<Person> {
-  captains = draw_season(a_to_d)
-  for fixture in [a_d, c_b] {
-    expect enter_result(secretary(), fixture, 1, 1).status() == 200
-  }
-
-  captains
-}
-
 fn shown_table() -> Text { secretary().get("/seasons/1/table").body }
 
 test "a match that's called off gives up its booking, and leaves both teams a bye" {
   with_server(() => {
-    _ = play_first_round()
+    _ = tie_first_round()
     (north, rex) = (add_field("North"), add_person("Rex", "referee"))
     expect book(b_a, north, rex).status() == 200
     before = shown_table()
@@ -46,7 +35,7 @@ test "a match that's called off gives up its booking, and leaves both teams a by
 
 test "a called-off match takes no result or booking, and removing either doesn't bring it back" {
   with_server(() => {
-    _ = play_first_round()
+    _ = tie_first_round()
     expect call_off(b_a).status() == 200
     expect outcome(enter_result(secretary(), b_a, 2, 0)) == "409 cancelled"
     expect outcome(book(b_a, add_field("North"), add_person("Rex", "referee"))) == "409 cancelled"
@@ -58,7 +47,7 @@ test "a called-off match takes no result or booking, and removing either doesn't
 
 test "a match that has a result can be called off once that's removed" {
   with_server(() => {
-    _ = play_first_round()
+    _ = tie_first_round()
     expect outcome(call_off(a_d)) == "409 has_result"
     expect put_back_on(a_d).status() == 204
     expect fixture_json(a_d).contains(`{"type":"played","home_goals":1,"away_goals":1}`)
@@ -70,7 +59,7 @@ test "a match that has a result can be called off once that's removed" {
 
 test "a voided match or a walkover is refused, and one that a departure cancelled is returned" {
   with_server(() => {
-    _ = play_first_round()
+    _ = tie_first_round()
     expect choose_walkovers(secretary(), 3).status() == 200
     expect enter_result(secretary(), b_a, 1, 1).status() == 200
     expect withdraw(a).text_at("ruling.results") == "stand"
@@ -89,7 +78,7 @@ test "a voided match or a walkover is refused, and one that a departure cancelle
 
 test "only the secretary calls a match off, or puts it back on" {
   with_server(() => {
-    (captain, rex) = (play_first_round()[0], add_person("Rex", "referee"))
+    (captain, rex) = (tie_first_round()[0], add_person("Rex", "referee"))
     booked = book(b_a, add_field("North"), rex).body
     for person in [captain, rex] { expect call_off(b_a, by: person.client).status() == 403 }
     for person in [captain, rex] { expect put_back_on(b_a, by: person.client).status() == 403 }
@@ -100,7 +89,7 @@ test "only the secretary calls a match off, or puts it back on" {
 
 test "a match that kicked off and was called off holds up no withdrawal, and counts as unplayed" {
   with_server(() => {
-    _ = play_first_round()
+    _ = tie_first_round()
     expect book(b_a, add_field("North"), add_person("Rex", "referee")).status() == 200
     scenes.move_clock_to(hour: 20)
     expect outcome(withdraw(a)) == "409 result_outstanding"
@@ -117,7 +106,7 @@ test "a match that kicked off and was called off holds up no withdrawal, and cou
 
 test "a joining team's called-off match isn't handed over, even if its host has the round free" {
   with_server(() => {
-    _ = play_first_round()
+    _ = tie_first_round()
     for fixture in [b_a, d_c] { expect call_off(fixture).status() == 200 }
     expect not change_types(merge(a, d)).any(told => told.contains("fixture_taken_over"))
     expect fixture_json(b_a) == b_a_is_off and rounds()[1] == "bye:2 bye:3 bye:4"
@@ -128,7 +117,7 @@ test "a joining team's called-off match isn't handed over, even if its host has 
 
 test "a match that's put back on is in its round with no booking, and can be played" {
   with_server(() => {
-    _ = play_first_round()
+    _ = tie_first_round()
     (north, rex) = (add_field("North"), add_person("Rex", "referee"))
     expect book(b_a, north, rex).status() == 200 and call_off(b_a).status() == 200
     (booked, before) = (book(d_c, north, rex).body, shown_table())
@@ -147,7 +136,7 @@ test "a match that's put back on is in its round with no booking, and can be pla
 
 test "a match isn't put back on once a team has left, whoever cancelled it" {
   with_server(() => {
-    _ = play_first_round()
+    _ = tie_first_round()
     if each(false, true) { expect call_off(b_a).status() == 200 }
     leaver = each(a, b)
     report = if each(false, true) { merge(leaver, c) } else { withdraw(leaver) }
@@ -159,7 +148,7 @@ test "a match isn't put back on once a team has left, whoever cancelled it" {
 
 test "a match isn't put back on while a merged side has another in its round" {
   with_server(() => {
-    _ = play_first_round()
+    _ = tie_first_round()
     host = each(a, b)
     expect call_off(b_a).status() == 200 and merge(d, host).status() == 200
     expect rounds()[1] == "{host}v3 bye:{a + b - host}"
@@ -182,7 +171,7 @@ test "a match isn't put back on while a merged side has another in its round" {
 
 test "with walkovers, no match is called off while that would leave a third team with more" {
   with_server(() => {
-    _ = play_first_round()
+    _ = tie_first_round()
     expect choose_walkovers(secretary(), 3).status() == 200
     booked = book(b_a, add_field("North"), add_person("Rex", "referee")).body
     for team in [c, d] {
@@ -196,7 +185,7 @@ test "with walkovers, no match is called off while that would leave a third team
 
 test "a season can't choose walkovers while a match is called off, even with all of its round" {
   with_server(() => {
-    _ = play_first_round()
+    _ = tie_first_round()
     for fixture in [b_a, d_c] {
       expect call_off(fixture).status() == 200
       expect outcome(choose_walkovers(secretary(), 3)) == "409 unequal_matches"
@@ -223,7 +212,7 @@ test "a draw of two can choose walkovers, and its called-off match is never awar
 
 test "if a match is called off as its season chooses walkovers, one of the two is refused" {
   with_server(() => {
-    _ = play_first_round()
+    _ = tie_first_round()
     statuses = simulate(only: [], () => tasks.map_index(2, i => {
       if i == 0 { call_off(b_a).status() } else { choose_walkovers(secretary(), 3).status() }
     }))

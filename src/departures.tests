@@ -3,23 +3,15 @@ import keys
 import tasks
 import server/scenarios { Reply, day, kill, start, wait }
 import server/test_db
-import ./samples { five_teams, four_teams, lions, owls, pumas, rams, seals }
+import ./samples { five_teams, four_teams, lions, owls, play_first_round, pumas, rams, seals }
 import ./scenes {
-  Person, Rules, add_field, add_person, add_season, book, draw_season, enter_result, enter_team,
-  make_draw, merge, open_season, outcome, register, roster, rounds, secretary, table_lines,
-  with_server, withdraw,
+  Person, Rules, add_field, add_fields_and_referees, add_person, add_season, book, book_apart,
+  draw_season, enter_result, enter_team, make_draw, merge, open_season, outcome, register,
+  register_in, roster, rounds, secretary, table_lines, with_server, withdraw,
 }
 
 with scenarios
 with Keys, keys.KeyChecks = scenes.fake_keys()
-
-// Four teams, of which the Lions have beaten the Rams and the Pumas have beaten the Owls.
-fn play_first_round() -> List<Person> {
-  captains = draw_season(four_teams)
-  _ = enter_result(secretary(), 1, 2, 0)
-  _ = enter_result(secretary(), 2, 1, 0)
-  captains
-}
 
 test "a team that withdraws early has its results voided, and its opponents get byes" {
   with_server(() => {
@@ -203,12 +195,12 @@ fn leave_a_result_outstanding() -> Person {
 test "a merger waits for the joining team's result, and the refusal changes nothing" {
   with_server(() => {
     rex = leave_a_result_outstanding()
-    before = server_rows()
+    before = test_db.read_rows()
     for refusal in [merge(rams, lions), merge(pumas, lions), merge(rams, pumas), withdraw(pumas)] {
       expect outcome(refusal) == "409 result_outstanding"
     }
 
-    expect server_rows() == before
+    expect test_db.read_rows() == before
     _ = enter_result(rex.client, 4, 0, 0)
     expect merge(rams, lions).json_at("ruling") == `{"played":2,"matches":3,"results":"stand"}`
   })
@@ -241,12 +233,12 @@ test "a result for a match that's still to come doesn't decide a departure" {
     _ = book(4, add_field("North"), rex)
     expect enter_result(rex.client, 4, 1, 0).status() == 200
 
-    before = server_rows()
+    before = test_db.read_rows()
     for refusal in [withdraw(rams), merge(rams, lions), withdraw(pumas)] {
       expect outcome(refusal) == "409 result_before_kickoff"
     }
 
-    expect server_rows() == before
+    expect test_db.read_rows() == before
     expect rex.client.delete("/fixtures/4/result").status() == 204
     report = withdraw(rams)
     expect report.json_at("ruling") == `{"played":1,"matches":3,"results":"voided"}`
@@ -344,10 +336,7 @@ test "the longer-registered player keeps a contested number, whichever team they
     ned = register(host, lions, "Ned", 7).int_at("id")
     _ = register(joiner, owls, "Oz", 1)
     _ = register(host, lions, "Pat", 5)
-    _ = secretary().post(
-      "/teams/{owls}/players",
-      `{"name":"Quin","shirt":5,"registered_at":"2015-09-01T00:00:00Z"}`,
-    )
+    _ = register_in(2015, owls, "Quin", 5)
 
     report = merge(owls, lions)
     expect roster(lions) == ["1 Oz", "2 Lee", "3 Ned", "4 Pat", "5 Quin", "7 Max", "9 Kim"]
@@ -358,24 +347,15 @@ test "the longer-registered player keeps a contested number, whichever team they
   })
 }
 
-fn register_in(year: Int, team: Int, name: Str, shirt: Int) {
-  body = json.object()
-    .put("name", name)
-    .put("shirt", shirt)
-    .put("registered_at", "{year}-09-01T00:00:00Z")
-
-  expect secretary().post("/teams/{team}/players", body.finish()).status() == 201
-}
-
 test "those who lose a number choose by seniority, and not by team, number or order of entry" {
   with_server(() => {
     _ = play_first_round()
-    register_in(2022, lions, "Kim", 2)
-    register_in(2021, owls, "Lee", 8)
-    register_in(2021, lions, "Max", 7)
-    register_in(2020, owls, "Ned", 9)
+    _ = register_in(2022, lions, "Kim", 2)
+    _ = register_in(2021, owls, "Lee", 8)
+    _ = register_in(2021, lions, "Max", 7)
+    _ = register_in(2020, owls, "Ned", 9)
     for (team, shirt) in [(owls, 2), (owls, 7), (lions, 8), (lions, 9)] {
-      register_in(2010, team, "Veteran", shirt)
+      _ = register_in(2010, team, "Veteran", shirt)
     }
 
     expect merge(owls, lions).status() == 200
@@ -442,15 +422,10 @@ test "one team folds, and two others merge" {
   })
 }
 
-// Books two hours with a new field and referee, and returns the booking's JSON.
-fn book_apart(fixture: Int, hour: Int) -> Text {
-  (field, referee) = (add_field("Field {fixture}"), add_person("Referee {fixture}", "referee"))
-  book(fixture, field, referee, hour).json_at("booking")
-}
-
-// Likewise, at just the time of another of a team's matches, which an earlier version allowed.
-fn store_overlap(fixture: Int, with_fixture: Int) -> Text {
-  field = json.parse(book_apart(fixture, hour: 20)).at("field_id").int()
+// Books a match at just the time of another of a team's, which an earlier version allowed. Returns
+// the booking's JSON.
+fn store_overlap(referees: [Person], fixture: Int, with_fixture: Int) -> Text {
+  field = book_apart(referees, fixture, hour: 20).int_at("booking.field_id")
   scenes.store("""
     update fixture
     set (starts_at, ends_at) = (select starts_at, ends_at from fixture where id = {with_fixture})
@@ -479,7 +454,9 @@ fn expect_told_of_takeover(report: Reply, released: Text?) {
 test "a match that's taken over loses a booking that overlaps one of the merged side's own" {
   with_server(() => {
     _ = draw_season(five_teams)
-    (own, overlapping) = (book_apart(5, hour: 10), book_apart(1, hour: each(11, 10, 9)))
+    referees = add_fields_and_referees(10)
+    own = book_apart(referees, 5, hour: 10).json_at("booking")
+    overlapping = book_apart(referees, 1, hour: each(11, 10, 9)).json_at("booking")
 
     report = merge(seals, lions)
     shown = secretary().get("/seasons/1/rounds")
@@ -499,10 +476,10 @@ test "a match that's taken over loses a booking that overlaps one of the merged 
 test "a match that's taken over keeps a booking that only touches those the merged side keeps" {
   with_server(() => {
     _ = draw_season(five_teams)
-    _ = book_apart(5, hour: 10)
-    hour = each(12, 8)
-    touching = book_apart(1, hour)
-    called_off = store_overlap(9, with_fixture: 1)
+    referees = add_fields_and_referees(10)
+    expect book_apart(referees, 5, hour: 10).status() == 200
+    touching = book_apart(referees, 1, hour: each(12, 8)).json_at("booking")
+    called_off = store_overlap(referees, 9, with_fixture: 1)
 
     report = merge(seals, lions)
     expect rounds()[0] == "1v2 4v3" and rounds()[4] == "2v4 bye:1 bye:3"
@@ -530,14 +507,14 @@ test "a merger that's refused changes nothing" {
       for team in [lions, owls] { _ = register(secretary(), team, "Player", shirt) }
     }
 
-    before = server_rows()
+    before = test_db.read_rows()
     expect [lions, stranger, 99].all(host => merge(lions, host).text_at("code") == "not_a_host")
     expect merge(lions, rams).text_at("code") == "team_has_left"
     expect merge(rams, lions).text_at("code") == "team_has_left"
     expect merge(lions, pumas, name: "owls").text_at("code") == "name_taken"
     expect merge(lions, owls).text_at("code") == "too_many_players"
     expect captains[0].client.post("/teams/{lions}/merger", `{"into_team_id":3}`).status() == 403
-    expect server_rows() == before
+    expect test_db.read_rows() == before
 
     _ = secretary().delete("/players/1")
     expect merge(lions, owls).status() == 200 and roster(owls).size == 99
@@ -547,7 +524,7 @@ test "a merger that's refused changes nothing" {
 test "a merger's body doesn't withdraw a team, and asking for a dry run records nothing" {
   with_server(() => {
     _ = play_first_round()
-    before = server_rows()
+    before = test_db.read_rows()
     (route, body, unexpected) = each(
       ("withdrawal", `{"into_team_id":2}`, "body"),
       ("withdrawal", "junk", "body"),
@@ -557,7 +534,7 @@ test "a merger's body doesn't withdraw a team, and asking for a dry run records 
 
     refusal = secretary().post("/teams/{lions}/{route}", body)
     expect refusal.status() == 400 and refusal.text_at("error").contains(unexpected)
-    expect server_rows() == before
+    expect test_db.read_rows() == before
     expect secretary().post("/teams/{lions}/withdrawal", `{}`).status() == 200
   })
 }
@@ -618,20 +595,13 @@ test "a departure that's sent anything it doesn't take is refused, and changes n
   set_time_limit(120s)
   with_server(() => {
     _ = draw_season(["Lions", "Owls"])
-    before = server_rows()
+    before = test_db.read_rows()
     for stray in strays {
       for reply in send_stray(stray) { expect reply.status() == 400 }
     }
 
-    expect server_rows() == before
+    expect test_db.read_rows() == before
   })
-}
-
-fn server_rows() -> List<List<Text?>> {
-  test_db.rows("select * from team order by id")
-    + test_db.rows("select * from fixture order by id")
-    + test_db.rows("select * from player order by id")
-    + test_db.rows("select * from notice order by id")
 }
 
 test "when two teams join each other at once, one of them carries on with every player" {

@@ -69,10 +69,8 @@ test "when two players are given one number at once, only one gets it" {
   })
 }
 
-fn add_veteran(team: Int) -> Text {
-  body = `{"name":"Lee","shirt":9,"registered_at":"2015-09-01T00:00:00Z"}`
-  "/players/{secretary().post("/teams/{team}/players", body).int_at("id")}"
-}
+// Returns the player's path.
+fn add_veteran(team: Int) -> Text { "/players/{scenes.register_in(2015, team, "Lee", 9)}" }
 
 test "only the secretary renames a player, who keeps their registration" {
   with_server(() => {

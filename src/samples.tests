@@ -2,7 +2,7 @@
 // fixtures.
 import keys
 import server/scenarios
-import ./scenes { draw_season, rounds, with_server }
+import ./scenes { Person, draw_season, enter_result, enter_ties, rounds, secretary, with_server }
 
 with scenarios
 with Keys, keys.KeyChecks = scenes.fake_keys()
@@ -29,6 +29,13 @@ pub const d_c = 4
 pub const a_c = 5
 pub const b_d = 6
 
+// Draws A to D, whose first two matches end 1-1. Returns each team's captain.
+pub fn tie_first_round() -> List<Person> {
+  captains = draw_season(a_to_d)
+  enter_ties([a_d, c_b])
+  captains
+}
+
 // ## Teams with names
 
 pub const four_teams: [Str] = ["Lions", "Owls", "Pumas", "Rams"]
@@ -39,6 +46,14 @@ pub const owls = 2
 pub const pumas = 3
 pub const rams = 4
 pub const seals = 5
+
+// Draws four teams. The Lions beat the Rams, and the Pumas beat the Owls. Returns their captains.
+pub fn play_first_round() -> List<Person> {
+  captains = draw_season(four_teams)
+  _ = enter_result(secretary(), 1, 2, 0)
+  _ = enter_result(secretary(), 2, 1, 0)
+  captains
+}
 
 test "four teams are drawn as the other tests assume" {
   with_server(() => {

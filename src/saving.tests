@@ -83,7 +83,7 @@ test "the server's season agrees with the one in memory through three departures
     untouched = bystanders()
     for turn in turns {
       for _ in 0..turn.rounds_played { play_round(edit model, turn.goals) }
-      off = if turn.rained_off is some(pick) { call_off(edit model, pick) } else { none }
+      off = if turn.rained_off is some(pick) { rain_off(edit model, pick) } else { none }
       depart(edit model, turn)
       if off is some(at) { play_after_all(edit model, at) }
       expect_server_shows(model)
@@ -107,7 +107,7 @@ fn play_round(edit model: League, home_goals: Pick) {
 }
 
 // Returns where the match is, if it was called off.
-fn call_off(edit model: League, pick: Pick) -> Int? {
+fn rain_off(edit model: League, pick: Pick) -> Int? {
   open = model.fixtures.filter(fixture => fixture.state is :scheduled)
   if open.is_empty() { return none }
   id = open[pick % open.size].id.value

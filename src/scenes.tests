@@ -97,6 +97,18 @@ pub fn register(by: TestClient, team: Int, name: Str, shirt: Int) -> Reply {
   by.post("/teams/{team}/players", json.object().put("name", name).put("shirt", shirt).finish())
 }
 
+// The secretary adds a player who registered in September of that year. Returns their id.
+pub fn register_in(year: Int, team: Int, name: Str, shirt: Int) -> Int {
+  body = json.object()
+    .put("name", name)
+    .put("shirt", shirt)
+    .put("registered_at", "{year}-09-01T00:00:00Z")
+
+  player = secretary().post("/teams/{team}/players", body.finish())
+  expect player.status() == 201
+  player.int_at("id")
+}
+
 // A new server's first season, with the default for each rule that isn't given. Its id is 1, and
 // its teams' ids count from 1. Returns each team's captain.
 pub fn open_season(team_names: [Str], rules: Rules = Rules {}) -> List<Person> {
@@ -123,15 +135,38 @@ pub fn add_field(name: Str) -> Int {
   secretary().post("/fields", json.object().put("name", name).finish()).int_at("id")
 }
 
-// Books two hours on the first Saturday after the test's clock starts.
-pub fn book(fixture: Int, field: Int, referee: Person, hour: Int = 10) -> Reply {
+pub fn book_between(
+  fixture: Int,
+  field: Int,
+  referee: Person,
+  starts_at: Str,
+  ends_at: Str,
+) -> Reply {
   body = json.object()
     .put("field_id", field)
     .put("referee_id", referee.id)
-    .put("starts_at", on_saturday(hour))
-    .put("ends_at", on_saturday(hour + 2))
+    .put("starts_at", starts_at)
+    .put("ends_at", ends_at)
 
   secretary().put("/fixtures/{fixture}/booking", body.finish())
+}
+
+// Books two hours on the first Saturday after the test's clock starts.
+pub fn book(fixture: Int, field: Int, referee: Person, hour: Int = 10) -> Reply {
+  book_between(fixture, field, referee, on_saturday(hour), on_saturday(hour + 2))
+}
+
+// Gives each of that many fixtures a field with its own id, and returns a referee for each.
+pub fn add_fields_and_referees(fixture_count: Size) -> List<Person> {
+  List.filled_by(fixture_count, i => {
+    expect add_field("Field {i + 1}") == i + 1
+    add_person("Referee {i + 1}", "referee")
+  })
+}
+
+// Books the fixture with its own field and referee from those, so that only its teams can be busy.
+pub fn book_apart(referees: [Person], fixture: Int, hour: Int) -> Reply {
+  book(fixture, fixture, referees[fixture - 1], hour)
 }
 
 // Moves the clock to an hour of that Saturday.
@@ -145,6 +180,13 @@ fn on_saturday(hour: Int) -> Text { "2027-03-06T{hour.zero_pad(2)}:00:00Z" }
 pub fn enter_result(by: TestClient, fixture: Int, home: Int, away: Int) -> Reply {
   body = json.object().put("home_goals", home).put("away_goals", away).finish()
   by.put("/fixtures/{fixture}/result", body)
+}
+
+// Each of these matches ends 1-1.
+pub fn enter_ties(fixtures: [Int]) {
+  for fixture in fixtures {
+    expect enter_result(secretary(), fixture, 1, 1).status() == 200
+  }
 }
 
 pub fn call_off(fixture: Int, by: TestClient = secretary()) -> Reply {

@@ -6,7 +6,8 @@ import server/scenarios { Reply }
 import ./samples { a, a_to_d, a_to_e, b, c, e }
 import ./scenes {
   Rules, add_field, add_person, book, change_types, choose_walkovers, draw_season, enter_result,
-  fixture_json, make_draw, merge, open_season, outcome, rounds, secretary, with_server, withdraw,
+  enter_ties, fixture_json, make_draw, merge, open_season, outcome, rounds, secretary, with_server,
+  withdraw,
 }
 import ./standings { Line }
 
@@ -14,12 +15,6 @@ with scenarios
 with Keys, keys.KeyChecks = scenes.fake_keys()
 
 const with_walkovers = Rules { walkover_goals: 3 }
-
-fn play(fixtures: [Int]) {
-  for fixture in fixtures {
-    expect enter_result(secretary(), fixture, 1, 1).status() == 200
-  }
-}
 
 // Describes each fixture's state, as in "walkover 0-3" or "cancelled".
 fn states(fixtures: [Int]) -> List<Text> {
@@ -53,7 +48,7 @@ fn expect_told(report: Reply, team: Int, change: Str) {
 test "a match that's left by a team whose results stand is awarded, and gives up its booking" {
   with_server(() => {
     _ = draw_season(a_to_d, with_walkovers)
-    play([1, 2, 3, 4])
+    enter_ties([1, 2, 3, 4])
     booking = book(5, add_field("North"), add_person("Rex", "referee")).json_at("booking")
 
     report = withdraw(a)
@@ -88,7 +83,7 @@ test "a match that's left by a team whose results stand is awarded, and gives up
 test "a walkover takes no result or booking, and its field and referee are free" {
   with_server(() => {
     captains = draw_season(a_to_d, with_walkovers)
-    play([1, 2, 3, 4])
+    enter_ties([1, 2, 3, 4])
     (north, rex) = (add_field("North"), add_person("Rex", "referee"))
     expect book(5, north, rex).status() == 200 and withdraw(a).status() == 200
 
@@ -116,7 +111,7 @@ test "a walkover takes no result or booking, and its field and referee are free"
 test "a walkover doesn't lift its winner over the bar, and is cancelled when that leaves" {
   with_server(() => {
     _ = draw_season(a_to_e, with_walkovers)
-    play([2, 3, 4])
+    enter_ties([2, 3, 4])
     expect withdraw(c).text_at("ruling.results") == "stand"
     expect states([5, 8]) == ["walkover 3-0", "walkover 0-3"]
 
@@ -137,7 +132,7 @@ test "a walkover doesn't lift its winner over the bar, and is cancelled when tha
 test "a match between two teams that withdraw is cancelled, whichever is recorded first" {
   with_server(() => {
     _ = draw_season(a_to_d, with_walkovers)
-    play([1, 2, 3, 4])
+    enter_ties([1, 2, 3, 4])
     for team in each([a, c], [c, a]) {
       expect withdraw(team).json_at("ruling") == `{"played":2,"matches":3,"results":"stand"}`
     }
@@ -151,7 +146,7 @@ test "a match between two teams that withdraw is cancelled, whichever is recorde
 test "walkovers that are chosen in midseason are awarded, and then can't be changed" {
   with_server(() => {
     captain = draw_season(a_to_d)[0]
-    play([1, 2, 3, 4])
+    enter_ties([1, 2, 3, 4])
     expect choose_walkovers(captain.client, 2).status() == 403
     expect [0, 100, 2].map(goals => choose_walkovers(secretary(), goals).status())
       == [400, 400, 200]
@@ -172,7 +167,7 @@ test "walkovers can be turned off after a team has left before the draw" {
       expect secretary().delete("/seasons/1/walkovers").status() == 204
     }
 
-    play([1, 2, 3, 4])
+    enter_ties([1, 2, 3, 4])
 
     report = withdraw(a)
     expect states([5]) == ["cancelled"] and change_types(report)[2] == "C: bye"
@@ -187,7 +182,7 @@ test "walkovers can be turned off after a team has left before the draw" {
 test "a change of walkovers that races a withdrawal either applies to it or is refused" {
   with_server(() => {
     _ = draw_season(a_to_d, with_walkovers)
-    play([1, 2, 3, 4])
+    enter_ties([1, 2, 3, 4])
     turns_off = each(false, true)
     statuses = simulate(only: [], () => tasks.map_index(2, i => match i {
       0 => withdraw(a).status()
@@ -207,14 +202,14 @@ test "a change of walkovers that races a withdrawal either applies to it or is r
 test "a merged side takes over no match, and is awarded its own against the joiner" {
   with_server(() => {
     _ = draw_season(a_to_e, with_walkovers)
-    play([1, 2, 3, 4])
+    enter_ties([1, 2, 3, 4])
     _ = scenes.register(secretary(), c, "Kim", 9)
     expect merge(c, b).json_at("ruling") == `{"played":2,"matches":4,"results":"stand"}`
     expect states([5, 8]) == ["walkover 3-0", "walkover 0-3"]
     expect rounds()[2..] == ["1v3 5v4 bye:2", "4v1 3v2 bye:5", "1v5 2v4"]
     expect scenes.roster(b) == ["9 Kim"]
 
-    play([6, 7, 9, 10])
+    enter_ties([6, 7, 9, 10])
     expect table_records() == [
       "1 A: played 4 (1-3-0), goals 6-3, points 6, walkovers 1",
       "1 B: played 4 (1-3-0), goals 6-3, points 6, walkovers 1",
@@ -228,13 +223,13 @@ test "a merged side takes over no match, and is awarded its own against the join
 test "nobody gains a match or a walkover from a joiner whose results are voided" {
   with_server(() => {
     _ = draw_season(a_to_e, with_walkovers)
-    play([1, 2])
+    enter_ties([1, 2])
     expect merge(c, b).json_at("ruling") == `{"played":1,"matches":4,"results":"voided"}`
     expect states([2, 4, 5, 8]) == ["voided 1-1", "cancelled", "cancelled", "cancelled"]
     expect rounds()[2] == "5v4 bye:1 bye:2"
     expect table_records().all(line => line.ends_with("walkovers 0"))
 
-    play([3, 6, 7, 9, 10])
+    enter_ties([3, 6, 7, 9, 10])
     record = "played 3 (0-3-0), goals 3-3, points 3, walkovers 0"
     expect table_records() == ["A", "B", "D", "E"].map(team => "1 {team}: {record}")
   })
@@ -243,7 +238,7 @@ test "nobody gains a match or a walkover from a joiner whose results are voided"
 test "a walkover's winner keeps it if it's joined, and loses it if it joins another team" {
   with_server(() => {
     _ = draw_season(a_to_e, with_walkovers)
-    play([1, 2, 3, 4, 7])
+    enter_ties([1, 2, 3, 4, 7])
     expect withdraw(c).status() == 200 and states([5, 8]) == ["walkover 3-0", "walkover 0-3"]
 
     report = merge(a, b, name: "United")
