@@ -110,7 +110,7 @@ test "the database refuses a walkover that's wrongly held, or that holds a booki
 }
 
 test "a season that was stored before there were walkovers has none, and keeps its rules" {
-  stored: [Sql] = [
+  stored: [sql.Statement] = [
     """
       insert into season (name, name_key, percent_to_stand, win_points, draw_points)
       values ('Spring', 'spring', 50, 3, 1)
@@ -129,7 +129,7 @@ test "a season that was stored before there were walkovers has none, and keeps i
       """,
   ]
 
-  scenes.with_upgraded_server(19, stored, () => {
+  scenes.with_upgraded_server(:before_add_walkover_goals, stored, () => {
     expect scenes.choose_walkovers(secretary(), 3).text_at("code") == "rules_are_fixed"
     report = withdraw(2)
     expect report.text_at("ruling.results") == "stand" and scenes.rounds()[2] == "bye:3"
@@ -138,7 +138,7 @@ test "a season that was stored before there were walkovers has none, and keeps i
 }
 
 test "bookings that were stored stay, even if they overlap or last a year" {
-  stored: [Sql] = [
+  stored: [sql.Statement] = [
     """
       insert into season (name, name_key, percent_to_stand, win_points, draw_points)
       values ('Spring', 'spring', 100, 3, 1)
@@ -158,7 +158,7 @@ test "bookings that were stored stay, even if they overlap or last a year" {
       """,
   ]
 
-  scenes.with_upgraded_server(24, stored, () => {
+  scenes.with_upgraded_server(:before_drop_unseen_from_name_keys, stored, () => {
     before = secretary().get("/bookings")
     expect List.filled_by(3, i => before.text_at("items.{i}.booking.ends_at"))
       == ["2027-12-05T16:00:00.000Z", "2028-03-06T12:00:00.000Z", "2027-03-06T12:00:00.000Z"]
@@ -178,14 +178,15 @@ test "bookings that were stored stay, even if they overlap or last a year" {
 }
 
 test "the first secretary has no stored token, even if one was once handed out" {
-  scenes.with_upgraded_server(17, ["update account set token_hash = sha256('old')"], () => {
+  stored: [sql.Statement] = ["update account set token_hash = sha256('old')"]
+  scenes.with_upgraded_server(:before_one_token_each, stored, () => {
     expect test_db.rows("select id from account where token_hash is not null").is_empty()
     expect_refused_by("one_token_each", "update account set token_hash = sha256('new')")
   })
 }
 
 test "a name that was stored with an unusual space is still taken, and its twins are kept" {
-  stored: [Sql] = [
+  stored: [sql.Statement] = [
     """
       insert into field (name, name_key) select name, name
       from unnest(array['a\u{a0}b', 'a b', 'c\u{a0} d', 'c\u{3000}d']) name
@@ -196,7 +197,7 @@ test "a name that was stored with an unusual space is still taken, and its twins
       """,
   ]
 
-  scenes.with_upgraded_server(18, stored, () => {
+  scenes.with_upgraded_server(:before_respace_name_keys, stored, () => {
     for path in ["/fields", "/seasons"] {
       for name in ["a\u{a0}b", "c\u{3000}d"] {
         body = json.object().put("name", name).finish()

@@ -122,21 +122,8 @@ test "a name is taken exactly when one that looks the same is" (disguises: [Disg
   })
 }
 
-// The last version in which an unseen character made a difference had this many migrations.
-const older_version = 24
-
+// The key that was stored while an unseen character still made a difference.
 fn older_key(name: Str) -> Text { unicode.words(unicode.name_key(name)).join(" ") }
-
-fn store_seasons_and_fields(names: [Text]) {
-  for name in names {
-    scenes.store("insert into field (name, name_key) values ({name}, {older_key(name)})")
-  }
-
-  scenes.store("""
-    insert into season (name, name_key, percent_to_stand, win_points, draw_points)
-    select name, name_key, 50, 3, 1 from field order by id
-    """)
-}
 
 fn names_in(list: Str) -> List<Text> {
   parsed = json.parse(list)
@@ -144,20 +131,25 @@ fn names_in(list: Str) -> List<Text> {
 }
 
 fn expect_kept_and_taken(stored: [Text], taken: [Text]) {
-  scenes.with_server_after(
-    older_version,
-    () => store_seasons_and_fields(stored),
-    () => {
-      for path in ["/seasons", "/fields"] {
-        for name in taken {
-          expect secretary().post(path, named(name)).text_at("code") == "name_taken"
-        }
+  older_keys = stored.map(name => older_key(name))
+  inserts: [sql.Statement] = [
+    "insert into field (name, name_key) select * from unnest({stored}::text[], {older_keys}::text[])",
+    """
+      insert into season (name, name_key, percent_to_stand, win_points, draw_points)
+      select name, name_key, 50, 3, 1 from field order by id
+      """,
+  ]
 
-        expect names_in(secretary().get(path).json_at("items")) == stored
-        expect secretary().post(path, named("Owls")).status() == 201
+  scenes.with_upgraded_server(:before_drop_unseen_from_name_keys, inserts, () => {
+    for path in ["/seasons", "/fields"] {
+      for name in taken {
+        expect secretary().post(path, named(name)).text_at("code") == "name_taken"
       }
-    },
-  )
+
+      expect names_in(secretary().get(path).json_at("items")) == stored
+      expect secretary().post(path, named("Owls")).status() == 201
+    }
+  })
 }
 
 test "stored names that look alike are all kept, and a new one can't look like them" (
@@ -183,7 +175,7 @@ fn every_fiftieth_unseen(first: Int) -> Text {
 }
 
 test "teams and players whose stored names would now be refused still work" {
-  stored: [Sql] = [
+  stored: [sql.Statement] = [
     """
       insert into season (name, name_key, percent_to_stand, win_points, draw_points)
       values ('\u{200b}', '\u{200b}', 50, 3, 1)
@@ -196,7 +188,7 @@ test "teams and players whose stored names would now be refused still work" {
     "insert into player (team_id, name, shirt, registered_at) values (4, 'A\nB', 9, now())",
   ]
 
-  scenes.with_upgraded_server(older_version, stored, () => {
+  scenes.with_upgraded_server(:before_drop_unseen_from_name_keys, stored, () => {
     expect secretary().get("/accounts").text_at("items.1.name") == "A\tB"
     ann = add_person("Ann", "captain")
     expect enter_team(1, "Rams", ann).text_at("code") == "name_taken"

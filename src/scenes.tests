@@ -23,16 +23,19 @@ pub fn fake_keys() -> FakeKeys {
 
 pub fn with_server(scene: fn()) { test_db.run(main.main, database.Migrations.steps, scene) }
 
-// The database has only had this many of the migrations when it's given the rows, and the server
-// runs the rest as it starts.
-pub fn with_upgraded_server(migrated: Size, inserts: [Sql], scene: fn()) {
-  test_db.run(main.main, database.Migrations.steps[..migrated], inserts: inserts, scene)
+// Earlier versions of the database. Each is named for the first of the migrations that it lacks.
+pub table Version                   | migration_count: Size {
+  before_one_token_each             | 17
+  before_respace_name_keys          | 18
+  before_add_walkover_goals         | 19
+  before_drop_unseen_from_name_keys | 24
 }
 
-// Likewise, for rows that the test works out, and saves with `store`.
-pub fn with_server_after(migrated: Size, fill: fn(), scene: fn()) {
-  test_db.run(main.main, database.Migrations.steps[..migrated], autostart: false, () => {
-    fill()
+// Runs the statements on a database of that version, which the server then upgrades as it starts.
+pub fn with_upgraded_server(version: Version, stored: [sql.Statement], scene: fn()) {
+  migrated = database.Migrations.steps[..version.migration_count]
+  test_db.run(main.main, migrated, autostart: false, () => {
+    for statement in stored { store(statement) }
     scenarios.start([])
     expect scenarios.becomes_true(10s, () => secretary().get("/healthz").end is :status(200))
     scene()
