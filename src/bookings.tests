@@ -2,14 +2,52 @@ import keys
 import tasks
 import server/scenarios { Reply }
 import server/test_db
-import ./samples { a_c, a_to_d, b_a, b_d, d_c, four_teams }
+import ./samples { a, a_c, a_d, a_to_d, b_a, b_d, d_c, four_teams }
 import ./scenes {
-  Person, add_fields_and_referees, add_person, book, book_apart, book_between, draw_season, outcome,
-  secretary, shown_fixtures, with_server,
+  Person, add_fields_and_referees, add_person, book, book_apart, book_between, draw_season,
+  enter_ties, names_in, outcome, secretary, shown_fixtures, with_server, withdraw,
 }
 
 with scenarios
 with Keys, keys.KeyChecks = scenes.fake_keys()
+
+test "the fields come in pages of 100" {
+  with_server(() => {
+    added = List.filled_by(101, i => "P{i + 1}")
+    for name in added { _ = scenes.add_field(name) }
+
+    first = secretary().get("/fields")
+    expect names_in(first.json_at("items")) == added[..100]
+    expect secretary().get("/fields?after={first.text_at("next")}").body
+      == `{"items":[{"id":101,"name":"P101"}]}`
+  })
+}
+
+fn booked_fixtures(query: Str) -> List<Int> {
+  reply = secretary().get("/bookings{query}")
+  expect reply.status() == 200
+  List.filled_by(reply.int_at("items.size"), i => reply.int_at("items.{i}.id"))
+}
+
+test "bookings are listed by kickoff, and can be narrowed to a field and a referee at once" {
+  with_server(() => {
+    _ = draw_season(a_to_d)
+    (north, south) = (scenes.add_field("North"), scenes.add_field("South"))
+    (rex, sue) = (add_person("Rex", "referee"), add_person("Sue", "referee"))
+    for (fixture, day, field, referee) in [
+      (a_d, "2027-03-03", north, rex),
+      (b_a, "2027-03-01", north, sue),
+      (a_c, "2027-03-02", south, rex),
+    ] {
+      reply = book_between(fixture, field, referee, "{day}T14:00:00Z", "{day}T16:00:00Z")
+      expect reply.status() == 200
+    }
+
+    expect booked_fixtures("") == [b_a, a_c, a_d]
+    expect booked_fixtures("?field_id={north}&referee_id={rex.id}") == [a_d]
+    expect booked_fixtures("?field_id=99") == []
+  })
+}
 
 test "a field or a referee has one match at a time" {
   with_server(() => {
@@ -129,6 +167,47 @@ test "a booking lasts 24 hours at most" {
   })
 }
 
+test "a booking's times are judged before its field, and its field before its referee" {
+  with_server(() => {
+    captain = draw_season(a_to_d)[0]
+    (north, rex) = (scenes.add_field("North"), add_person("Rex", "referee"))
+    for field in [north, 99] {
+      refusal = book_between(a_d, field, rex, "2027-03-06T10:00:00Z", "2027-03-06T10:00:00Z")
+      expect refusal.status() == 400
+      expect refusal.body == `{"error":"A booking has to end after it starts."}`
+    }
+
+    expect outcome(book(a_d, 99, captain)) == "400 not_a_field"
+  })
+}
+
+// Tries to book A-C for 50 hours, starting in the future and then in the past.
+fn overlong_outcomes() -> List<Text> {
+  (north, rex) = (scenes.add_field("North"), add_person("Rex", "referee"))
+  ["2027-04", "2027-02"].map(month => {
+    outcome(book_between(a_c, north, rex, "{month}-01T10:00:00Z", "{month}-03T12:00:00Z"))
+  })
+}
+
+test "a leaver's match is refused a booking in the future before its length is judged" {
+  with_server(() => {
+    _ = draw_season(a_to_d)
+    enter_ties([a_d, a_c])
+    expect withdraw(a).text_at("ruling.results") == "stand"
+    expect overlong_outcomes() == ["409 team_has_left", "400 too_long"]
+  })
+}
+
+test "booking a voided match gets `voided`, but removing its result gets `team_has_left`" {
+  with_server(() => {
+    _ = draw_season(a_to_d)
+    enter_ties([a_c])
+    expect withdraw(a).text_at("ruling.results") == "voided"
+    expect overlong_outcomes() == ["409 voided", "409 voided"]
+    expect outcome(secretary().delete("/fixtures/{a_c}/result")) == "409 team_has_left"
+  })
+}
+
 type FixtureNumber = Int where 1 <= it <= 6
 type TeamNumber = Int where 1 <= it <= 4
 type Hour = Int where 10 <= it <= 14
@@ -182,7 +261,7 @@ test "a booking is taken exactly when both teams are free, whatever has happened
         :play_booked_matches => play_booked_matches()
         :withdraw(team) => {
           play_booked_matches()
-          _ = scenes.withdraw(team)
+          _ = withdraw(team)
         }
         :merge(joiner, host) => {
           play_booked_matches()
@@ -209,7 +288,7 @@ test "a match that was played or voided still keeps its teams busy" {
     scenes.move_clock_to(hour: 20)
     play_booked_matches()
     expect outcome(book_apart(referees, b_d, hour: 15)) == "409 team_busy"
-    expect scenes.withdraw(1).text_at("ruling.results") == "voided"
+    expect withdraw(1).text_at("ruling.results") == "voided"
     expect outcome(book_apart(referees, b_d, hour: 15)) == "409 team_busy"
   })
 }

@@ -2,14 +2,18 @@ import json
 import keys
 import sql
 import server/scenarios { Reply }
-import ./scenes { Person, add_person, add_season, enter_team, secretary, with_server }
+import ./samples { a_to_d }
+import ./scenes {
+  Person, add_person, add_season, change_types, enter_team, merge, names_in, open_season, outcome,
+  secretary, with_server,
+}
 
 with scenarios
 with Keys, keys.KeyChecks = scenes.fake_keys()
 
 // An undrawn season of two teams, the first of which has a player. Returns that one's captain.
 fn set_up() -> Person {
-  captain = scenes.open_season(["Lions", "Red Sox"])[0]
+  captain = open_season(["Lions", "Red Sox"])[0]
   expect scenes.register(captain.client, 1, "Kim", 9).status() == 201
   captain
 }
@@ -27,7 +31,7 @@ fn give_everywhere(name: Str, captain: Person) -> List<Reply> {
     secretary().patch("/players/1", named(name)),
     captain.client.patch("/players/1", named(name)),
     captain.client.patch("/players/99", named(name)),
-    scenes.merge(2, 1, name),
+    merge(2, 1, name),
   ]
 }
 
@@ -57,7 +61,30 @@ test "a character that can't be seen is kept, but doesn't make a name differ" {
       expect enter_team(1, name, ann).text_at("code") == "name_taken"
     }
 
-    expect scenes.merge(2, 1, name: "O\u{2060}wls").text_at("code") == "name_taken"
+    expect merge(2, 1, name: "O\u{2060}wls").text_at("code") == "name_taken"
+  })
+}
+
+test "a name has up to 100 characters, however many bytes they take, and unseen ones count" {
+  with_server(() => {
+    captain = open_season(a_to_d)[0]
+    expect enter_team(1, "\u{e9}".repeat(100), captain).status() == 201
+    for name in ["x".repeat(101), "x".repeat(100) + "\u{200b}"] {
+      expect enter_team(1, name, captain).status() == 400
+    }
+  })
+}
+
+test "renaming a merged side frees the host's old name, but never the joiner's" {
+  with_server(() => {
+    captain = open_season(a_to_d)[0]
+    expect outcome(merge(samples.b, samples.a, name: "b")) == "409 name_taken"
+    expect outcome(merge(samples.b, samples.a, name: "United")) == "200"
+    expect ["A", "B", "united"].map(name => outcome(enter_team(1, name, captain)))
+      == ["201", "409 name_taken", "409 name_taken"]
+
+    report = merge(samples.d, samples.c, name: "c")
+    expect report.status() == 200 and change_types(report)[2] == "c: renamed joined_by"
   })
 }
 
@@ -124,11 +151,6 @@ test "a name is taken exactly when one that looks the same is" (disguises: [Disg
 
 // The key that was stored while an unseen character still made a difference.
 fn older_key(name: Str) -> Text { unicode.words(unicode.name_key(name)).join(" ") }
-
-fn names_in(list: Str) -> List<Text> {
-  parsed = json.parse(list)
-  parsed.root().items().map(item => item.at("name").text())
-}
 
 fn expect_kept_and_taken(stored: [Text], taken: [Text]) {
   older_keys = stored.map(name => older_key(name))
@@ -201,7 +223,7 @@ test "teams and players whose stored names would now be refused still work" {
     expect secretary().patch("/players/1", named("A\nC")).text_at("field") == "name"
     expect scenes.make_draw().status() == 201
     expect scenes.choose_walkovers(secretary(), 3).text_at("name") == "\u{200b}"
-    expect scenes.merge(4, 2).status() == 200 and scenes.withdraw(3).status() == 200
+    expect merge(4, 2).status() == 200 and scenes.withdraw(3).status() == 200
     expect scenes.roster(2) == ["7 A\nB"] and ann.client.get("/teams/2/changes").int_at("size") == 2
     expect names_in(secretary().get("/seasons/1/teams").body)
       == ["Lions", "Lions\u{200b}", "Rams\u{200b}", "\u{200b}"]

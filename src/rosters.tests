@@ -2,6 +2,7 @@ import json
 import keys
 import tasks
 import server/scenarios
+import ./samples
 import ./scenes { Person, add_person, add_season, enter_team, register, secretary, with_server }
 import ./shirts { Player }
 
@@ -40,6 +41,27 @@ test "another captain can read a roster, but not change it" {
     expect register(bo, lions, "Max", 1).status() == 403
     expect bo.patch("/players/{kim}", `{"shirt":1}`).status() == 403
     expect bo.delete("/players/{kim}").status() == 403
+  })
+}
+
+test "an empty edit changes nothing, and a null is refused before asking whose player it is" {
+  with_server(() => {
+    captains = scenes.draw_season(samples.a_to_d)
+    (own, other) = (captains[0].client, captains[1].client)
+    kim = register(own, samples.a, "Kim", 9)
+    path = "/players/{kim.int_at("id")}"
+
+    unchanged = own.patch(path, `{}`)
+    expect unchanged.status() == 200 and unchanged.body == kim.body
+    expect other.patch(path, `{}`).status() == 403
+    for field in ["name", "shirt", "registered_at"] {
+      for client in [own, other] {
+        refusal = client.patch(path, "\{\"{field}\":null\}")
+        expect refusal.status() == 400 and refusal.text_at("field") == field
+      }
+    }
+
+    expect own.get("/teams/{samples.a}/players").json_at("0") == kim.body
   })
 }
 

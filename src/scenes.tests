@@ -275,3 +275,8 @@ pub fn roster(team: Int) -> List<Text> {
   players = json.parse(secretary().get("/teams/{team}/players").body)
   players.root().items().map(player => "{player.at("shirt").int()} {player.at("name").text()}")
 }
+
+pub fn names_in(list_json: Str) -> List<Text> {
+  parsed = json.parse(list_json)
+  parsed.root().items().map(item => item.at("name").text())
+}

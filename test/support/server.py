@@ -29,20 +29,20 @@ def must(method, path, body=None, token=SECRETARY):
     return reply
 
 
-def wait_for_server():
+def wait_for_server(token):
     for _ in range(300):
         try:
-            return must("GET", "/seasons")
+            return must("GET", "/seasons", token=token)
         except OSError:
             time.sleep(0.1)
     raise SystemExit("the server didn't start")
 
 
-def with_server(scene):
+def with_server(scene, token=SECRETARY):
     with open("server.log", "w") as log:
-        server = subprocess.Popen([os.environ["PROGRAM"]], env={**os.environ, "SECRETARY_TOKEN": SECRETARY}, stderr=log)
+        server = subprocess.Popen([os.environ["PROGRAM"]], env={**os.environ, "SECRETARY_TOKEN": token}, stderr=log)
     try:
-        wait_for_server()
+        wait_for_server(token)
         scene()
     finally:
         server.terminate()
