@@ -109,6 +109,23 @@ test "the database refuses a walkover that's wrongly held, or that holds a booki
   })
 }
 
+test "results, bookings and tokens outlast a kill, and six days with no server" {
+  with_server(() => {
+    _ = samples.play_first_round()
+    rex = add_person("Rex", "referee")
+    expect book(4, add_field("North"), rex).status() == 200
+    before = secretary().get("/seasons/1/rounds").body
+
+    scenarios.kill()
+    scenarios.wait(scenarios.day * 6)
+    scenarios.start([])
+    expect rex.client.get("/seasons/1/rounds").body == before
+    expect enter_result(rex.client, 4, 0, 0).status() == 200
+  })
+}
+
+// ## Upgrades
+
 test "a season that was stored before there were walkovers has none, and keeps its rules" {
   stored: [sql.Statement] = [
     """
@@ -208,6 +225,8 @@ test "a name that was stored with an unusual space is still taken, and its twins
     }
   })
 }
+
+// ## The health check
 
 // A monitor has no token, and only waits a few seconds.
 fn health() -> Int {

@@ -1,7 +1,7 @@
 import json
 import keys
 import tasks
-import server/scenarios { Reply, day, kill, start, wait }
+import server/scenarios { Reply, start }
 import server/test_db
 import ./samples { five_teams, four_teams, lions, owls, play_first_round, pumas, rams, seals }
 import ./scenes {
@@ -167,29 +167,23 @@ test "a withdrawn team's roster is frozen, and a merged player answers to their 
   })
 }
 
-test "a withdrawal waits for the result of a match that has kicked off" {
-  with_server(() => {
-    _ = play_first_round()
-    rex = add_person("Rex", "referee")
-    _ = book(4, add_field("North"), rex)
-    kill()
-    wait(day * 6)
-    start([])
-    expect withdraw(rams).text_at("code") == "result_outstanding"
-    _ = enter_result(rex.client, 4, 0, 0)
-    expect withdraw(rams).text_at("ruling.results") == "stand"
-  })
-}
-
-// The Rams are at home to the Pumas in the second round, and the match has kicked off.
+// The Rams are at home to the Pumas in the second round, and the match has kicked off. Returns its
+// referee.
 fn leave_a_result_outstanding() -> Person {
   _ = play_first_round()
   rex = add_person("Rex", "referee")
   expect book(4, add_field("North"), rex).status() == 200
-  kill()
-  wait(day * 6)
-  start([])
+  scenes.move_clock_to(hour: 20)
   rex
+}
+
+test "a withdrawal waits for the result of a match that has kicked off" {
+  with_server(() => {
+    rex = leave_a_result_outstanding()
+    expect withdraw(rams).text_at("code") == "result_outstanding"
+    _ = enter_result(rex.client, 4, 0, 0)
+    expect withdraw(rams).text_at("ruling.results") == "stand"
+  })
 }
 
 test "a merger waits for the joining team's result, and the refusal changes nothing" {
