@@ -9,9 +9,9 @@ import server/verbs { Verbs }
 import ./access { AccountId, FieldId, FixtureId, Reader, Secretary }
 import ./accounts
 import ./fixture_rows
-import ./fixtures
 import ./names { Name }
 import ./schedule { Booking, Fixture }
+import ./teams
 
 pub fn add_routes(edit router: http.Router<access.Bearer>) {
   router.change("POST /fields", add_field)
@@ -41,8 +41,8 @@ const longest_booking = 24h
 
 fn set_booking(secretary: Secretary, edit tx: Tx, id: FixtureId, booking: Booking) -> Fixture {
   fixture = fixture_rows.find(edit tx, id)
-  fixtures.check_is_not_off(fixture)
-  if booking.starts_at > Clock.now() { fixtures.check_both_teams_are_active(edit tx, fixture) }
+  fixture.check_is_scheduled_or_played()
+  if booking.starts_at > Clock.now() { teams.check_both_are_active(edit tx, fixture) }
   error.check(booking.starts_at < booking.ends_at, "A booking has to end after it starts.")
   length = booking.ends_at - booking.starts_at
   error.check(length <= longest_booking, "A booking can't last over 24 hours.", code: "too_long")

@@ -17,23 +17,6 @@ pub fn add_routes(edit router: http.Router<access.Bearer>) {
   router.query("GET /seasons/:id/rounds", list_rounds)
 }
 
-pub fn check_is_not_off(fixture: Fixture) {
-  match fixture.state {
-    :scheduled | :played(_) => {}
-    :voided(_) => fail error.conflict("That match's result was voided.", code: "voided")
-    :cancelled => fail error.conflict("That match was called off.", code: "cancelled")
-    :walkover(_) => fail walkover_refusal()
-  }
-}
-
-pub fn walkover_refusal() -> error.Error {
-  error.conflict("That match was awarded as a walkover.", code: "walkover")
-}
-
-pub fn check_both_teams_are_active(edit tx: Tx, fixture: Fixture) {
-  for team in [fixture.home_id, fixture.away_id] { teams.find(edit tx, team).check_is_active() }
-}
-
 // Byes aren't stored. A team has one whenever it has no match, so it can never have both.
 data Round is Json { round: Int, fixtures: List<Fixture>, byes: List<TeamId> }
 

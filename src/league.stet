@@ -2,7 +2,6 @@
 // saves anything.
 import error
 import ./access { TeamId }
-import ./fixtures { check_is_not_off }
 import ./repair { Ruling, Verdict }
 import ./schedule { Fixture, Score, are_booked_at_once, is_in, is_sound }
 import ./seasons { Season }
@@ -155,7 +154,7 @@ pub fn League.call_off(edit self, at: Int) -> Fixture {
 
   fixture = @fixtures[at]
   if fixture.state is :cancelled { return fixture }
-  check_is_not_off(fixture)
+  fixture.check_is_scheduled_or_played()
   if fixture.state is :played(_) {
     fail error.conflict("That match has a result.", code: "has_result")
   }

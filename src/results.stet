@@ -4,7 +4,6 @@ import server/http
 import server/verbs { Verbs }
 import ./access { Caller, FixtureId, Reader, SeasonId }
 import ./fixture_rows
-import ./fixtures
 import ./schedule { Fixture, Score }
 import ./seasons
 import ./standings
@@ -20,7 +19,7 @@ pub fn add_routes(edit router: http.Router<access.Bearer>) {
 fn set_result(caller: Caller, edit tx: Tx, id: FixtureId, score: Score) -> Fixture {
   fixture = fixture_rows.find(edit tx, id)
   rows = access.writable_result(caller, id, fixture.booking?.referee_id)
-  fixtures.check_is_not_off(fixture)
+  fixture.check_is_scheduled_or_played()
   played = Fixture { ..fixture, state: :played(score) }
   fixture_rows.save(edit tx, rows, fixture, played)
   played
@@ -30,10 +29,16 @@ fn set_result(caller: Caller, edit tx: Tx, id: FixtureId, score: Score) -> Fixtu
 fn remove_result(caller: Caller, edit tx: Tx, id: FixtureId) {
   fixture = fixture_rows.find(edit tx, id)
   rows = access.writable_result(caller, id, fixture.booking?.referee_id)
-  if fixture.state is :walkover(_) { fail fixtures.walkover_refusal() }
-  fixtures.check_both_teams_are_active(edit tx, fixture)
-  fixtures.check_is_not_off(fixture)
+  check_result_is_removable(edit tx, fixture)
   fixture_rows.save(edit tx, rows, fixture, Fixture { ..fixture, state: :scheduled })
+}
+
+// Nobody can be scheduled against a team that has left, whatever state the match is in. So that
+// refusal comes first, even for a voided or a cancelled match. But every walkover has such a team,
+// and is refused as a `walkover`, just as it is when its result is entered.
+fn check_result_is_removable(edit tx: Tx, fixture: Fixture) {
+  if fixture.state is not :walkover(_) { teams.check_both_are_active(edit tx, fixture) }
+  fixture.check_is_scheduled_or_played()
 }
 
 fn show_table(_: Reader, edit tx: Tx, id: SeasonId) -> List<standings.Line> {

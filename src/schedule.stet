@@ -1,4 +1,5 @@
 // A season's fixtures, as plain values.
+import error
 import json { Json }
 import ./access { AccountId, FieldId, FixtureId, SeasonId, TeamId }
 
@@ -63,6 +64,16 @@ pub fn Fixture.occupies(self, team: TeamId) -> Bool { @involves(team) and @state
 
 // Whether the team still has to play this.
 pub fn Fixture.awaits(self, team: TeamId) -> Bool { @involves(team) and @state is :scheduled }
+
+// Only such a match can be given a result or a booking. Any other is refused by its state's name.
+pub fn Fixture.check_is_scheduled_or_played(self) {
+  match @state {
+    :scheduled | :played(_) => {}
+    :voided(_) => fail error.conflict("That match's result was voided.", code: "voided")
+    :cancelled => fail error.conflict("That match was called off.", code: "cancelled")
+    :walkover(_) => fail error.conflict("That match was awarded as a walkover.", code: "walkover")
+  }
+}
 
 // No team is scheduled against itself, or twice in one round. This calls none of the helpers above,
 // so that a slip in one of them can't hide itself.

@@ -10,6 +10,7 @@ import ./access { AccountId, Reader, SeasonId, Secretary, TeamId }
 import ./accounts
 import ./names { Name }
 import ./repair { Verdict }
+import ./schedule { Fixture }
 import ./seasons
 
 pub fn add_routes(edit router: http.Router<access.Bearer>) {
@@ -44,6 +45,10 @@ pub fn Team.check_is_active(self) {
 }
 
 pub fn find(edit tx: Tx, id: TeamId) -> Team { error.found(tx.find<Team>(access.teams(), id)) }
+
+pub fn check_both_are_active(edit tx: Tx, fixture: Fixture) {
+  for id in [fixture.home_id, fixture.away_id] { find(edit tx, id).check_is_active() }
+}
 
 // Returns them in the order in which they were entered.
 pub fn in_season(edit tx: Tx, id: SeasonId) -> List<Team> {
