@@ -12,7 +12,7 @@ import server/row_ids { Id }
 import server/tables
 import server/verbs
 
-// ## Callers
+// ## Signing in
 
 // In order of rank, since the library knows a role by its number.
 pub type Role = captain | referee | secretary
@@ -23,91 +23,6 @@ pub Role is Row
 pub type Bearer { account: AccountId, token_hash: [u8; 32]? }
 
 fn Bearer.account_id(self) -> Text { "{@account.value}" }
-
-// A caller is signed in when their headers arrive, and their token may be replaced at any time
-// after that. So a write looks again in its transaction, which begins once its body is in, and then
-// holds the token until it ends.
-fn Bearer.hold_token(self, edit tx: Tx) {
-  hash = @token_hash else return
-  share_token_lock(edit tx, @account)
-
-  // The transaction's snapshot may be older than a replacement. The hash is a unique key, so `for
-  // key share` then makes it run again.
-  held = tx.one<Int>("select id from {Accounts.rows()} where token_hash = {hash} for key share")
-  if held is none { fail token_replaced() }
-}
-
-fn Bearer.check_is_current(self, edit tx: Tx) {
-  hash = @token_hash else return
-  if tx.one<Int>("select id from {Accounts.rows()} where token_hash = {hash}") is none {
-    fail token_replaced()
-  }
-}
-
-fn token_replaced() -> error.Error {
-  error.new(401, "That token has been replaced.", code: "token_replaced")
-}
-
-pub type Reader = SignedIn<Bearer>
-
-// A read can't lock rows, so this doesn't hold its token.
-pub check ReadingSecretary {}
-
-pub ReadingSecretary is verbs.Caller<Bearer> {
-  checks = ["current_token"]
-  may_write = false
-  fn admit(take by: Staff<Bearer>, _: (), edit tx: Tx) -> ReadingSecretary {
-    by.id.check_is_current(edit tx)
-    ReadingSecretary {}
-  }
-}
-
-pub check Secretary {}
-
-pub Secretary is verbs.Caller<Bearer> {
-  checks = ["current_token"]
-  fn admit(take by: Staff<Bearer>, _: (), edit tx: Tx) -> Secretary {
-    by.id.hold_token(edit tx)
-    Secretary {}
-  }
-}
-
-// A secretary who is replacing the token of the account in the path. Every write that held that
-// token has ended, and no other can begin until this transaction has.
-pub check TokenIssuer { account: AccountId }
-
-data InPath { id: AccountId }
-
-pub TokenIssuer is verbs.Caller<Bearer> {
-  checks = ["current_token"]
-  fn admit(take by: Staff<Bearer>, given: InPath, edit tx: Tx) -> TokenIssuer {
-    // The lower id goes first, so that replacements that cross can't deadlock.
-    if given.id.value <= by.id.account.value {
-      lock_token(edit tx, given.id)
-      by.id.hold_token(edit tx)
-    } else {
-      by.id.hold_token(edit tx)
-      lock_token(edit tx, given.id)
-    }
-
-    TokenIssuer { account: given.id }
-  }
-}
-
-// Anyone who is signed in, and who may be a secretary.
-pub check Caller { account: AccountId, is_secretary: Bool }
-
-pub Caller is verbs.Caller<Bearer> {
-  checks = ["current_token"]
-  fn admit(take by: MaybeStaff<Bearer>, _: (), edit tx: Tx) -> Caller {
-    by.caller.id.hold_token(edit tx)
-    Caller { account: by.caller.id.account, is_secretary: by.staff is not none }
-  }
-}
-
-fn is_or_stands_in_for(caller: Caller, account: AccountId?) -> Bool {
-  caller.is_secretary or account == caller.account
-}
 
 // A migration adds this account.
 pub const first_secretary = AccountId(1)
@@ -135,6 +50,117 @@ pub fn sign_in(request: http.SignInRequest, secretary_token: keys.Key) -> auth.S
 fn find_bearer(take hash: [u8; 32]) -> auth.LookupResult<Bearer> {
   owner = Accounts.whole().find_by_token<TokenOwner>("token_hash", hash) else return :unknown
   :found(Bearer { account: owner.id, token_hash: hash }, Int(owner.role))
+}
+
+// ## Replacing a token
+// A caller is signed in when their headers arrive, and their token may be replaced at any time
+// after that. So a write looks again in its transaction, which begins once its body is in, and then
+// holds the token until it ends (NOTES.md, rule 8).
+
+// Writes share their token's lock, and its replacement has it alone. It's an advisory lock because
+// those are granted in turn. With a row's, a stream of writes could keep a replacement waiting.
+const token_locks: Sql = "current_schema() || ' tokens'"
+
+fn share_token_lock(edit tx: Tx, id: AccountId) {
+  _ = tx.one<Int>(
+    "select 1 from pg_advisory_xact_lock_shared(hashtextextended({token_locks}, {id}))"
+  )
+}
+
+fn lock_token(edit tx: Tx, id: AccountId) {
+  _ = tx.one<Int>("select 1 from pg_advisory_xact_lock(hashtextextended({token_locks}, {id}))")
+}
+
+// A token that's held can't be replaced until the transaction ends.
+type TokenUse = look | hold
+
+fn Bearer.check_token(self, edit tx: Tx, token_use: TokenUse) {
+  hash = @token_hash else return  // No route replaces the first secretary's.
+  owner = match token_use {
+    :look => tx.one<Int>("select id from {Accounts.rows()} where token_hash = {hash}")
+    :hold => {
+      share_token_lock(edit tx, @account)
+
+      // The transaction's snapshot may be older than a replacement. The hash is a unique key, so
+      // `for key share` then makes it run again.
+      tx.one<Int>("select id from {Accounts.rows()} where token_hash = {hash} for key share")
+    }
+  }
+
+  if owner is none {
+    fail error.new(401, "That token has been replaced.", code: "token_replaced")
+  }
+}
+
+// ## Callers
+// A handler's first parameter is one of these five. A read can't lock rows, so it holds no token.
+//
+//   Type              Who          Its routes       What it does about the caller's token
+//   Reader            anyone       read             Nothing, once they're signed in
+//   ReadingSecretary  a secretary  read             Checks that it's still current
+//   Secretary         a secretary  write            Holds it
+//   Caller            anyone       write            Holds it
+//   TokenIssuer       a secretary  replace a token  Holds it, and locks the one that it replaces
+//
+// A Caller only reaches rows through `writable_roster` and `writable_result`, which ask who it is.
+
+pub type Reader = SignedIn<Bearer>
+
+pub check ReadingSecretary {}
+
+pub ReadingSecretary is verbs.Caller<Bearer> {
+  checks = ["current_token"]
+  may_write = false
+  fn admit(take by: Staff<Bearer>, _: (), edit tx: Tx) -> ReadingSecretary {
+    by.id.check_token(edit tx, :look)
+    ReadingSecretary {}
+  }
+}
+
+pub check Secretary {}
+
+pub Secretary is verbs.Caller<Bearer> {
+  checks = ["current_token"]
+  fn admit(take by: Staff<Bearer>, _: (), edit tx: Tx) -> Secretary {
+    by.id.check_token(edit tx, :hold)
+    Secretary {}
+  }
+}
+
+pub check Caller { account: AccountId, is_secretary: Bool }
+
+pub Caller is verbs.Caller<Bearer> {
+  checks = ["current_token"]
+  fn admit(take by: MaybeStaff<Bearer>, _: (), edit tx: Tx) -> Caller {
+    by.caller.id.check_token(edit tx, :hold)
+    Caller { account: by.caller.id.account, is_secretary: by.staff is not none }
+  }
+}
+
+fn is_or_stands_in_for(caller: Caller, account: AccountId?) -> Bool {
+  caller.is_secretary or account == caller.account
+}
+
+// A secretary who is replacing the token of the account in the path. Every write that held that
+// token has ended, and no other can begin until this transaction has.
+pub check TokenIssuer { account: AccountId }
+
+data InPath { id: AccountId }
+
+pub TokenIssuer is verbs.Caller<Bearer> {
+  checks = ["current_token"]
+  fn admit(take by: Staff<Bearer>, given: InPath, edit tx: Tx) -> TokenIssuer {
+    // The lower id goes first, so that replacements that cross can't deadlock.
+    if given.id.value <= by.id.account.value {
+      lock_token(edit tx, given.id)
+      by.id.check_token(edit tx, :hold)
+    } else {
+      by.id.check_token(edit tx, :hold)
+      lock_token(edit tx, given.id)
+    }
+
+    TokenIssuer { account: given.id }
+  }
 }
 
 // ## Accounts
@@ -299,18 +325,4 @@ pub fn lock_team(edit tx: Tx, id: TeamId) {
 pub fn lock_field_and_referee(edit tx: Tx, field: FieldId, referee: AccountId) {
   _ = tx.one<Int>("select id from {Fields.rows()} where id = {field} for no key update")
   _ = tx.one<Int>("select id from {Accounts.rows()} where id = {referee} for no key update")
-}
-
-// Writes share their token's lock, and its replacement has it alone. It's an advisory lock because
-// those are granted in turn. With a row's, a stream of writes could keep a replacement waiting.
-const token_locks: Sql = "current_schema() || ' tokens'"
-
-fn share_token_lock(edit tx: Tx, id: AccountId) {
-  _ = tx.one<Int>(
-    "select 1 from pg_advisory_xact_lock_shared(hashtextextended({token_locks}, {id}))"
-  )
-}
-
-fn lock_token(edit tx: Tx, id: AccountId) {
-  _ = tx.one<Int>("select 1 from pg_advisory_xact_lock(hashtextextended({token_locks}, {id}))")
 }
