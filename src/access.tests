@@ -1,4 +1,5 @@
-// Once a token's replacement has been answered, nothing that was sent with it takes effect.
+// Once a token's replacement has been answered, nothing that was sent with it takes effect
+// (NOTES.md, rule 8).
 import keys
 import tasks
 import server/scenarios { StoredRow, wait }
@@ -8,6 +9,32 @@ import ./scenes { Person, add_person, secretary, with_server }
 
 with scenarios
 with Keys, keys.KeyChecks = scenes.fake_keys()
+
+// ## A write that's still on its way
+
+test "no route takes a write whose token was replaced while it was on its way" {
+  // With their own id in the path, a secretary who is locked out tries to get back in.
+  has_own_id = each(false, true)
+  with_server(() => {
+    for (method, pattern) in scenarios.served_routes() {
+      if method == "GET" { continue }
+      sam = add_person("Sam", "secretary")
+      path = scenarios.fill_in_path(pattern, ["{if has_own_id { sam.id } else { 1 }}"])[0]
+      (reply, _) = tasks.all(
+        () => sam.client.with_slow_body(2s).call(method, path, `{}`),
+        () => {
+          wait(500ms)
+          expect secretary().post("/accounts/{sam.id}/token", "").status() == 201
+          expect sam.client.get("/seasons").status() == 401
+        },
+      )
+
+      expect "{method} {pattern}: {reply.status()}" == "{method} {pattern}: 401"
+    }
+  })
+}
+
+// ## A write that's being carried out
 
 // Returns someone with this role. The captain has the first team, and the referee the first match.
 fn set_up(role: Role) -> Person {
@@ -26,40 +53,41 @@ fn set_up(role: Role) -> Person {
   }
 }
 
-// A request to each route that writes: who sends it, the route, its id and its body.
-const writes: [(Role, Str, Int, Str)] = [
-  (:secretary, "POST /accounts", 0, `{"name":"Spare","role":"secretary"}`),
-  (:secretary, "POST /accounts/:id/token", 2, ""),
-  (:secretary, "POST /seasons", 0, `{"name":"Winter"}`),
-  (:secretary, "PUT /seasons/:id/walkovers", 2, `{"walkover_goals":2}`),
-  (:secretary, "DELETE /seasons/:id/walkovers", 2, ""),
-  (:secretary, "POST /seasons/:id/teams", 2, `{"name":"G","captain_id":3}`),
-  (:secretary, "PUT /teams/:id/captain", 1, `{"captain_id":3}`),
-  (:secretary, "POST /seasons/:id/rounds", 2, `{"legs":1}`),
-  (:secretary, "POST /fields", 0, `{"name":"South"}`),
+// A request to each route that writes: who sends it, the route, its id, its body and its status.
+const writes: [(Role, Str, Int, Str, Int)] = [
+  (:secretary, "POST /accounts", 0, `{"name":"Spare","role":"secretary"}`, 201),
+  (:secretary, "POST /accounts/:id/token", 2, "", 201),
+  (:secretary, "POST /seasons", 0, `{"name":"Winter"}`, 201),
+  (:secretary, "PUT /seasons/:id/walkovers", 2, `{"walkover_goals":2}`, 200),
+  (:secretary, "DELETE /seasons/:id/walkovers", 2, "", 204),
+  (:secretary, "POST /seasons/:id/teams", 2, `{"name":"G","captain_id":3}`, 201),
+  (:secretary, "PUT /teams/:id/captain", 1, `{"captain_id":3}`, 200),
+  (:secretary, "POST /seasons/:id/rounds", 2, `{"legs":1}`, 201),
+  (:secretary, "POST /fields", 0, `{"name":"South"}`, 201),
   (
     :secretary,
     "PUT /fixtures/:id/booking",
     2,
     `{"field_id":1,"referee_id":6,"starts_at":"2027-03-07T10:00:00Z","ends_at":"2027-03-07T12:00:00Z"}`,
+    200,
   ),
-  (:secretary, "DELETE /fixtures/:id/booking", 1, ""),
-  (:secretary, "PUT /fixtures/:id/cancellation", 2, ""),
-  (:secretary, "DELETE /fixtures/:id/cancellation", 3, ""),
-  (:secretary, "POST /teams/:id/withdrawal", 2, ""),
-  (:secretary, "POST /teams/:id/merger", 2, `{"into_team_id":3}`),
-  (:captain, "POST /teams/:id/players", 1, `{"name":"Lee","shirt":4}`),
-  (:captain, "PATCH /players/:id", 1, `{"shirt":4}`),
-  (:captain, "DELETE /players/:id", 1, ""),
-  (:referee, "PUT /fixtures/:id/result", 1, `{"home_goals":0,"away_goals":9}`),
-  (:referee, "DELETE /fixtures/:id/result", 1, ""),
+  (:secretary, "DELETE /fixtures/:id/booking", 1, "", 204),
+  (:secretary, "PUT /fixtures/:id/cancellation", 2, "", 200),
+  (:secretary, "DELETE /fixtures/:id/cancellation", 3, "", 204),
+  (:secretary, "POST /teams/:id/withdrawal", 2, "", 200),
+  (:secretary, "POST /teams/:id/merger", 2, `{"into_team_id":3}`, 200),
+  (:captain, "POST /teams/:id/players", 1, `{"name":"Lee","shirt":4}`, 201),
+  (:captain, "PATCH /players/:id", 1, `{"shirt":4}`, 200),
+  (:captain, "DELETE /players/:id", 1, "", 204),
+  (:referee, "PUT /fixtures/:id/result", 1, `{"home_goals":0,"away_goals":9}`, 200),
+  (:referee, "DELETE /fixtures/:id/result", 1, "", 204),
 ]
 
 test "every route that writes has a request in the list" {
   with_server(() => {
     served = scenarios.served_routes().filter(((method, _)) => method != "GET")
     expect served.map(((method, pattern)) => "{method} {pattern}").sorted()
-      == writes.map(((_, route, _, _)) => "{route}").sorted()
+      == writes.map(((_, route, _, _, _)) => "{route}").sorted()
   })
 }
 
@@ -78,7 +106,7 @@ fn without(person: Person, rows: [StoredRow]) -> List<StoredRow> {
 }
 
 test "no write takes effect after its token's replacement has been answered" {
-  (role, route, id, body) = writes[each(0..writes.size)]
+  (role, route, id, body, status) = writes[each(0..writes.size)]
   with_server(() => {
     sender = set_up(role)
     words = route.words().list()
@@ -97,7 +125,7 @@ test "no write takes effect after its token's replacement has been answered" {
     )
 
     expect test_db.read_rows() == when_replaced
-    expect reply.status() is 200 | 201 | 204
+    expect reply.status() == status
     expect without(sender, when_replaced) != without(sender, before)
   })
 }
@@ -118,5 +146,25 @@ test "a caller can't put off their token's replacement by sending more writes" {
     )
 
     expect statuses == [201, 401, 401]
+  })
+}
+
+// ## Replacements that cross
+
+test "a secretary replaces their own token, but only one of two replaces the other's" {
+  with_server(() => {
+    (sam, tom) = (add_person("Sam", "secretary"), add_person("Tom", "secretary"))
+    statuses = simulate(
+      only: [],
+      () => tasks.all(
+        () => sam.client.post("/accounts/{tom.id}/token", "").status(),
+        () => tom.client.post("/accounts/{sam.id}/token", "").status(),
+      ),
+    )
+
+    expect statuses is (201, 401) | (401, 201)
+    winner = if statuses.0 == 201 { sam } else { tom }
+    expect winner.client.post("/accounts/{winner.id}/token", "").status() == 201
+    expect [sam, tom].all(person => person.client.get("/accounts").status() == 401)
   })
 }

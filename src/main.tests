@@ -1,5 +1,4 @@
 // These tests find each route by themselves, including any that's added later.
-import tasks
 import server/access_test { Customer }
 import server/request_search
 import server/scenarios
@@ -86,23 +85,4 @@ fn set_up_with_secretary(name: Str) -> Customer {
 test "no run of requests breaks a rule or gets a 500" (seed: request_search.Seed) {
   set_time_limit(5m)
   request_search.run(with_server, seed, set_up_with_secretary)
-}
-
-test "no route takes a write whose token was replaced while it was on its way" {
-  with_server(() => {
-    for (method, pattern) in scenarios.served_routes() {
-      if method == "GET" { continue }
-      sam = add_person("Sam", "secretary")
-      path = scenarios.fill_in_path(pattern, ["1"])[0]
-      (reply, _) = tasks.all(
-        () => sam.client.with_slow_body(2s).call(method, path, `{}`),
-        () => {
-          scenarios.wait(500ms)
-          expect secretary().post("/accounts/{sam.id}/token", "").status() == 201
-        },
-      )
-
-      expect "{method} {pattern}: {reply.status()}" == "{method} {pattern}: 401"
-    }
-  })
 }
