@@ -8,14 +8,13 @@ import server/http
 import server/verbs { Verbs }
 import ./access { FixtureId, Secretary, TeamId }
 import ./changes { TeamChanges }
-import ./fixture_rows
 import ./league { League }
+import ./league_rows
 import ./names { Name }
 import ./notices
 import ./repair { Ruling }
 import ./rosters
 import ./schedule { Booking, Fixture, is_in }
-import ./seasons
 import ./shirts
 import ./standings
 import ./teams
@@ -107,7 +106,7 @@ fn conclude(
   before: League,
   after: League,
 ) -> Report {
-  save(secretary, edit tx, before, after)
+  league_rows.save(secretary, edit tx, before, after)
   told = changes.between(before, after)
   notices.send(secretary, edit tx, leaver, told)
   Report { ruling, standings: after.standings(), teams: told, released: releases(before, after) }
@@ -117,13 +116,9 @@ fn load_for_leaving(edit tx: Tx, id: TeamId) -> League {
   team = teams.find(edit tx, id)
   team.check_is_active()
   access.lock_season(edit tx, team.season_id)
-  fixtures = fixture_rows.in_season(edit tx, team.season_id)
-  check_results_are_in(fixtures, id, Clock.now())
-  League {
-    season: seasons.find(edit tx, team.season_id),
-    teams: teams.in_season(edit tx, team.season_id),
-    fixtures,
-  }
+  loaded = league_rows.load(edit tx, team.season_id)
+  check_results_are_in(loaded.fixtures, id, Clock.now())
+  loaded
 }
 
 // A departure is final. If a referee is merely late, it would call off a match that was played, and
@@ -153,18 +148,6 @@ pub fn check_results_are_in(fixtures: [Fixture], team: TeamId, now: Moment) {
       code: "result_before_kickoff",
     )
   }
-}
-
-fn save(secretary: Secretary, edit tx: Tx, before: League, after: League) {
-  for i, team in before.teams { teams.save(secretary, edit tx, team, after.teams[i]) }
-
-  fixtures = access.writable_fixtures(secretary)
-  for i, fixture in before.fixtures {
-    fixture_rows.save(edit tx, fixtures, fixture, after.fixtures[i])
-  }
-
-  players = access.writable_players(secretary)
-  for i, player in before.players { tx.save(players, player, after.players[i]) }
 }
 
 fn releases(before: League, after: League) -> List<Release> {

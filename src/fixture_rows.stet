@@ -93,6 +93,8 @@ pub fn find(edit tx: Tx, id: FixtureId) -> Fixture {
   error.found(tx.find<FixtureRow>(access.fixtures(), id)).fixture()
 }
 
+pub fn season_of(edit tx: Tx, id: FixtureId) -> SeasonId { find(edit tx, id).season_id }
+
 pub fn in_season(edit tx: Tx, id: SeasonId) -> List<Fixture> {
   rows = tx.all<FixtureRow>(
     "select * from {access.fixtures()} where season_id = {id} order by round, id"

@@ -4,8 +4,8 @@ import server/http
 import server/verbs { Verbs }
 import ./access { Caller, FixtureId, Reader, SeasonId }
 import ./fixture_rows
+import ./league_rows
 import ./schedule { Fixture, Score }
-import ./seasons
 import ./standings
 import ./teams
 
@@ -37,11 +37,13 @@ fn remove_result(caller: Caller, edit tx: Tx, id: FixtureId) {
 // refusal comes first, even for a voided or a cancelled match. But every walkover has such a team,
 // and is refused as a `walkover`, just as it is when its result is entered.
 fn check_result_is_removable(edit tx: Tx, fixture: Fixture) {
+  // Removing a result never brings a cancelled match back.
+  claim if succeeds { fixture.state is not :cancelled }
+
   if fixture.state is not :walkover(_) { teams.check_both_are_active(edit tx, fixture) }
   fixture.check_is_scheduled_or_played()
 }
 
 fn show_table(_: Reader, edit tx: Tx, id: SeasonId) -> List<standings.Line> {
-  season = seasons.find(edit tx, id)
-  standings.of(season, teams.in_season(edit tx, id), fixture_rows.in_season(edit tx, id))
+  league_rows.load(edit tx, id).standings()
 }
