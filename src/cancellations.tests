@@ -1,7 +1,7 @@
 import keys
 import tasks
 import server/scenarios
-import ./samples { a, a_c, a_d, b, b_a, c, c_b, d, d_c, tie_first_round }
+import ./samples { a, a_c, a_d, a_to_e, b, b_a, c, c_b, d, d_c, tie_first_round }
 import ./scenes {
   add_field, add_person, book, call_off, change_types, choose_walkovers, enter_result, fixture_json,
   make_draw, merge, open_season, outcome, put_back_on, rounds, secretary, with_server, withdraw,
@@ -207,6 +207,26 @@ test "a draw of two can choose walkovers, and its called-off match is never awar
 
     expect choose_walkovers(secretary(), 3).status() == 200
     expect withdraw(a).text_at("ruling.results") == "stand" and rounds() == ["1v2", "bye:2"]
+  })
+}
+
+// `League.call_off` and `seasons.check_matches_are_equal` each have the rule, and have to agree.
+test "walkovers and a called-off match clash exactly if a third team is in, whichever is first" {
+  (team_count, has_leaver, is_off_first) = (each(3..=5), each(false, true), each(false, true))
+  with_server(() => {
+    _ = open_season(a_to_e[..team_count])
+    if has_leaver { expect withdraw(team_count).status() == 200 }
+    expect make_draw().status() == 201
+
+    (first, second) = if is_off_first {
+      (call_off(1), choose_walkovers(secretary(), 3))
+    } else {
+      (choose_walkovers(secretary(), 3), call_off(1))
+    }
+
+    are_last_two = team_count == 3 and has_leaver
+    expect outcome(first) == "200"
+    expect outcome(second) == if are_last_two { "200" } else { "409 unequal_matches" }
   })
 }
 

@@ -159,7 +159,9 @@ pub fn League.call_off(edit self, at: Int) -> Fixture {
     fail error.conflict("That match has a result.", code: "has_result")
   }
 
-  // The last two teams would lose a match each, and so stay equal.
+  // The third-team rule (NOTES.md, rule 12): these two would lose a match each, which only matters
+  // if there's a third. `seasons.check_matches_are_equal` is the same rule for when walkovers are
+  // chosen second. Here it's on plain values, so that it can be proved.
   has_third_team = @teams.any(team => team.is_active() and not fixture.involves(team.id))
   if @season.walkover_goals is not none and has_third_team {
     fail error.conflict(

@@ -95,8 +95,9 @@ fn check_rules_are_open(edit tx: Tx, id: SeasonId) {
   }
 }
 
-// Walkovers keep every team on the same number of matches, so the teams have to start out that way.
-// A match that's called off costs two of them one, which only matters if there's a third.
+// The third-team rule (NOTES.md, rule 12): a match that's called off costs two teams one each,
+// which only matters if there's a third. `League.call_off` has the same rule for when walkovers are
+// chosen first. Here it's in SQL, so that choosing them doesn't load thousands of fixtures.
 fn check_matches_are_equal(edit tx: Tx, id: SeasonId) {
   called_off = tx.one<Int>("""
     select fixture.id from {access.fixtures()}
