@@ -1,5 +1,4 @@
 // The names that people give to seasons, teams, players, fields and accounts.
-import error
 import unicode
 
 // A name that may be given today. A stored one is plain Text, since it may be from before the rule.
@@ -9,17 +8,9 @@ pub type Name = Text
       and not it.chars.any(c => c is '\u{0}'..='\u{1f}' | '\u{7f}'..='\u{9f}'),
     "must have 1 to 100 characters, and can't be blank or have a control character"
 
-// Refuses it just as a body's `name: Name` would be.
-pub fn checked(name: Str) -> Name {
-  error.check_field(
-    "name",
-    Name.of(name),
-    "must have 1 to 100 characters, and can't be blank or have a control character",
-  )
-}
-
-// Two names with the same key would be mistaken for each other, so a unique index is on this. A
-// change to it needs a migration for the keys of seasons and fields.
+// Two names with the same key would be mistaken for each other. Seasons and fields are compared by
+// their stored `name_key`, so a change to this needs a migration for those. Teams need none, as
+// `teams.check_name_is_free` explains.
 pub fn key(name: Str) -> Text { unicode.words(unicode.name_key(as_seen(name))).join(" ") }
 
 fn as_seen(name: Str) -> Text {

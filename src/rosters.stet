@@ -66,19 +66,24 @@ fn add_player(caller: Caller, edit tx: Tx, id: TeamId, new: NewPlayer) -> Create
     """)))
 }
 
+// The name is plain Text, since an edit may send back a stored one that would be refused today.
 data PlayerEdit { name: Text? = none, shirt: Shirt? = none, registered_at: Moment? = none }
 PlayerEdit is Json { null_is_none = false }
 
-// An edit may send back the name that's stored, even one that would be refused today.
-fn PlayerEdit.new_name(self, stored: Player?) -> Name? {
-  name = try @name
-  if stored is some(player) and player.name == name { return none }
-  names.checked(name)
-}
-
-fn edit_player(caller: Caller, edit tx: Tx, id: PlayerId, wanted: PlayerEdit) -> Player {
+fn edit_player(
+  caller: Caller,
+  edit tx: Tx,
+  id: PlayerId,
+  body: http.Later<json.Doc>,
+  wanted: PlayerEdit,
+) -> Player {
   stored = tx.find<Player>(access.players(), id)
-  new_name = wanted.new_name(stored)
+
+  // Any name but the stored one is read again, as a Name. Other routes refuse a bad name before
+  // their handlers run, so here too its 400 comes before a 404 or a 403.
+  is_renamed = wanted.name is not none and wanted.name != stored?.name
+  new_name: Name? = if is_renamed { body.read().at("name").decode<Name>() } else { none }
+
   player = error.found(stored)
   roster = writable_roster(caller, edit tx, player.team_id)
   var edited = copy player

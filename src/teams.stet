@@ -84,6 +84,9 @@ fn add_team(secretary: Secretary, edit tx: Tx, id: SeasonId, new: NewTeam) -> Cr
     """)))
 }
 
+// Teams are compared by their names, and not by their stored `name_key`, which an older rule may
+// have made. That column is only there for its unique index, which stops two requests that race for
+// a name.
 pub fn check_name_is_free(others: [Team], name: Name) {
   if others.any(team => names.key(team.name) == names.key(name)) {
     fail error.conflict("A team in this season has that name.", code: "name_taken")
