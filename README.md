@@ -1,27 +1,43 @@
 # Teams Leaving a League
 
-An HTTP service, on Postgres, for an amateur league whose teams fold or merge in midseason. Captains
-keep rosters, referees enter results, and the secretary records withdrawals and mergers. Each
-departure keeps or voids the team's results, turns surplus fixtures into byes or walkovers, releases
-their fields and referees, and settles contested shirt numbers. It replies with the revised table and a
-list of changes for each team. NOTES.md has the league's rules.
+This is an HTTP service for an amateur league whose teams sometimes fold or merge in midseason. Captains
+keep their rosters in it, referees enter results, and the league's secretary records withdrawals and
+mergers, which are both called departures. After a departure, the service repairs the fixtures, releases
+the fields and referees that are no longer needed, and settles contested shirt numbers. It replies with
+the revised table and a list of changes for each team.
+
+## Whether a team's results stand
+**A leaving team's results stand if it has played at least half of the matches that the draw gave it.
+Otherwise they're all voided,** and nobody keeps any points from them. A season can choose another share,
+as its `percent_to_stand`, but a team that has played nothing is always voided.
+
+A match against a voided team is void even for an opponent whose own results stand. It still counts as
+played when that opponent's share is worked out. A cancelled match or a walkover doesn't.
 
 ## Running it
-It needs Postgres 14 or later. This builds the server, and runs it on a development database in data/:
+You need Stet, and Postgres 14 or later. From the project's folder, this builds the server and runs it on
+a development database:
 
     stet build
     export SECRETARY_TOKEN=choose-a-long-secret
     sh kit/bin/with-database tmp/main
 
-`SECRETARY_TOKEN` won't work with a space or a newline at either end. The server starts, but the secretary
-gets 401.
+`SECRETARY_TOKEN` is what the first secretary signs in with. It needs at least 16 bytes, or the server
+won't start. Don't put a space or a newline at either end, since the server then starts but answers the
+secretary with 401.
 
-To use your own database, set `DATABASE_URL` and run the program directly. It creates its tables at
-startup, and listens on `HOST` and `PORT`, which default to 127.0.0.1 and 8080.
+To use your own database, set `DATABASE_URL` and run tmp/main directly. It creates its tables at startup,
+and listens on `HOST` and `PORT`, which default to 127.0.0.1 and 8080.
 
-In another shell, with the same `SECRETARY_TOKEN`:
+## Recording a withdrawal and a merger
+Run these in another shell, while the database is still new, so that the ids are as shown. First set up a
+season of four teams, with two players and three results:
 
-    call() { curl -s -X "$1" "127.0.0.1:8080$2" -H "Authorization: Bearer $SECRETARY_TOKEN" ${3:+--json "$3"}; echo; }
+    export SECRETARY_TOKEN=choose-a-long-secret
+    call() {
+      curl -s -X "$1" "127.0.0.1:8080$2" -d "${3-}" -w '\n' \
+        -H "Authorization: Bearer $SECRETARY_TOKEN" -H "Content-Type: application/json"
+    }
     call POST /accounts '{"name": "Ann", "role": "captain"}'
     call POST /seasons '{"name": "Spring"}'
     for team in Lions Owls Pumas Rams; do
@@ -30,40 +46,82 @@ In another shell, with the same `SECRETARY_TOKEN`:
     call POST /teams/2/players '{"name": "Lee", "shirt": 9}'
     call POST /teams/1/players '{"name": "Kim", "shirt": 9}'
     call POST /seasons/1/rounds '{"legs": 1}'
-    call PUT /fixtures/1/result '{"home_goals": 2, "away_goals": 0}'
+    for fixture in 1 2 3; do
+      call PUT /fixtures/$fixture/result '{"home_goals": 2, "away_goals": 0}'
+    done
+
+**A departure is final, so enter all of the team's results first.** The service refuses while one of the
+team's booked matches has kicked off and has no result, or has a result before its kickoff. It can't check
+a match that has no booking.
+
+### A withdrawal
+The Rams fold:
+
     call POST /teams/4/withdrawal
+
+They had played one match of three, so the Lions' win over them is voided. Their other matches are
+cancelled, and each opponent has a bye, which earns no points. Here are the reply's ruling and its entry
+for the Owls:
+
+```
+"ruling": {"played": 1, "matches": 3, "results": "voided"}
+
+{"team_id": 2, "name": "Owls", "changes": [
+  {"type": "bye", "fixture_id": 6, "round": 3, "opponent_id": 4}]}
+```
+
+### A merger
+The Owls join the Lions:
+
     call POST /teams/2/merger '{"into_team_id": 1, "name": "Lions & Owls"}'
 
-The Rams had played one match of three, so the Lions' win over them is voided. Lee registered before
-Kim, and so keeps the 9.
+The Lions carry on with their own captain and results, and gain the Owls' players. The Owls leave under
+the same rule as the Rams. They had played two matches of three, so their results stand, though their
+points aren't handed on. Lee registered before Kim and so keeps the 9, and Kim gets the lowest number that
+nobody wore. Here are the ruling and the entry for the merged side:
+
+```
+"ruling": {"played": 2, "matches": 3, "results": "stand"}
+
+{"team_id": 1, "name": "Lions & Owls", "changes": [
+  {"type": "renamed"},
+  {"type": "joined_by", "team_id": 2},
+  {"type": "player_moved", "player_id": 1, "to_team_id": 1},
+  {"type": "shirt_changed", "player_id": 2, "from": 9, "to": 1},
+  {"type": "standing_changed", "from": {"position": 3, "played": 1, "points": 0},
+    "to": {"position": 2, "played": 1, "points": 0}}]}
+```
+
+A merged side also takes over each of the joining team's remaining matches that's in a round which it has
+free. The rest are cancelled.
 
 ## Choosing walkovers
-Without walkovers, teams can end on different numbers of matches. One that had yet to meet a leaver gets
-a bye worth nothing, and a merged side may pick up extra matches. To keep them all on the same number,
-give the season `walkover_goals`, from 1 to 99:
+Byes and taken-over matches can leave teams on different numbers of matches. To keep them all on the same
+number, give the season `walkover_goals`, from 1 to 99. These calls open such a season, change its
+walkovers, and turn them off:
 
     call POST /seasons '{"name": "Fall", "walkover_goals": 3}'
-    call PUT /seasons/2/walkovers '{"walkover_goals": 2}'    # sets or changes it later
-    call DELETE /seasons/2/walkovers                         # turns it off
+    call PUT /seasons/2/walkovers '{"walkover_goals": 2}'
+    call DELETE /seasons/2/walkovers
 
 The last two work in midseason, but get 409 `rules_are_fixed` once a team that was in the draw has left.
-The `PUT` is also refused while a match is called off, as below.
 
-If a leaver's results stand, each match that it still had to play is then awarded to its opponent, with
-a state such as `{"type": "walkover", "home_goals": 0, "away_goals": 3}`. A merged side takes over no
-matches. The table counts a walkover as a match played, and each line has `walkovers`, the number that
-it won or lost. Entering or removing a walkover's result, or booking it, gets 409 `walkover`.
+With walkovers, a merged side takes over no matches. If a leaving team's results stand, each match that
+it still had to play is awarded to its opponent, by `walkover_goals` to 0. Otherwise those matches are
+cancelled. The table counts a walkover as a match played, and each line shows how many `walkovers` the
+team won or lost. Entering or removing a walkover's result, or booking it, gets 409 `walkover`.
 
 ## Calling a match off
-If a match is rained off and no new date can be found, the secretary calls it off:
+If a match is rained off and no new date can be found, the secretary calls it off, which gives up its
+booking. The second call puts it back on, in the same round and with no booking:
 
-    call PUT /fixtures/5/cancellation       # cancels it, and gives up its booking
-    call DELETE /fixtures/5/cancellation    # puts it back on, with no booking
+    call PUT /fixtures/5/cancellation
+    call DELETE /fixtures/5/cancellation
 
-It stays in its round as `cancelled`, both teams have a bye there, and a ruling counts it as unplayed.
-Entering or removing its result, or booking it, gets 409 `cancelled`. But once one of its teams has left,
-removing its result gets `team_has_left`. Both calls can be repeated, and neither adds to a team's
-`changes`. They're refused with 409 and one of these codes:
+A called-off match stays in its round as `cancelled`, and both teams have a bye there. Entering or
+removing its result, or booking it, gets 409 `cancelled`. But once one of its teams has left, removing its
+result gets `team_has_left`. Both calls can be repeated, and neither adds to a team's `changes`. They're
+refused with 409 in these cases:
 
 | Call | Code | When |
 |-|-|-|
@@ -72,11 +130,11 @@ removing its result gets `team_has_left`. Both calls can be repeated, and neithe
 | `DELETE` | `team_has_left` | One of the match's teams has withdrawn, or joined another |
 | `DELETE` | `round_taken` | One of them has taken over another match in that round, which has to be called off first |
 
-Walkovers keep every team on the same number of matches, which a called-off match would undo. So choosing
-them while one is off also gets `unequal_matches`, unless only two teams were drawn.
+Choosing walkovers while a match is called off also gets `unequal_matches`, unless only two teams were
+drawn.
 
 ## Routes
-Every call has a bearer token. The secretary may call every route, and a `?` marks an optional field.
+Each of these needs a bearer token. The secretary may call them all, and a `?` marks an optional field.
 
 | Route | Who else | Body, or what it shows |
 |-|-|-|
@@ -101,145 +159,118 @@ Every call has a bearer token. The secretary may call every route, and a `?` mar
 | `GET /teams/:id/players`, `/changes` | Everyone | The changes are those from each departure so far |
 | `GET /bookings` | Everyone | Booked fixtures, of one `field_id` or `referee_id` if the query has it |
 
-Times are in RFC 3339. The lists of accounts, seasons, fields and bookings come in pages, so pass a
-reply's `next` as `?after=`. A refusal is `{"error": …}`, often with a `code` such as `shirt_taken`.
-To retry a write safely, send an `Idempotency-Key` header.
+### Requests and refusals
+Times are in RFC 3339, as in `2027-03-06T10:00:00Z`. The lists of accounts, seasons, fields and bookings
+come in pages of 100, so pass a reply's `next` as `?after=` to get more. A refusal is `{"error": …}`, often
+with a `code` such as `shirt_taken`. To retry a write safely, send an `Idempotency-Key` header.
 
-`GET /healthz` needs no token. It gets 200 while the database answers, and otherwise 503, after three
-seconds at most. If an outage leaves the server's connections open but dead, the first check or two after
-it may still fail, while they're replaced.
-
-A booking lasts 24 hours at most, and a longer one gets 400 `too_long`. It gets 409 `field_taken` or
-`referee_taken` if either has another match then. It gets 409 `team_busy` if either team has, whether
-that match is scheduled, played or voided, but every other refusal comes first. Bookings that only touch
-don't overlap.
-
-A name has up to 100 characters, and is stored as it's typed. One that's blank, or has a control character
-(U+0000 to U+001F, or U+007F to U+009F), gets 400 with `field` `name`. Characters that can't be seen,
-Unicode's default ignorable ones, count for nothing in deciding whether it's blank or taken.
-
+### Tokens
 To dismiss a secretary, replace their token. The tokens that they issued work until each is replaced.
 A replacement waits for any write that's being carried out with the old token, but not for a caller who
 is still sending. Once it has replied, that token can change nothing more.
 
-A departure is final and has no dry run. So one that has any query parameter gets 400
-`unexpected_query`, and a withdrawal with any other body gets 400 `unexpected_body`.
+### Names
+A name has up to 100 characters, and is stored as it's typed. One that's blank, or has a control character
+(U+0000 to U+001F, or U+007F to U+009F), gets 400 with `field` `name`. Characters that can't be seen,
+Unicode's default ignorable ones, count for nothing in deciding whether it's blank or taken.
 
-A withdrawal or a merger replies with:
-- `ruling`: how many `matches` the draw gave the leaving team, how many it had `played`, and whether its
-  `results` `stand` or are `voided`.
-- `standings`: the revised table.
-- `released`: each booking that was given up.
-- `teams`: each team's `changes`. A change's `type` is `withdrew`, `merged_into`, `joined_by`,
+### Bookings
+A booking has to end after it starts, and one of over 24 hours gets 400 `too_long`. It gets 409
+`field_taken` or `referee_taken` if either has another match then, in any season. It gets 409 `team_busy`
+if either team has, whether that match is scheduled, played or voided, but every other refusal comes
+first. Bookings that only touch don't overlap.
+
+### The table
+The table goes by points, goal difference and goals scored, and teams that are level on all three share a
+position. A team that has left is listed last, with no position, if its results stand. Otherwise it isn't
+listed.
+
+### Departures
+A departure has no dry run. So one that has any query parameter gets 400 `unexpected_query`, and a
+withdrawal with a body other than `{}` gets 400 `unexpected_body`. The reply has four parts:
+- `ruling` gives the leaving team's `matches`, how many it had `played`, and whether its `results` `stand`
+  or are `voided`.
+- `standings` is the revised table.
+- `released` lists each booking that was given up.
+- `teams` has each team's `changes`. A change's `type` is `withdrew`, `merged_into`, `joined_by`,
   `renamed`, `result_voided`, `bye`, `fixture_cancelled`, `fixture_handed_over`, `fixture_taken_over`,
   `opponent_changed`, `walkover_awarded`, `walkover_conceded`, `player_moved`, `shirt_changed` or
   `standing_changed`. A change to a match that lost its booking gives that as `released`.
 
-## What's proved, and what isn't
-**Proved,** of the code that works on a season once it's loaded. The proofs take it that no two teams
-or players have the same id, and say nothing of a call that panics, which saves nothing.
+### The health check
+`GET /healthz` needs no token. It gets 200 while the database answers, and otherwise 503, after three
+seconds at most. If an outage leaves the server's connections open but dead, the first check or two after
+it may still fail, while they're replaced.
 
-A season that's *in order* stays so through a departure, and when a match is called off or put back on
-(src/league.stet). Being in order means that:
-- No team plays itself or twice in a round, or is due to play a team that has left.
-- A result is void exactly when one of its teams' results are.
-- Each walkover is held by a team that's still in the league, against one that has left and whose
-  results stand.
-- No cancelled match or walkover has a booking.
-- With walkovers, no match is cancelled unless one of its teams has left, or they're the last two.
+## What's proved, and what's only tested
+A proof covers every case, and a test covers only those that it tries. The proofs are about a season once
+it has been loaded from the database. They take it that ids are unique, and that the season was properly
+drawn and has kept the rules since. They say nothing of a request that crashes, which saves nothing.
 
-It's only tested that a draw starts out in order, that the other routes keep it so, and that a team that
-has left can't leave again or be joined.
+**These are proved:**
+- After a departure, or after a match is called off or put back on, no team is due to play itself, twice
+  in a round or against a team that has left, and no cancelled match or walkover holds a booking.
+- A leaving team's results stand or are voided by the rule at the top of this page, whoever left first.
+  No result loses its score, and no match between two other teams changes.
+- Its remaining matches are cancelled, awarded or taken over as described above. A merged side is never
+  handed a booking that overlaps one that it already had and keeps.
+- A team can't leave while one of its booked matches has kicked off with no result, or has one too early.
+- With walkovers, the teams that are still in the league stay on the same number of matches, and two
+  departures leave the same fixtures in either order.
+- A merger keeps every player and leaves no number worn twice. The longer-registered player keeps a
+  contested one.
+- The table adds up the results that stand and the walkovers, and puts the teams in the right order.
+- Each team's list has exactly the changes to its fixtures, results, players, position and points, and
+  `released` has exactly the bookings that were given up.
+- Calling a match off or putting it back on changes no other match, no line of the table and no ruling.
+- Nothing else brings a cancelled match back, and no new booking lasts over 24 hours. These two cover
+  each route that changes a match today, but wouldn't cover a new one that wrote its own SQL.
 
-Departures (src/league.stet and repair.stet):
-- If no team was scheduled against itself or twice in a round, none is after a withdrawal or a merger.
-- A leaving team's results stand exactly when it has played at least one match, and the season's share
-  of its `matches`. They then all stay as they were, and otherwise they're all voided, with their scores
-  kept. That's of one departure. A match against a team whose results are voided, earlier or later, is
-  void even if this team's stand (NOTES.md, rule 2).
-- No departure changes any team's `played`, `matches` or verdict, so a ruling doesn't depend on who left
-  first. (Without walkovers, the order of mergers can still change who plays whom.) It's only tested that
-  the draw pairs every two teams, which a merger relies on here, and that `matches` is the number that
-  the draw gave.
-- Without walkovers, each match that a leaver still had to play is taken over by the merged side, if that
-  has the round free, or else is cancelled and loses its field and referee.
-- No match between two other teams changes.
-- A match that's taken over loses its booking exactly when that overlaps one kept by the host, the team
-  that continues. No other match that's still on loses its booking. The host can still be due in two
-  places at once, by bookings that overlapped each other before the merger.
-- The team is marked as withdrawn, or as merged into its host, with the verdict that was ruled. No
-  other team changes, and giving the merged side a name changes only that name.
-- Every route that records a departure first checks the team's booked matches against the clock. That
-  check refuses exactly when one has kicked off with no result, or has a result before kickoff. A match
-  with no booking isn't checked, so enter its result before the team leaves.
-- A departure cancels, awards or hands over no booked match that has kicked off, and the leaver keeps no
-  booking that has yet to start. Refusing such a booking afterward is only tested.
+**These are only tested:**
+- The draw is a fair round robin, a ruling's `matches` is the number that it gave, and the other routes
+  keep the rules that the proofs start from.
+- Seasons are loaded and saved correctly, each round shows the right byes, and an upgrade keeps stored
+  names and bookings.
+- The report reaches the reply and is kept for captains. It lists no change twice, and says who withdrew,
+  merged or was renamed.
+- With walkovers, the order of departures doesn't change the table.
+- People can only do what their roles allow, no captain can pass on a player's seniority, and a replaced
+  token changes nothing.
+- No new booking puts a team in two places at once, and a team that has left can't leave again or be joined.
+- Names, the other refusals, which code a refusal gets, retries, requests that race each other and the
+  health check work as described.
 
-Walkovers (the same files):
-- Each match that a leaver still had to play is awarded to its opponent by the season's score if its
-  results stand, and is otherwise cancelled. Either way it loses its field and referee. A walkover that
-  the leaver held is cancelled. A merger leaves just the fixtures that a withdrawal would.
-- A walkover never counts as `played` in a ruling.
-- Teams that are still in the league stay on the same number of matches that count or are to come,
-  through a departure and when a match is called off or put back on. This takes it that the season was in
-  order, with equal matches and each pair meeting equally often. That a draw starts out so, and that the
-  other routes keep it so, is only tested.
-- Two teams get the same rulings and leave the same fixtures, whichever goes first. That the tables are
-  then the same is only tested.
+The database also checks the main rules whenever anything is saved. For example, it refuses a team that
+plays twice in a round, a number that's worn twice, and a field or a referee that's booked twice at once.
 
-Calling a match off, and putting it back on (src/league.stet and main.stet):
-- A match that's still to be played is cancelled and loses its booking, and a cancelled one becomes
-  scheduled. Each is refused exactly in the cases above, and then changes nothing. Which code it gets is
-  only tested.
-- Neither changes another match, the table or any team's ruling.
-- A cancelled match stays off until it's put back on. That's proved of the one function by which today's
-  routes change a match, and wouldn't cover a route that wrote its own SQL.
-- No departure changes a cancelled match at all.
+## Where everything is
+SPEC.md is the owner's brief, and TICKET.md is the latest change that they asked for. NOTES.md lists the
+rules that must always hold, and the finer ones that this page leaves out. AGENTS.md has advice for
+programmers, and package.stet limits what the program can reach.
 
-Bookings (src/main.stet):
-- No match is given a new booking of over 24 hours. That too is proved of the function by which today's
-  routes change a match. It's only tested that a shorter one is taken.
+| In src/, as .stet files | What's there |
+|-|-|
+| main | The settings, the list of routes, and the claims that cover all of them |
+| access | Signing in, tokens, the five kinds of caller, and the rows that each may reach |
+| accounts, seasons, teams, rosters, fixtures, bookings, results, cancellations, departures, notices | The routes. fixtures has the draw's, results has the table's, and notices has a team's changes |
+| league | A season as one value, and what a departure or a cancellation does to it |
+| schedule, draw, repair, shirts, standings, changes, names | The rules, on plain values: a match and its refusals, the round robin, rulings and surplus fixtures, shirt numbers, the table, each team's changes, and names |
+| league_rows, fixture_rows | Loading and saving a season and its fixtures |
+| database | The migrations, the database's own rules and the health check |
 
-Shirts (src/shirts.stet):
-- A merger keeps every player, and leaves no number worn twice. A player's number changes exactly when
-  someone senior to them had it too.
-- A free number is always found for up to 99 players. Those who lose a number take the lowest ones that
-  nobody wore, the most senior first.
+A module's tests are beside it, in a .tests file of the same name. These are the others:
 
-The table (src/standings.stet):
-- It has one line for each team whose results weren't voided, and no other.
-- A line's matches, goals and points come from the results that stand, and from walkovers. A match that's
-  voided, cancelled or still to be played adds nothing.
-- A line has `walkovers` exactly when its season awards them, and it's the number won or lost.
-- It goes by points, goal difference and goals scored. A team's position is one more than the number
-  ahead of it that are still in the league, so two share one exactly when they're level on all three.
-  Teams that have left come last, with no position.
+| Tests | What's there |
+|-|-|
+| src/scenes.tests, samples.tests | The helpers that tests share, and the seasons that they start from |
+| src/departure_*.tests | Rulings, the checks against the clock, and stray input |
+| src/merger_*.tests | Contested shirts, and matches that are taken over |
+| src/walkovers.tests | Departures from a season with walkovers |
+| src/saving.tests | Generated seasons, in which the server has to agree with the proved code |
+| test/ | Python scripts that run the built server through its startup, races and the largest season |
 
-The report (src/changes.stet and departures.stet):
-- A team's list has each change to its own fixtures and results, to the players that it had or gains,
-  and to its position, points or matches played, with the right details. It has no other change of
-  those kinds. That none is listed twice is only tested, as are `withdrew`, `merged_into`, `joined_by`
-  and `renamed`.
-- `released` has each booking that was given up, once, and nothing else.
+Stet writes proofs/, which has the proofs that it found, and saved/, which records the stored types and
+the migrations. kit/ has the script that starts the development database.
 
-**Checked by the database at each commit,** whichever route wrote: no team plays itself or twice in a
-round, no number is worn twice, no field or referee is booked twice at once, no cancelled match holds
-a booking, no match is scheduled for a team that has left, and a result is void exactly when one of its
-teams' results are. A departure and its verdict can't be undone or changed, a voided match keeps its
-score, and no player is left in a team that has merged. A walkover holds no booking, its winner is still
-in the league, and its loser has left with results that stand.
-
-**Only tested:** loading and saving a season, putting the report in the reply and keeping it for
-captains, the other refusals (among them a departure's stray body or query, a result or a booking for a
-walkover, and a change of walkovers once the rules are fixed or while a match is called off), the draw
-(at every size), that a cancellation adds nothing to a team's changes, each round's byes, who may do
-what, that no captain can pass on a player's seniority, that a replaced token can't write by any route,
-that no new booking puts a team in two places at once, the rules for names, that an upgrade keeps stored
-names and bookings, the health check, retries, and requests that race each other.
-
-src/league.tests checks the rules on generated seasons, and src/saving.tests checks that the server
-agrees with the proved code through generated departures and cancellations. test/largest-season.py runs
-the largest season through the built server, where a departure takes about a fifth of a second. All three
-run with and without walkovers. test/races.py has its callers race for names, shirts, fields, referees
-and a team's time, change walkovers as teams leave, call matches off or put them back on as results and
-departures arrive, and replace tokens as they're used.
+While you work, run `stet test --fix`. A change has to pass `stet prove --thorough` and then
+`stet test --thorough --scripts`, as in .ci/run. `stet prove --list-claims` lists exactly what's proved.
