@@ -9,10 +9,19 @@ import ./scenes { draw_season, secretary, with_server }
 with scenarios
 with Keys, keys.KeyChecks = scenes.fake_keys()
 
+// Returns each row that a departure could change. `test_db.read_rows` won't do here, since it fails
+// if it's called twice in a row, as it would be when a generated run has nothing to send.
+fn server_rows() -> List<List<Text?>> {
+  test_db.rows("select * from team order by id")
+    + test_db.rows("select * from fixture order by id")
+    + test_db.rows("select * from player order by id")
+    + test_db.rows("select * from notice order by id")
+}
+
 test "a merger's body doesn't withdraw a team, and asking for a dry run records nothing" {
   with_server(() => {
     _ = play_first_round()
-    before = test_db.read_rows()
+    before = server_rows()
     (route, body, unexpected) = each(
       ("withdrawal", `{"into_team_id":2}`, "body"),
       ("withdrawal", "junk", "body"),
@@ -22,7 +31,7 @@ test "a merger's body doesn't withdraw a team, and asking for a dry run records 
 
     refusal = secretary().post("/teams/{lions}/{route}", body)
     expect refusal.status() == 400 and refusal.text_at("error").contains(unexpected)
-    expect test_db.read_rows() == before
+    expect server_rows() == before
     expect secretary().post("/teams/{lions}/withdrawal", `{}`).status() == 200
   })
 }
@@ -83,11 +92,11 @@ test "a departure that's sent anything it doesn't take is refused, and changes n
   set_time_limit(120s)
   with_server(() => {
     _ = draw_season(["Lions", "Owls"])
-    before = test_db.read_rows()
+    before = server_rows()
     for stray in strays {
       for reply in send_stray(stray) { expect reply.status() == 400 }
     }
 
-    expect test_db.read_rows() == before
+    expect server_rows() == before
   })
 }
