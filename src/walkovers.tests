@@ -181,8 +181,9 @@ test "walkovers can be turned off after a team has left before the draw" {
 
 test "a change of walkovers that races a withdrawal either applies to it or is refused" {
   with_server(() => {
-    _ = draw_season(a_to_d, with_walkovers)
-    enter_ties([1, 2, 3, 4])
+    // A shorter set-up lets the simulation try more orders, so one result is enough to stand here.
+    _ = draw_season(a_to_d, Rules { ..with_walkovers, percent_to_stand: 0 })
+    enter_ties([1])
     turns_off = each(false, true)
     statuses = simulate(only: [], () => tasks.map_index(2, i => match i {
       0 => withdraw(a).status()
